@@ -1,0 +1,70 @@
+// The packet, which is what nodes hold and trade, and what the base decodes.
+
+pub type SensorId = u16
+
+// Any 64 bits, such as four 16-bit channels or the bits of a float.
+pub type Reading = u64
+
+// Numbers the rounds of measurement. A sensor takes at most one reading in each.
+pub type Round = u32
+
+pub const max_sensors = 1 << 16
+pub type SensorCount = Int where 1 <= it <= max_sensors
+
+// Eight ids fill one 16-byte vector, and keep a whole packet to 32 bytes.
+pub const max_degree = 8
+
+// The number of ingredients in a packet.
+pub type Degree = Int where 1 <= it <= max_degree
+
+// The XOR of the readings that a few different sensors, its ingredients, took in one round.
+pub type Packet {
+  pub readonly payload: Reading,
+  ids: [SensorId; max_degree],
+  pub readonly round: Round,
+  pub readonly degree: u8,
+} where 1 <= degree <= max_degree
+  // The spare ids repeat the first, so that `has` can compare all eight at once.
+  claim every i in Int(@degree)..max_degree { @ids[i] == @ids[0] }
+  // No sensor is mixed in twice, which would cancel its reading.
+  claim every j in 0..Int(@degree) {
+    every i in 0..j { @ids[i] != @ids[j] }
+  }
+
+pub Packet is Equal
+
+// Returns a packet that holds one reading, unmixed.
+pub fn Packet.single(round: Round, sensor: SensorId, reading: Reading) -> Packet {
+  claim result.round == round and result.ingredients() == [sensor] and result.payload == reading
+
+  Packet { payload: reading, ids: [sensor; max_degree], round, degree: 1 }
+}
+
+// Returns the sensors whose readings are in the packet, in the order that they were mixed in.
+pub fn Packet.ingredients(self) -> [SensorId] { @ids[..@degree] }
+
+pub fn Packet.has(self, sensor: SensorId) -> Bool {
+  claim result == @ingredients().has(sensor)
+
+  var found = false
+  for id in @ids { found |= id == sensor }
+  found
+}
+
+// Mixes in one more reading. Returns false, and changes nothing, if the reading is from another
+// round or is in the packet already, or if the packet is full.
+pub fn Packet.mix_in(edit self, round: Round, sensor: SensorId, reading: Reading) -> Bool {
+  claim result == (round == old @round and not (old self).has(sensor) and old @degree < max_degree)
+  claim @round == old @round
+  claim if result {
+    @ingredients() == (old self).ingredients() + [sensor] and @payload == (old @payload) ^ reading
+  } else {
+    self == old self
+  }
+
+  if round != @round or @degree == max_degree or @has(sensor) { return false }
+  @ids[@degree] = sensor
+  @degree += 1
+  @payload ^= reading
+  true
+}

@@ -1,0 +1,20 @@
+test "a mixture is the XOR of its ingredients" {
+  var packet = Packet.single(7, 3, 0b1100)
+  expect packet.mix_in(7, 9, 0b1010)
+  expect packet.ingredients() == [3, 9] and packet.payload == 0b0110 and packet.round == 7
+  expect packet.has(3) and packet.has(9) and not packet.has(0)
+}
+
+test "a reading from another round, or from the same sensor, isn't mixed in" {
+  var packet = Packet.single(7, 3, 100)
+  expect not packet.mix_in(each(6, 8), 4, 200)
+  expect not packet.mix_in(7, 3, 100)
+  expect packet == Packet.single(7, 3, 100)
+}
+
+test "a packet takes eight ingredients and no more" {
+  var packet = Packet.single(0, 65_535, 0)
+  for sensor in 0..7 { expect packet.mix_in(0, u16(sensor), u64(1) << sensor) }
+  expect not packet.mix_in(0, 7, 128)
+  expect packet.ingredients() == [65_535, 0, 1, 2, 3, 4, 5, 6] and packet.payload == 127
+}
