@@ -4,14 +4,18 @@
 
 pub module
 
+import ./node
 import ./packet
 
 pub const max_degree = packet.max_degree
 pub const max_sensors = packet.max_sensors
 
 pub type Degree = packet.Degree
+pub type Node = node.Node
 pub type Packet = packet.Packet
 pub type Reading = packet.Reading
 pub type Round = packet.Round
 pub type SensorCount = packet.SensorCount
 pub type SensorId = packet.SensorId
+pub type SlotCount = node.SlotCount
+pub type StaleRound = node.StaleRound

@@ -1,0 +1,86 @@
+// One sensor's part in the network: what it holds, and what it sends.
+
+import sorted
+import ./packet { Degree, Packet, Reading, Round, SensorId }
+
+pub type SlotCount = Size where it >= 1
+
+// Holds its sensor's latest reading, and beside that a fixed number of packets to trade. The slots
+// take turns, so the packet that has waited longest is the next to leave. Only `new` allocates.
+pub type Node {
+  pub readonly reading: Reading,
+  pub readonly round: Round,
+  pub readonly sensor: SensorId,
+  pub readonly slots: List<Packet>,
+  next_slot: Size,
+} where next_slot < slots.size
+  // A node never exceeds its slots.
+  claim every method { @slots.size == old @slots.size }
+  // A node keeps its own reading, until it takes another in a later round.
+  claim every method except [measure] { @own_packet() == (old self).own_packet() }
+
+// The node has already taken a reading in this round or a later one.
+pub data StaleRound { latest: Round }
+
+StaleRound is Shown {
+  fn text(self) -> Text { "a new reading needs a round after {@latest}" }
+}
+
+// Returns a node that has just taken a reading, and has a copy of it in every slot.
+pub fn Node.new(sensor: SensorId, slots: SlotCount, round: Round, reading: Reading) -> Node {
+  claim result.sensor == sensor and result.round == round and result.reading == reading
+  claim result.slots.size == slots and result.slots.all(held => held == result.own_packet())
+
+  own = Packet.single(round, sensor, reading)
+  Node { reading, round, sensor, slots: List.filled(slots, own), next_slot: 0 }
+}
+
+// Returns the node's latest reading, unmixed.
+pub fn Node.own_packet(self) -> Packet { Packet.single(@round, @sensor, @reading) }
+
+// Returns the packet to send next, to a neighbor or to the base. If it has fewer than `degree`
+// ingredients, the node's reading is mixed in where it can be. A degree of 1 is plain copying.
+pub fn Node.offer(self, degree: Degree) -> Packet {
+  claim never allocates
+
+  var packet = @slots[@next_slot]
+  if packet.degree < degree { _ = packet.mix_in(@round, @sensor, @reading) }
+  packet
+}
+
+// Stores a neighbor's packet in place of the one that was on offer.
+pub fn Node.accept(edit self, packet: Packet) {
+  claim @slots == (old @slots).with_item_at(old @next_slot, packet)
+  claim never allocates
+
+  @slots[@next_slot] = packet
+  @next_slot = if @next_slot + 1 < @slots.size { @next_slot + 1 } else { 0 }
+}
+
+// Swaps offers with a neighbor.
+pub fn Node.trade(edit self, edit neighbor: Node, degree: Degree) {
+  claim neighbor.own_packet() == (old neighbor).own_packet()
+  claim neighbor.slots.size == old neighbor.slots.size
+  claim never allocates
+
+  sent = @offer(degree)
+  @accept(neighbor.offer(degree))
+  neighbor.accept(sent)
+}
+
+// Takes a reading in a later round, and copies it to half of the slots, rounded up, starting with
+// the oldest rounds. The rest go on being traded, since they may have a dead sensor's last reading.
+pub fn Node.measure(edit self, round: Round, reading: Reading) fails StaleRound {
+  // Two readings from one sensor in one round would spoil every mixture that had either.
+  claim fails == (round <= old @round)
+  claim if fails { identical(self, old self) } else { @round == round and @reading == reading }
+  claim @sensor == old @sensor
+  claim never allocates
+
+  if round <= @round { fail StaleRound { latest: @round } }
+  @round = round
+  @reading = reading
+  sorted.sort_unstable(edit @slots, (a, b) => a.round < b.round)
+  @slots[..@slots.size.ceil_div(2)].fill(@own_packet())
+  @next_slot = 0  // The new reading is nowhere else yet, so its copies leave first.
+}

@@ -1,0 +1,51 @@
+test "neighbors swap the packets that have waited longest" {
+  var ash = Node.new(1, 2, 0, 10), box = Node.new(2, 2, 0, 20), gum = Node.new(3, 2, 0, 30)
+  ash.trade(edit box, 1)
+  ash.trade(edit gum, 1)
+  expect ash.slots == [box.own_packet(), gum.own_packet()]
+  expect box.slots == [ash.own_packet(), box.own_packet()]
+  expect ash.offer(1) == box.own_packet()
+
+  // It has traded every copy of its reading away, and still has the original.
+  expect ash.own_packet() == Packet.single(0, 1, 10)
+}
+
+test "a node adds its reading only to a packet that's below the degree" {
+  var node = Node.new(1, 1, 5, 0b001)
+  expect node.offer(8) == node.own_packet()
+
+  var pair = Packet.single(5, 2, 0b010)
+  expect pair.mix_in(5, 3, 0b100)
+  node.accept(pair)
+  expect node.offer(each(1, 2)) == pair
+  expect node.offer(3).ingredients() == [2, 3, 1] and node.offer(3).payload == 0b111
+}
+
+test "a packet from an earlier or a later round is passed on untouched" {
+  var node = Node.new(1, 1, 5, 10)
+  other = Packet.single(each(4, 6), 2, 20)
+  node.accept(other)
+  expect node.offer(8) == other
+}
+
+test "a new reading replaces the oldest half of the slots" {
+  var node = Node.new(1, 5, 3, 10)
+  for round in [u32(3), 1, 9, 2, 1] { node.accept(Packet.single(round, 2, 20)) }
+  node.measure(4, 11)
+  expect node.slots.map(held => held.round).sorted() == [3, 4, 4, 4, 9]
+  expect node.offer(1) == Packet.single(4, 1, 11)
+  expect node.slots.count(held => held == Packet.single(4, 1, 11)) == 3
+}
+
+test "a node that lags behind its neighbors still gives a new reading half of its slots" {
+  var node = Node.new(1, 4, 3, 10)
+  for _ in 0..4 { node.accept(Packet.single(9, 2, 20)) }
+  node.measure(4, 11)
+  expect node.slots.count(held => held == Packet.single(4, 1, 11)) == 2
+}
+
+test "a round can't be measured twice, or out of order" {
+  var node = Node.new(1, 2, 5, 10)
+  expect node.measure(each(0, 5), 11) fails StaleRound { latest: 5 }
+  expect node.own_packet() == Packet.single(5, 1, 10)
+}
