@@ -1,0 +1,17 @@
+import random
+import ./packet { Packet, Reading, Round }
+
+// What a sensor measures in the tests. It looks random, so that no XOR is right by accident.
+pub fn reading_of(round: Round, sensor: Int) -> Reading {
+  var rng = random.stream(round, sensor)
+  rng.next()
+}
+
+pub fn mixture(round: Round, sensors: [Int]) -> Packet {
+  var packet = Packet.single(round, u16(sensors[0]), reading_of(round, sensors[0]))
+  for sensor in sensors[1..] {
+    expect packet.mix_in(round, u16(sensor), reading_of(round, sensor))
+  }
+
+  packet
+}
