@@ -4,16 +4,19 @@
 
 pub module
 
+import ./base
 import ./node
 import ./packet
 
 pub const max_degree = packet.max_degree
 pub const max_sensors = packet.max_sensors
 
+pub type Base = base.Base
 pub type Degree = packet.Degree
 pub type Node = node.Node
 pub type Packet = packet.Packet
 pub type Reading = packet.Reading
+pub type Refusal = base.Refusal
 pub type Round = packet.Round
 pub type SensorCount = packet.SensorCount
 pub type SensorId = packet.SensorId

@@ -1,0 +1,45 @@
+import ./helpers { mixture, reading_of }
+
+test "it says how many readings each packet led to" {
+  var base = Base.new(3)
+  expect base.receive(mixture(1, [0, 1])) == 0
+  expect base.reading(1, 0) is none
+  expect base.receive(mixture(1, [1])) == 2
+  expect base.receive(mixture(1, [1])) == 0
+  expect base.decoded(1) == [1, 0] and base.reading(1, 0) == reading_of(1, 0)
+  expect base.reading(1, each(2, 3, 65_535)) is none
+}
+
+test "a reading from one round doesn't solve another round's mixture" {
+  other = each(0, 2, u32.max_value())
+  var base = Base.new(2)
+  expect base.receive(mixture(1, [0, 1])) == 0
+  expect base.receive(mixture(other, [0])) == 1
+  expect base.decoded(1).is_empty() and base.reading(other, 1) is none
+
+  expect base.receive(mixture(1, [1])) == 2
+  expect base.reading(1, 0) == reading_of(1, 0) and base.reading(other, 0) == reading_of(other, 0)
+}
+
+test "a packet from a sensor that the base doesn't have is refused" {
+  var base = Base.new(2)
+  expect base.receive(mixture(0, [0, 2])) fails :unknown_sensor(2)
+  expect base.rounds.is_empty()
+}
+
+test "a forgotten round stays forgotten" {
+  var base = Base.new(1)
+  for round in [u32(1), 2] { _ = base.receive(mixture(round, [0])) }
+  base.forget_before(2)
+  base.forget_before(0)
+  expect base.receive(mixture(1, [0])) fails :forgotten_round(1)
+  expect base.reading(1, 0) is none and base.reading(2, 0) == reading_of(2, 0)
+}
+
+test "what more packets would yield builds on what has been heard, from that round only" {
+  var base = Base.new(3)
+  _ = base.receive(mixture(0, [0, 1]))
+  expect base.decodable_with(0, [mixture(1, [2]), mixture(0, [1])]) == [1, 0]
+  expect base.decodable_with(1, [mixture(1, [2]), mixture(0, [1])]) == [2]
+  expect base.decodable_with(0, [mixture(0, [3])]) fails :unknown_sensor(3)
+}
