@@ -7,6 +7,7 @@ pub module
 import ./base
 import ./node
 import ./packet
+import ./schedule
 
 pub const max_degree = packet.max_degree
 pub const max_sensors = packet.max_sensors
@@ -18,6 +19,7 @@ pub type Packet = packet.Packet
 pub type Reading = packet.Reading
 pub type Refusal = base.Refusal
 pub type Round = packet.Round
+pub type Schedule = schedule.Schedule
 pub type SensorCount = packet.SensorCount
 pub type SensorId = packet.SensorId
 pub type SlotCount = node.SlotCount
