@@ -7,6 +7,7 @@ pub module
 import ./base
 import ./node
 import ./packet
+import ./plantation
 import ./schedule
 
 pub const max_degree = packet.max_degree
@@ -16,6 +17,8 @@ pub type Base = base.Base
 pub type Degree = packet.Degree
 pub type Node = node.Node
 pub type Packet = packet.Packet
+pub type Place = plantation.Place
+pub type Plantation = plantation.Plantation
 pub type Reading = packet.Reading
 pub type Refusal = base.Refusal
 pub type Round = packet.Round
