@@ -9,12 +9,14 @@ import ./node
 import ./packet
 import ./plantation
 import ./schedule
+import ./simulation
 
 pub const max_degree = packet.max_degree
 pub const max_sensors = packet.max_sensors
 
 pub type Base = base.Base
 pub type Degree = packet.Degree
+pub type Network = simulation.Network
 pub type Node = node.Node
 pub type Packet = packet.Packet
 pub type Place = plantation.Place
@@ -25,5 +27,7 @@ pub type Round = packet.Round
 pub type Schedule = schedule.Schedule
 pub type SensorCount = packet.SensorCount
 pub type SensorId = packet.SensorId
+pub type Settings = simulation.Settings
+pub type Simulation = simulation.Simulation
 pub type SlotCount = node.SlotCount
 pub type StaleRound = node.StaleRound

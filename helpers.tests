@@ -15,3 +15,7 @@ pub fn mixture(round: Round, sensors: [Int]) -> Packet {
 
   packet
 }
+
+pub fn readings_of(round: Round, sensors: Size) -> List<Reading> {
+  List.filled_by(sensors, sensor => reading_of(round, sensor))
+}

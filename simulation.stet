@@ -1,0 +1,137 @@
+// Runs the growth code and plain copying side by side, on the same plantation.
+//
+// Each has its own nodes and its own base. Every random choice is made once and applied to both, so
+// the two differ only in whether readings are mixed.
+
+import random
+import ./base { Base }
+import ./node { Node, SlotCount }
+import ./packet { Degree, Packet, Reading, Round, SensorId, max_degree }
+import ./plantation { Place, Plantation }
+import ./schedule { Schedule }
+
+pub data Settings {
+  plantation: Plantation,
+  slots: SlotCount = 4,
+  final_degree: Degree = max_degree,
+  base_place: Place = Place { column: 0, row: 0 },
+  // The base hears the sensors that are at most this many columns and this many rows from it.
+  base_range: Size = 4,
+  // How many packets the base hears in a tick. Each is from a different sensor.
+  base_packets_per_tick: u16 = 1,
+  seed: Int = 0,
+}
+
+// One strategy's nodes, by sensor, and its base. A dead sensor's node stays as it was when it died.
+pub type Network { pub readonly nodes: List<Node>, pub readonly base: Base }
+
+pub type Simulation {
+  pub readonly settings: Settings,
+  pub readonly tick: Size = 0,
+  pub readonly round: Round = 0,
+  pub readonly growth: Network,
+  pub readonly copying: Network,
+  alive: List<Bool>,
+  // The living sensors that the base can hear.
+  near_base: List<SensorId>,
+  round_start: Size = 0,
+  schedule: Schedule,
+  rng: random.Rng,
+}
+
+// Starts round 0, with a reading for each sensor.
+pub fn Simulation.new(settings: Settings, readings: [Reading]) -> Simulation {
+  require readings.size == settings.plantation.sensors()
+
+  plantation = settings.plantation
+  everyone = List.filled_by(plantation.sensors(), sensor => u16(sensor))
+  network = Network {
+    nodes: everyone.map(sensor => Node.new(sensor, settings.slots, 0, readings[sensor])),
+    base: Base.new(plantation.sensors()),
+  }
+
+  Simulation {
+    settings,
+    growth: network,
+    copying: network,
+    alive: List.filled(plantation.sensors(), true),
+    near_base: everyone.filter(sensor => {
+      plantation.place_of(sensor).is_within(settings.base_range, settings.base_place)
+    }),
+    schedule: Schedule.new(plantation.sensors(), settings.final_degree),
+    rng: random.new(settings.seed),
+  }
+}
+
+pub fn Simulation.is_alive(self, sensor: SensorId) -> Bool {
+  require sensor < @alive.size
+
+  @alive[sensor]
+}
+
+// From now on this sensor measures, trades and sends nothing, and what it holds is lost.
+pub fn Simulation.destroy(edit self, sensor: SensorId) {
+  require sensor < @alive.size
+
+  @alive[sensor] = false
+}
+
+// Starts the next round, with a reading for each sensor. Those of dead sensors aren't used.
+pub fn Simulation.measure(edit self, readings: [Reading]) {
+  require readings.size == @settings.plantation.sensors()
+  require @round < u32.max_value()
+
+  @round += 1
+  @round_start = @tick
+  for sensor, reading in readings {
+    if not @alive[sensor] { continue }
+    @growth.measure(sensor, @round, reading)
+    @copying.measure(sensor, @round, reading)
+  }
+}
+
+// Runs one tick. Each living sensor calls a random neighbor, and trades a packet with it if it's
+// alive. Then the base overhears the offers of some of the sensors near it.
+pub fn Simulation.step(edit self) {
+  degree = @degree()
+  @trade_with_neighbors(degree)
+  @send_to_base(degree)
+  @tick += 1
+}
+
+// Returns the degree that the growth code's nodes are mixing up to. They go by the clock alone.
+pub fn Simulation.degree(self) -> Degree {
+  @schedule.degree_after((@tick - @round_start) * @settings.base_packets_per_tick)
+}
+
+fn Simulation.trade_with_neighbors(edit self, degree: Degree) {
+  for sensor, is_alive in @alive {
+    if not is_alive { continue }
+    neighbor = @settings.plantation.random_neighbor(u16(sensor), edit @rng) else continue
+    if not @alive[neighbor] { continue }
+    @growth.trade(sensor, neighbor, degree)
+    @copying.trade(sensor, neighbor, 1)
+  }
+}
+
+fn Simulation.send_to_base(edit self, degree: Degree) {
+  @near_base.retain(sensor => @alive[sensor])
+  for sensor in @rng.sample(@near_base, @settings.base_packets_per_tick) {
+    @growth.send_to_base(sensor, degree)
+    @copying.send_to_base(sensor, 1)
+  }
+}
+
+fn Network.measure(edit self, sensor: Size, round: Round, reading: Reading) {
+  @nodes[sensor].measure(round, reading) catch _ { panic("the rounds only go up") }
+}
+
+fn Network.trade(edit self, sensor: Size, neighbor: Size, degree: Degree) {
+  @nodes.edit_two(sensor, neighbor, (a, b) => a.trade(edit b, degree))
+}
+
+fn Network.send_to_base(edit self, sensor: Size, degree: Degree) {
+  _ = @base.receive(@nodes[sensor].offer(degree)) catch _ { panic(never_refused) }
+}
+
+const never_refused = "the base knows every sensor, and keeps every round"

@@ -1,0 +1,100 @@
+import ./helpers { reading_of, readings_of }
+
+fn start(settings: Settings) -> Simulation {
+  Simulation.new(settings, readings_of(0, settings.plantation.sensors()))
+}
+
+fn Simulation.run(edit self, ticks: Int) {
+  for _ in 0..ticks { @step() }
+}
+
+const small = Plantation { columns: 4, rows: 3, radio_range: 1 }
+const medium = Plantation { columns: 12, rows: 12, radio_range: 3 }
+
+type Few = Int where 1 <= it <= 5
+type Event = wait(Few) | measure | destroy(u8)
+
+fn Simulation.apply(edit self, event: Event) {
+  match event {
+    :wait(ticks) => @run(4 * ticks)
+    :measure => @measure(readings_of(@round + 1, @alive.size))
+    :destroy(pick) => @destroy(u16(Int(pick) % @alive.size))
+  }
+}
+
+test "the rules hold through any rounds and deaths" (events: List<Event>, slots: Few, seed: Int) {
+  var simulation = start(Settings { plantation: small, slots, base_range: 1, seed })
+  for event in events {
+    simulation.apply(event)
+    latest = simulation.round
+    for network in [simulation.growth, simulation.copying] {
+      for sensor, held in network.nodes {
+        if not simulation.is_alive(u16(sensor)) { continue }
+        expect held.own_packet() == Packet.single(latest, u16(sensor), reading_of(latest, sensor))
+        expect held.slots.size == slots
+      }
+
+      for round in 0..=Int(latest) {
+        for sensor in network.base.decoded(u32(round)) {
+          expect network.base.reading(u32(round), sensor) == reading_of(u32(round), sensor)
+        }
+      }
+    }
+  }
+}
+
+test "both strategies see the same trades, and copying never mixes" (
+  events: List<Event>,
+  seed: Int,
+) {
+  var simulation = start(Settings { plantation: small, final_degree: 3, seed })
+  for event in events { simulation.apply(event) }
+  for sensor, copier in simulation.copying.nodes {
+    for slot, plain in copier.slots {
+      mixed = simulation.growth.nodes[sensor].slots[slot]
+      expect plain.ingredients() == mixed.ingredients()[..1] and plain.round == mixed.round
+      expect mixed.degree <= 3
+    }
+  }
+}
+
+test "without mixing, both bases learn the same things" (events: List<Event>, seed: Int) {
+  var simulation = start(Settings { plantation: small, final_degree: 1, seed })
+  for event in events { simulation.apply(event) }
+  expect simulation.growth.base == simulation.copying.base
+}
+
+test "a dead sensor measures, trades and sends nothing" {
+  // The base can only hear sensor 0.
+  var simulation = start(Settings { plantation: small, base_range: 0 })
+  simulation.destroy(0)
+  simulation.measure(readings_of(1, 12))
+  simulation.run(50)
+  for network in [simulation.growth, simulation.copying] {
+    expect network.nodes[0] == Node.new(0, 4, 0, reading_of(0, 0))
+    expect not network.nodes[1..].any(other => other.slots.any(held => held.has(0)))
+    expect network.base.decoded(0).is_empty() and network.base.decoded(1).is_empty()
+  }
+}
+
+test "a lone sensor reaches the base" {
+  var simulation =
+    start(Settings { plantation: Plantation { columns: 1, rows: 1, radio_range: 1 } })
+  simulation.step()
+  expect simulation.growth.base.reading(0, 0) == reading_of(0, 0)
+}
+
+test "each round starts again from single readings" {
+  var simulation = start(Settings { plantation: small, base_packets_per_tick: 4 })
+  simulation.run(6)
+  expect simulation.degree() == 8
+  simulation.measure(readings_of(1, 12))
+  expect simulation.degree() == 1
+}
+
+test "the growth code has every reading while copying is still missing some" {
+  var simulation = start(Settings { plantation: medium, seed: each(0..5) })
+  simulation.run(3 * 144)
+  expect simulation.growth.base.decoded(0).size == 144
+  expect simulation.copying.base.decoded(0).size < 144
+}
