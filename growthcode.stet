@@ -23,6 +23,7 @@ pub type Place = plantation.Place
 pub type Plantation = plantation.Plantation
 pub type Reading = packet.Reading
 pub type Refusal = base.Refusal
+pub type Report = simulation.Report
 pub type Round = packet.Round
 pub type Schedule = schedule.Schedule
 pub type SensorCount = packet.SensorCount
@@ -31,3 +32,4 @@ pub type Settings = simulation.Settings
 pub type Simulation = simulation.Simulation
 pub type SlotCount = node.SlotCount
 pub type StaleRound = node.StaleRound
+pub type Tally = simulation.Tally

@@ -25,6 +25,19 @@ pub data Settings {
 // One strategy's nodes, by sensor, and its base. A dead sensor's node stays as it was when it died.
 pub type Network { pub readonly nodes: List<Node>, pub readonly base: Base }
 
+// How many of a round's readings one strategy has saved.
+pub data Tally {
+  // The base has these now, and would keep them if every sensor were destroyed.
+  decoded: Size,
+  // The decoded readings whose sensors are dead.
+  rescued: Size,
+  // The base would have these if it also got all that the living nodes hold.
+  recoverable: Size,
+}
+
+// How one round stands at one moment.
+pub data Report { tick: Size, alive: Size, growth: Tally, copying: Tally }
+
 pub type Simulation {
   pub readonly settings: Settings,
   pub readonly tick: Size = 0,
@@ -104,6 +117,16 @@ pub fn Simulation.degree(self) -> Degree {
   @schedule.degree_after((@tick - @round_start) * @settings.base_packets_per_tick)
 }
 
+// Reads every living node, and changes nothing.
+pub fn Simulation.report(self, round: Round) -> Report {
+  Report {
+    tick: @tick,
+    alive: @alive.count(is_alive => is_alive),
+    growth: @growth.tally(round, @alive),
+    copying: @copying.tally(round, @alive),
+  }
+}
+
 fn Simulation.trade_with_neighbors(edit self, degree: Degree) {
   for sensor, is_alive in @alive {
     if not is_alive { continue }
@@ -132,6 +155,23 @@ fn Network.trade(edit self, sensor: Size, neighbor: Size, degree: Degree) {
 
 fn Network.send_to_base(edit self, sensor: Size, degree: Degree) {
   _ = @base.receive(@nodes[sensor].offer(degree)) catch _ { panic(never_refused) }
+}
+
+fn Network.tally(self, round: Round, alive: [Bool]) -> Tally {
+  var surviving = List<Packet>()
+  for sensor, holder in @nodes {
+    if not alive[sensor] { continue }
+    surviving.push(holder.own_packet())
+    surviving.extend(holder.slots)
+  }
+
+  recoverable = @base.decodable_with(round, surviving) catch _ { panic(never_refused) }
+  decoded = @base.decoded(round)
+  Tally {
+    decoded: decoded.size,
+    rescued: decoded.count(sensor => not alive[sensor]),
+    recoverable: recoverable.size,
+  }
 }
 
 const never_refused = "the base knows every sensor, and keeps every round"

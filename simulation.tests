@@ -98,3 +98,38 @@ test "the growth code has every reading while copying is still missing some" {
   expect simulation.growth.base.decoded(0).size == 144
   expect simulation.copying.base.decoded(0).size < 144
 }
+
+test "a report on two sensors, one of which dies after a trade" {
+  pair = Plantation { columns: 2, rows: 1, radio_range: 1 }
+  var simulation = start(Settings { plantation: pair, base_range: 0 })
+  expect simulation.report(0).growth == Tally { decoded: 0, rescued: 0, recoverable: 2 }
+
+  // Sensor 0 sends its own reading, and holds two copies of its neighbor's.
+  simulation.step()
+  simulation.destroy(1)
+  both = Tally { decoded: 1, rescued: 0, recoverable: 2 }
+  expect simulation.report(0) == Report { tick: 1, alive: 1, growth: both, copying: both }
+
+  simulation.destroy(0)
+  expect simulation.report(0).growth == Tally { decoded: 1, rescued: 1, recoverable: 1 }
+  expect simulation.report(1).growth == Tally { decoded: 0, rescued: 0, recoverable: 0 }
+}
+
+test "a dead sensor's last reading can arrive during the next round" {
+  var simulation = start(Settings { plantation: medium })
+  simulation.run(10)
+  for sensor in 100..144 { simulation.destroy(u16(sensor)) }
+  simulation.measure(readings_of(1, 144))
+  before = simulation.report(0)
+  simulation.run(300)
+  expect simulation.report(0).growth.rescued > before.growth.rescued
+  expect simulation.report(1).growth.rescued == 0 and simulation.report(1).growth.recoverable == 100
+}
+
+test "mixing leaves more to recover when nearly every sensor is destroyed" {
+  var simulation = start(Settings { plantation: medium, seed: each(0..5) })
+  simulation.run(170)
+  for sensor in 12..144 { simulation.destroy(u16(sensor)) }
+  report = simulation.report(0)
+  expect report.growth.recoverable > report.copying.recoverable
+}
