@@ -5,6 +5,7 @@
 pub module
 
 import ./base
+import ./fire
 import ./node
 import ./packet
 import ./plantation
@@ -16,6 +17,7 @@ pub const max_sensors = packet.max_sensors
 
 pub type Base = base.Base
 pub type Degree = packet.Degree
+pub type Fire = fire.Fire
 pub type Network = simulation.Network
 pub type Node = node.Node
 pub type Packet = packet.Packet

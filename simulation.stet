@@ -5,6 +5,7 @@
 
 import random
 import ./base { Base }
+import ./fire { Fire }
 import ./node { Node, SlotCount }
 import ./packet { Degree, Packet, Reading, Round, SensorId, max_degree }
 import ./plantation { Place, Plantation }
@@ -12,6 +13,7 @@ import ./schedule { Schedule }
 
 pub data Settings {
   plantation: Plantation,
+  fires: List<Fire> = [],
   slots: SlotCount = 4,
   final_degree: Degree = max_degree,
   base_place: Place = Place { column: 0, row: 0 },
@@ -47,10 +49,14 @@ pub type Simulation {
   alive: List<Bool>,
   // The living sensors that the base can hear.
   near_base: List<SensorId>,
+  // The sensors that the fires have yet to reach, with the soonest last.
+  burns: List<Burn>,
   round_start: Size = 0,
   schedule: Schedule,
   rng: random.Rng,
 }
+
+data Burn { tick: Int, sensor: SensorId }
 
 // Starts round 0, with a reading for each sensor.
 pub fn Simulation.new(settings: Settings, readings: [Reading]) -> Simulation {
@@ -63,7 +69,7 @@ pub fn Simulation.new(settings: Settings, readings: [Reading]) -> Simulation {
     base: Base.new(plantation.sensors()),
   }
 
-  Simulation {
+  var simulation = Simulation {
     settings,
     growth: network,
     copying: network,
@@ -71,9 +77,25 @@ pub fn Simulation.new(settings: Settings, readings: [Reading]) -> Simulation {
     near_base: everyone.filter(sensor => {
       plantation.place_of(sensor).is_within(settings.base_range, settings.base_place)
     }),
+    burns: plan_burns(settings, everyone),
     schedule: Schedule.new(plantation.sensors(), settings.final_degree),
     rng: random.new(settings.seed),
   }
+
+  simulation.spread_fires()
+  simulation
+}
+
+fn plan_burns(settings: Settings, sensors: [SensorId]) -> List<Burn> {
+  var burns = List<Burn>()
+  for sensor in sensors {
+    place = settings.plantation.place_of(sensor)
+    arrivals = settings.fires.filter_map(blaze => blaze.arrival_at(place))
+    if arrivals.min() is some(tick) { burns.push(Burn { tick, sensor }) }
+  }
+
+  burns.sort_by_int(burn => -burn.tick)
+  burns
 }
 
 pub fn Simulation.is_alive(self, sensor: SensorId) -> Bool {
@@ -104,12 +126,13 @@ pub fn Simulation.measure(edit self, readings: [Reading]) {
 }
 
 // Runs one tick. Each living sensor calls a random neighbor, and trades a packet with it if it's
-// alive. Then the base overhears the offers of some of the sensors near it.
+// alive. Then the base overhears the offers of some of the sensors near it, and the fires spread.
 pub fn Simulation.step(edit self) {
   degree = @degree()
   @trade_with_neighbors(degree)
   @send_to_base(degree)
   @tick += 1
+  @spread_fires()
 }
 
 // Returns the degree that the growth code's nodes are mixing up to. They go by the clock alone.
@@ -142,6 +165,13 @@ fn Simulation.send_to_base(edit self, degree: Degree) {
   for sensor in @rng.sample(@near_base, @settings.base_packets_per_tick) {
     @growth.send_to_base(sensor, degree)
     @copying.send_to_base(sensor, 1)
+  }
+}
+
+fn Simulation.spread_fires(edit self) {
+  while @burns.last() is some(burn) and burn.tick <= @tick {
+    @alive[burn.sensor] = false
+    _ = @burns.pop()
   }
 }
 

@@ -133,3 +133,17 @@ test "mixing leaves more to recover when nearly every sensor is destroyed" {
   report = simulation.report(0)
   expect report.growth.recoverable > report.copying.recoverable
 }
+
+test "a sensor dies when the first fire reaches it" {
+  fires: List<Fire> = [
+    Fire { origin: Place { column: 0, row: 0 }, start_tick: 0, ticks_per_gap: 2, radius: 3 },
+    Fire { origin: Place { column: 4, row: 0 }, start_tick: 1, ticks_per_gap: 0, radius: 1 },
+  ]
+
+  line = Plantation { columns: 7, rows: 1, radio_range: 1 }
+  var simulation = start(Settings { plantation: line, fires })
+  for picture in ["x......", "x..xxx.", "xx.xxx.", "xx.xxx.", "xxxxxx.", "xxxxxx."] {
+    expect simulation.alive == picture.bytes.map(mark => mark == '.')
+    simulation.step()
+  }
+}

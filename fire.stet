@@ -1,0 +1,23 @@
+// When a fire reaches each place.
+
+import ./plantation { Place }
+
+// A fire that spreads in a circle. Its distances are in units of the gap between two sensors.
+pub data Fire {
+  origin: Place,
+  start_tick: Size,
+  // How long its front takes to cross one gap. With 0, it burns everything at once.
+  ticks_per_gap: u32,
+  // It burns no farther than this from its origin.
+  radius: u32,
+}
+
+// Returns the first tick at which the place has burned, or none if the fire stops short of it.
+pub fn Fire.arrival_at(self, place: Place) -> Int? {
+  across = Int(place.column) - @origin.column
+  down = Int(place.row) - @origin.row
+  distance = F64(across * across + down * down).sqrt()
+  if distance > F64(@radius) { return none }
+  delay = (distance * F64(@ticks_per_gap)).ceil().to_int() else panic("the delay is under 2^49")
+  @start_tick + delay
+}
