@@ -6,6 +6,7 @@ pub module
 
 import ./base
 import ./fire
+import ./frame
 import ./node
 import ./packet
 import ./plantation
@@ -13,11 +14,14 @@ import ./schedule
 import ./simulation
 
 pub const max_degree = packet.max_degree
+pub const max_frame_size = frame.max_frame_size
 pub const max_sensors = packet.max_sensors
 
+pub type BadFrame = frame.BadFrame
 pub type Base = base.Base
 pub type Degree = packet.Degree
 pub type Fire = fire.Fire
+pub type Frame = frame.Frame
 pub type Network = simulation.Network
 pub type Node = node.Node
 pub type Packet = packet.Packet
