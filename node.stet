@@ -48,6 +48,8 @@ pub fn Node.offer(self, degree: Degree) -> Packet {
   packet
 }
 
+internal fn Node.prefetch_offer(self) { @slots.prefetch(@next_slot) }
+
 // Stores a neighbor's packet in place of the one that was on offer.
 pub fn Node.accept(edit self, packet: Packet) {
   claim @slots == (old @slots).with_item_at(old @next_slot, packet)

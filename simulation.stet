@@ -129,8 +129,11 @@ pub fn Simulation.measure(edit self, readings: [Reading]) {
 // alive. Then the base overhears the offers of some of the sensors near it, and the fires spread.
 pub fn Simulation.step(edit self) {
   degree = @degree()
-  @trade_with_neighbors(degree)
-  @send_to_base(degree)
+  trades = @draw_trades()
+  @near_base.retain(sensor => @alive[sensor])
+  overheard = @rng.sample(@near_base, @settings.base_packets_per_tick)
+  @growth.step(trades, overheard, degree)
+  @copying.step(trades, overheard, 1)
   @tick += 1
   @spread_fires()
 }
@@ -150,22 +153,15 @@ pub fn Simulation.report(self, round: Round) -> Report {
   }
 }
 
-fn Simulation.trade_with_neighbors(edit self, degree: Degree) {
+fn Simulation.draw_trades(edit self) -> List<(SensorId, SensorId)> {
+  var trades = List<(SensorId, SensorId)>()
   for sensor, is_alive in @alive {
     if not is_alive { continue }
     neighbor = @settings.plantation.random_neighbor(u16(sensor), edit @rng) else continue
-    if not @alive[neighbor] { continue }
-    @growth.trade(sensor, neighbor, degree)
-    @copying.trade(sensor, neighbor, 1)
+    if @alive[neighbor] { trades.push((u16(sensor), neighbor)) }
   }
-}
 
-fn Simulation.send_to_base(edit self, degree: Degree) {
-  @near_base.retain(sensor => @alive[sensor])
-  for sensor in @rng.sample(@near_base, @settings.base_packets_per_tick) {
-    @growth.send_to_base(sensor, degree)
-    @copying.send_to_base(sensor, 1)
-  }
+  trades
 }
 
 fn Simulation.spread_fires(edit self) {
@@ -179,12 +175,17 @@ fn Network.measure(edit self, sensor: Size, round: Round, reading: Reading) {
   @nodes[sensor].measure(round, reading) catch _ { panic("the rounds only go up") }
 }
 
-fn Network.trade(edit self, sensor: Size, neighbor: Size, degree: Degree) {
-  @nodes.edit_two(sensor, neighbor, (a, b) => a.trade(edit b, degree))
-}
+fn Network.step(edit self, trades: [(SensorId, SensorId)], overheard: [SensorId], degree: Degree) {
+  for at, (sensor, neighbor) in trades {
+    // A large network mostly waits for memory, so a neighbor is fetched early, and then its slot.
+    if trades.get(at + 16) is some((_, later)) { @nodes.prefetch(later) }
+    if trades.get(at + 8) is some((_, soon)) { @nodes[soon].prefetch_offer() }
+    @nodes.edit_two(sensor, neighbor, (a, b) => a.trade(edit b, degree))
+  }
 
-fn Network.send_to_base(edit self, sensor: Size, degree: Degree) {
-  _ = @base.receive(@nodes[sensor].offer(degree)) catch _ { panic(never_refused) }
+  for sensor in overheard {
+    _ = @base.receive(@nodes[sensor].offer(degree)) catch _ { panic(never_refused) }
+  }
 }
 
 fn Network.tally(self, round: Round, alive: [Bool]) -> Tally {
