@@ -1,5 +1,6 @@
 import random
 import ./helpers { mixture, reading_of }
+import ./packet { max_degree }
 
 test "one reading unlocks a chain of mixtures" {
   var decoder = Decoder.new(0, 5)
@@ -18,10 +19,11 @@ test "a reading of zero counts as known" {
   expect decoder.readings[0] == 0
 }
 
-test "a mixture that's heard again and again is kept once" {
-  var decoder = Decoder.new(0, 3)
-  for _ in 0..100 { decoder.add(mixture(0, [0, 1])) }
-  expect decoder.mixtures.size == 1
+test "a complete round keeps no mixtures" {
+  var decoder = Decoder.new(0, 2)
+  decoder.add(mixture(0, [0, 1]))
+  decoder.add(mixture(0, [1]))
+  expect decoder.waiting == Waiting.new(2)
 }
 
 test "the longest chain and the busiest sensor are both decoded" {
