@@ -68,3 +68,9 @@ pub fn Packet.mix_in(edit self, round: Round, sensor: SensorId, reading: Reading
   @payload ^= reading
   true
 }
+
+// Claims are written in terms of these definitions.
+
+pub spec fn Packet.lists(self, sensor: Int) -> Bool {
+  any id in @ingredients() { id == sensor }
+}

@@ -12,10 +12,26 @@ pub type Waiting {
   // The start of each sensor's list, which runs from the newest mixture to the oldest.
   newest: List<Link>,
 }
+  // Each sensor's list has all of its mixtures, and no others.
+  claim every sensor, link in @newest {
+    is_newest(@mixtures.entry_list(), sensor, @mixtures.size, link)
+  }
+  claim every position, entry in @mixtures.entry_list() {
+    every i, sensor in entry.key.ingredients() {
+      is_newest(@mixtures.entry_list(), sensor, position, entry.value[i])
+    }
+  }
 
-pub fn Waiting.new(sensors: SensorCount) -> Waiting { Waiting { newest: List.filled(sensors, 0) } }
+pub fn Waiting.new(sensors: SensorCount) -> Waiting {
+  claim result.sensors() == sensors and result.entries().is_empty()
+
+  Waiting { newest: List.filled(sensors, 0) }
+}
 
 pub fn Waiting.add(edit self, mixture: Packet) {
+  claim @sensors() == (old self).sensors()
+  claim every other: Packet { @has(other) == ((old self).has(other) or other == mixture) }
+
   count = @mixtures.size
   if @mixtures.position_or_insert(mixture, [0; max_degree]) < count { return }
   edit links = @mixtures.value_at(count)
@@ -24,11 +40,33 @@ pub fn Waiting.add(edit self, mixture: Packet) {
   }
 }
 
-pub fn Waiting.first_link(self, sensor: SensorId) -> Link { @newest[sensor] }
+pub fn Waiting.first_link(self, sensor: SensorId) -> Link {
+  claim is_newest(@entries(), sensor, @entries().size, result)
+
+  @newest[sensor]
+}
 
 // Returns the mixture at a link of this sensor's list, and the next link.
 pub fn Waiting.follow(self, sensor: SensorId, link: Link) -> (Packet, Link) {
+  claim 1 <= link <= @entries().size and result.0 == @entries()[link - 1].key
+  claim is_newest(@entries(), sensor, link - 1, result.1)
+
   mixture = @mixtures.key_at(link - 1)
   i = mixture.ingredients().find(sensor) else panic("a sensor's list has only its own mixtures")
   (mixture, @mixtures.value_at(link - 1)[i])
+}
+
+pub type Entry = MapEntry<Packet, [Link; max_degree]>
+
+pub spec fn Waiting.entries(self) -> [Entry] { @mixtures.entry_list() }
+
+pub spec fn Waiting.has(self, mixture: Packet) -> Bool { @mixtures.has(mixture) }
+
+pub spec fn Waiting.sensors(self) -> Int { @newest.size }
+
+// Whether the link leads to the sensor's last mixture among the first `count` entries.
+pub spec fn is_newest(entries: [Entry], sensor: Int, count: Int, link: Int) -> Bool {
+  0 <= link <= count <= entries.size
+    and (link == 0 or entries[link - 1].key.lists(sensor))
+    and every position in link..count { not entries[position].key.lists(sensor) }
 }
