@@ -9,6 +9,9 @@ pub type Base {
   pub readonly first_kept_round: Round = 0,
   rounds: Map<Round, Decoder> = Map(),
 }
+  claim every round, decoder in @rounds {
+    decoder.round == round and decoder.known.readings.size == @sensors
+  }
 
 // Why the base didn't take a packet.
 pub type Refusal = unknown_sensor(SensorId) | forgotten_round(Round)
@@ -23,16 +26,41 @@ Refusal is Shown {
 }
 
 // Returns a base for the sensors whose ids are 0 to `sensors` - 1.
-pub fn Base.new(sensors: SensorCount) -> Base { Base { sensors } }
+pub fn Base.new(sensors: SensorCount) -> Base {
+  claim result.sensors == sensors and result.first_kept_round == 0
+  claim every round: Round { result.heard(round).is_empty() }
+
+  Base { sensors }
+}
 
 // Takes in a packet, and returns how many new readings it led to. Their sensors are the last in
 // `decoded(packet.round)`.
 pub fn Base.receive(edit self, packet: Packet) -> Size fails Refusal {
+  claim succeeds == (packet.round >= @first_kept_round and packet.has_ids_below(@sensors))
+  claim if fails { identical(self, old self) }
+  claim if succeeds {
+    @heard(packet.round) == (old self).heard(packet.round) + [packet]
+  }
+
+  // A packet has no effect on any other round.
+  claim every round: Round {
+    round == packet.round or @heard(round) == (old self).heard(round)
+  }
+
+  // A reading never changes once it's known, and is only learned from a packet of its own round.
+  claim every round: Round {
+    every sensor: SensorId {
+      if round != packet.round or (old self).reading(round, sensor) is not none {
+        @reading(round, sensor) == (old self).reading(round, sensor)
+      }
+    }
+  }
+
   @check(packet)
   edit decoder = @rounds.get_or_insert_by(packet.round, () => Decoder.new(packet.round, @sensors))
-  known_before = decoder.decoded.size
+  known_before = decoder.known.decoded.size
   decoder.add(packet)
-  decoder.decoded.size - known_before
+  decoder.known.decoded.size - known_before
 }
 
 fn Base.check(self, packet: Packet) fails Refusal {
@@ -45,13 +73,13 @@ fn Base.check(self, packet: Packet) fails Refusal {
 // Returns what a sensor measured in a round, if that has been decoded.
 pub fn Base.reading(self, round: Round, sensor: SensorId) -> Reading? {
   decoder = try @rounds.get(round)
-  try decoder.readings.get(sensor)
+  try decoder.known.readings.get(sensor)
 }
 
 // Returns the sensors whose readings from a round are known, in the order that they were decoded.
 pub fn Base.decoded(self, round: Round) -> [SensorId] {
   decoder = @rounds.get(round) else return []
-  decoder.decoded
+  decoder.known.decoded
 }
 
 // Returns what `decoded(round)` would be if the base also received these packets.
@@ -67,6 +95,27 @@ pub fn Base.decodable_with(self, round: Round, packets: [Packet]) -> List<Sensor
 
 // Frees the readings and mixtures of all earlier rounds, and refuses their packets from now on.
 pub fn Base.forget_before(edit self, round: Round) {
+  claim every other: Round {
+    if other < round { @heard(other).is_empty() } else { @heard(other) == (old self).heard(other) }
+  }
+
   @first_kept_round = max(@first_kept_round, round)
   @rounds.retain((kept, _) => kept >= round)
+}
+
+// The packets of a round that the base has taken in, and not forgotten.
+pub spec fn Base.heard(self, round: Round) -> [Packet] {
+  decoder = @rounds.get(round) else return []
+  decoder.heard
+}
+
+// The base leaves no mixture with just one unknown unsolved: if it knows all the other ingredients
+// of a packet that it has heard, it knows this one too.
+pub proof fn no_lone_unknown(base: Base, round: Round, packet: Packet, sensor: SensorId) {
+  require base.heard(round).has(packet) and packet.ingredients().has(sensor)
+  require every other in packet.ingredients() {
+    other == sensor or base.reading(round, other) is not none
+  }
+
+  claim base.reading(round, sensor) is not none
 }

@@ -4,69 +4,82 @@
 // reading is learned, only its sensor's list is walked, so a mixture is looked at no more than once
 // for each of its ingredients, however many others are waiting.
 
-import ./packet { Packet, Reading, Round, SensorCount, SensorId }
+import ./known { Known }
+import ./packet { Packet, Round, SensorCount }
 import ./waiting { Waiting }
 
 pub type Decoder {
   pub readonly round: Round,
-  pub readonly readings: List<Reading?>,
-  // The sensors whose readings are known, in the order that they were learned.
-  pub readonly decoded: List<SensorId> = [],
+  pub readonly known: Known,
   waiting: Waiting,
+  // Every packet that it has been given.
+  pub readonly heard: ProofOnly<List<Packet>> = proof_only([]),
 }
+  claim @waiting.sensors() == @known.readings.size
+  claim every packet in @heard {
+    packet.round == @round and packet.has_ids_below(@known.readings.size)
+  }
+  // No packet is dropped before it's solved, and none that's waiting could be solved.
+  claim every packet in @heard { @known.has_all(packet) or @waiting.has(packet) }
+  claim every entry in @waiting.entries() { not @known.lacks_just_one(entry.key) }
 
 pub fn Decoder.new(round: Round, sensors: SensorCount) -> Decoder {
-  Decoder { round, readings: List.filled(sensors, none), waiting: Waiting.new(sensors) }
+  claim result.round == round and result.heard.is_empty() and result.known.readings.size == sensors
+
+  Decoder { round, known: Known.new(sensors), waiting: Waiting.new(sensors) }
 }
 
 // Takes in a packet, and decodes all that follows from it.
 pub fn Decoder.add(edit self, packet: Packet) {
-  require packet.round == @round
-  require packet.ingredients().all(sensor => sensor < @readings.size)
+  proved require packet.round == @round and packet.has_ids_below(@known.readings.size)
+  claim @heard == old @heard + [packet]
+  claim @round == old @round and @known.extends(old @known)
 
-  var passed_on = @decoded.size
-  if @peel(packet) is :stuck { @waiting.add(packet) }
-  while passed_on < @decoded.size {
-    if @decoded.size == @readings.size {
-      @waiting = Waiting.new(@readings.size)  // The round is complete, so its mixtures can go.
+  var revisited = @known.decoded.size
+  if @known.peel(packet) is :stuck { @waiting.add(packet) }
+  @heard = proof_only(@heard + [packet])
+  spec peeled = @known
+  while revisited < @known.decoded.size {
+    invariant @known.extends(peeled)
+    invariant every entry in @waiting.entries() {
+      if @known.lacks_just_one(entry.key) { @known.has_news_for(entry.key, revisited) }
+    }
+
+    if @known.is_complete() {
+      @waiting = Waiting.new(@known.readings.size)  // This frees the round's mixtures.
       return
     }
 
-    @revisit_mixtures_of(@decoded[passed_on])
-    passed_on += 1
+    revisit(@waiting, edit @known, revisited)
+    revisited += 1
   }
 }
 
-type Peeled = solved | stuck
-
-// Takes the known readings out of a packet, and learns what's left if that's just one reading.
-fn Decoder.peel(edit self, packet: Packet) -> Peeled {
-  var rest = packet.payload
-  var unknown: SensorId? = none
-  for sensor in packet.ingredients() {
-    if @readings[sensor] is some(reading) {
-      rest ^= reading
-    } else if unknown is none {
-      unknown = sensor
-    } else {
-      return :stuck
-    }
+// Tries again each mixture that was waiting for the reading of `known.decoded[at]`.
+fn revisit(mixtures: Waiting, edit known: Known, at: Size) {
+  proved require every entry in mixtures.entries() {
+    if known.lacks_just_one(entry.key) { known.has_news_for(entry.key, at) }
   }
 
-  if unknown is some(sensor) {
-    @readings[sensor] = rest
-    @decoded.push(sensor)
+  claim known.extends(old known)
+  claim every entry in mixtures.entries() {
+    if known.lacks_just_one(entry.key) { known.has_news_for(entry.key, at + 1) }
   }
 
-  :solved
-}
-
-// Tries again each mixture that was waiting for this sensor's reading.
-fn Decoder.revisit_mixtures_of(edit self, sensor: SensorId) {
-  var link = @waiting.first_link(sensor)
+  sensor = known.decoded[at]
+  var link = mixtures.first_link(sensor)
   while link != 0 {
-    (mixture, next) = @waiting.follow(sensor, link)
-    _ = @peel(mixture)
+    invariant known.extends(old known)
+    invariant every position, entry in mixtures.entries() {
+      if known.lacks_just_one(entry.key) {
+        known.has_news_for(entry.key, at + 1) or (position < link and entry.key.lists(sensor))
+      }
+    }
+
+    decreases link
+
+    (mixture, next) = mixtures.follow(sensor, link)
+    _ = known.peel(mixture)
     link = next
   }
 }

@@ -6,17 +6,19 @@ test "one reading unlocks a chain of mixtures" {
   var decoder = Decoder.new(0, 5)
   for sensors in [[2, 3, 0], [0, 1, 2], [4, 3, 1]] { decoder.add(mixture(0, sensors)) }
   decoder.add(mixture(0, [1, 0]))
-  expect decoder.decoded.is_empty()
+  expect decoder.known.decoded.is_empty()
 
   decoder.add(mixture(0, [0]))
-  expect decoder.decoded == [0, 1, 2, 3, 4]
-  for sensor in 0..5 { expect decoder.readings[sensor] == reading_of(0, sensor) }
+  expect decoder.known.decoded == [0, 1, 2, 3, 4]
+  for sensor in 0..5 {
+    expect decoder.known.readings[sensor] == reading_of(0, sensor)
+  }
 }
 
 test "a reading of zero counts as known" {
   var decoder = Decoder.new(0, 1)
   decoder.add(Packet.single(0, 0, 0))
-  expect decoder.readings[0] == 0
+  expect decoder.known.readings[0] == 0
 }
 
 test "a complete round keeps no mixtures" {
@@ -34,7 +36,7 @@ test "the longest chain and the busiest sensor are both decoded" {
   }
 
   decoder.add(mixture(0, [0]))
-  for sensor, reading in decoder.readings { expect reading == reading_of(0, sensor) }
+  for sensor, reading in decoder.known.readings { expect reading == reading_of(0, sensor) }
 }
 
 // The plain version: go over every packet until none has just one unknown.
@@ -59,8 +61,8 @@ test "it decodes just what the plain version does, after every packet" (seed: u3
     heard.push(sensors)
 
     known = known_from(heard)
-    expect decoder.decoded.map(sensor => Int(sensor)).sorted() == known
-    for sensor, reading in decoder.readings {
+    expect decoder.known.decoded.map(sensor => Int(sensor)).sorted() == known
+    for sensor, reading in decoder.known.readings {
       expect reading == if known.has(sensor) { some(reading_of(0, sensor)) } else { none }
     }
   }

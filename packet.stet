@@ -74,3 +74,7 @@ pub fn Packet.mix_in(edit self, round: Round, sensor: SensorId, reading: Reading
 pub spec fn Packet.lists(self, sensor: Int) -> Bool {
   any id in @ingredients() { id == sensor }
 }
+
+pub spec fn Packet.has_ids_below(self, sensors: Int) -> Bool {
+  every sensor in @ingredients() { sensor < sensors }
+}

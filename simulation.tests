@@ -61,7 +61,10 @@ test "both strategies see the same trades, and copying never mixes" (
 test "without mixing, both bases learn the same things" (events: List<Event>, seed: Int) {
   var simulation = start(Settings { plantation: small, final_degree: 1, seed })
   for event in events { simulation.apply(event) }
-  expect simulation.growth.base == simulation.copying.base
+  expect simulation.growth.nodes == simulation.copying.nodes
+  for round in 0..=Int(simulation.round) {
+    expect simulation.growth.base.decoded(u32(round)) == simulation.copying.base.decoded(u32(round))
+  }
 }
 
 test "a dead sensor measures, trades and sends nothing" {

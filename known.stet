@@ -1,0 +1,88 @@
+// The readings of one round that have been decoded so far.
+
+import ./packet { Packet, Reading, SensorCount, SensorId }
+
+pub type Known {
+  pub readonly readings: List<Reading?>,
+  // The sensors whose readings are known, in the order that they were learned.
+  pub readonly decoded: List<SensorId> = [],
+}
+  claim @decoded.size == @readings.count(reading => reading is not none)
+
+pub fn Known.new(sensors: SensorCount) -> Known {
+  claim result.readings.size == sensors and result.readings.all(reading => reading is none)
+
+  Known { readings: List.filled(sensors, none) }
+}
+
+pub fn Known.is_complete(self) -> Bool {
+  claim result == @readings.all(reading => reading is not none)
+
+  @decoded.size == @readings.size
+}
+
+pub type Peeled = solved | stuck
+
+// Takes the known readings out of a packet, and learns what's left if that's just one reading.
+pub fn Known.peel(edit self, packet: Packet) -> Peeled {
+  claim if result is :solved { @has_all(packet) } else { identical(self, old self) }
+  claim not @lacks_just_one(packet)
+  claim @extends(old self)
+  claim every other: Packet {
+    if @lacks_just_one(other) and not (old self).lacks_just_one(other) {
+      @decoded.size > old @decoded.size and other.lists(@decoded[old @decoded.size])
+    }
+  }
+
+  var rest = packet.payload
+  var unknown: SensorId? = none
+  for at, sensor in packet.ingredients() {
+    invariant every id in packet.ingredients()[..at] { @has(id) or unknown == id }
+    invariant if unknown is some(id) { not @has(id) and packet.ingredients()[..at].has(id) }
+
+    if @readings[sensor] is some(reading) {
+      rest ^= reading
+    } else if unknown is none {
+      unknown = sensor
+    } else {
+      return :stuck
+    }
+  }
+
+  if unknown is some(sensor) {
+    @readings[sensor] = rest
+    @decoded.push(sensor)
+  }
+
+  :solved
+}
+
+// Claims are written in terms of these definitions.
+
+pub spec fn Known.has(self, sensor: SensorId) -> Bool {
+  sensor < @readings.size and @readings[sensor] is not none
+}
+
+pub spec fn Known.has_all(self, packet: Packet) -> Bool {
+  every sensor in packet.ingredients() { @has(sensor) }
+}
+
+pub spec fn Known.lacks_just_one(self, packet: Packet) -> Bool {
+  any unknown in packet.ingredients() {
+    not @has(unknown) and every sensor in packet.ingredients() { sensor == unknown or @has(sensor) }
+  }
+}
+
+// Whether an ingredient of the packet is in `decoded[start..]`.
+pub spec fn Known.has_news_for(self, packet: Packet, start: Int) -> Bool {
+  any at in 0..@decoded.size { at >= start and packet.lists(@decoded[at]) }
+}
+
+// Whether all that was known earlier is still known, and unchanged.
+pub spec fn Known.extends(self, earlier: Known) -> Bool {
+  @readings.size == earlier.readings.size
+    and earlier.decoded.is_prefix_of(@decoded)
+    and every sensor, reading in earlier.readings {
+      reading is none or @readings[sensor] == reading
+    }
+}
