@@ -119,3 +119,11 @@ pub proof fn no_lone_unknown(base: Base, round: Round, packet: Packet, sensor: S
 
   claim base.reading(round, sensor) is not none
 }
+
+// If a round's packets were made from the measured readings, those are the readings that it
+// decodes.
+pub proof fn readings_are_exact(base: Base, round: Round, measured: [Reading], sensor: SensorId) {
+  require every packet in base.heard(round) { packet.agrees_with(measured) }
+
+  claim if base.reading(round, sensor) is some(reading) { measured.get(sensor) == reading }
+}

@@ -5,7 +5,7 @@
 // for each of its ingredients, however many others are waiting.
 
 import ./known { Known }
-import ./packet { Packet, Round, SensorCount }
+import ./packet { Packet, Reading, Round, SensorCount }
 import ./waiting { Waiting }
 
 pub type Decoder {
@@ -22,6 +22,11 @@ pub type Decoder {
   // No packet is dropped before it's solved, and none that's waiting could be solved.
   claim every packet in @heard { @known.has_all(packet) or @waiting.has(packet) }
   claim every entry in @waiting.entries() { not @known.lacks_just_one(entry.key) }
+  // What it knows follows from what it has heard.
+  claim every entry in @waiting.entries() { @heard.has(entry.key) }
+  claim every measured: List<Reading> {
+    if every packet in @heard { packet.agrees_with(measured) } { @known.agrees_with(measured) }
+  }
 
 pub fn Decoder.new(round: Round, sensors: SensorCount) -> Decoder {
   claim result.round == round and result.heard.is_empty() and result.known.readings.size == sensors
@@ -40,7 +45,7 @@ pub fn Decoder.add(edit self, packet: Packet) {
   @heard = proof_only(@heard + [packet])
   spec peeled = @known
   while revisited < @known.decoded.size {
-    invariant @known.extends(peeled)
+    invariant @known.extends(peeled) and follows_from(@known, peeled, @waiting)
     invariant every entry in @waiting.entries() {
       if @known.lacks_just_one(entry.key) { @known.has_news_for(entry.key, revisited) }
     }
@@ -61,7 +66,7 @@ fn revisit(mixtures: Waiting, edit known: Known, at: Size) {
     if known.lacks_just_one(entry.key) { known.has_news_for(entry.key, at) }
   }
 
-  claim known.extends(old known)
+  claim known.extends(old known) and follows_from(known, old known, mixtures)
   claim every entry in mixtures.entries() {
     if known.lacks_just_one(entry.key) { known.has_news_for(entry.key, at + 1) }
   }
@@ -69,7 +74,7 @@ fn revisit(mixtures: Waiting, edit known: Known, at: Size) {
   sensor = known.decoded[at]
   var link = mixtures.first_link(sensor)
   while link != 0 {
-    invariant known.extends(old known)
+    invariant known.extends(old known) and follows_from(known, old known, mixtures)
     invariant every position, entry in mixtures.entries() {
       if known.lacks_just_one(entry.key) {
         known.has_news_for(entry.key, at + 1) or (position < link and entry.key.lists(sensor))
@@ -81,5 +86,15 @@ fn revisit(mixtures: Waiting, edit known: Known, at: Size) {
     (mixture, next) = mixtures.follow(sensor, link)
     _ = known.peel(mixture)
     link = next
+  }
+}
+
+// Whether what's known is right for any readings that the earlier knowledge and the mixtures fit.
+spec fn follows_from(known: Known, earlier: Known, mixtures: Waiting) -> Bool {
+  every measured: List<Reading> {
+    if earlier.agrees_with(measured)
+        and every entry in mixtures.entries() { entry.key.agrees_with(measured) } {
+      known.agrees_with(measured)
+    }
   }
 }

@@ -1,6 +1,6 @@
 // The readings of one round that have been decoded so far.
 
-import ./packet { Packet, Reading, SensorCount, SensorId }
+import ./packet { Packet, Reading, SensorCount, SensorId, xor_of }
 
 pub type Known {
   pub readonly readings: List<Reading?>,
@@ -34,14 +34,23 @@ pub fn Known.peel(edit self, packet: Packet) -> Peeled {
     }
   }
 
-  var rest = packet.payload
+  claim every measured: List<Reading> {
+    if (old self).agrees_with(measured) and packet.agrees_with(measured) { @agrees_with(measured) }
+  }
+
+  var mixed: Reading = 0
   var unknown: SensorId? = none
   for at, sensor in packet.ingredients() {
     invariant every id in packet.ingredients()[..at] { @has(id) or unknown == id }
     invariant if unknown is some(id) { not @has(id) and packet.ingredients()[..at].has(id) }
+    invariant every measured: List<Reading> {
+      if @agrees_with(measured) {
+        xor_of(packet.ingredients()[..at], measured) == mixed ^ share_of(unknown, measured)
+      }
+    }
 
     if @readings[sensor] is some(reading) {
-      rest ^= reading
+      mixed ^= reading
     } else if unknown is none {
       unknown = sensor
     } else {
@@ -50,7 +59,17 @@ pub fn Known.peel(edit self, packet: Packet) -> Peeled {
   }
 
   if unknown is some(sensor) {
-    @readings[sensor] = rest
+    prove every measured: List<Reading> {
+      if @agrees_with(measured) and packet.agrees_with(measured) {
+        sensor < measured.size and packet.payload ^ mixed == measured[sensor]
+      }
+    } by {
+      prove packet.ingredients()[..packet.ingredients().size] == packet.ingredients()
+      prove sensor < measured.size
+      prove packet.payload == mixed ^ measured[sensor]
+    }
+
+    @readings[sensor] = packet.payload ^ mixed
     @decoded.push(sensor)
   }
 
@@ -85,4 +104,13 @@ pub spec fn Known.extends(self, earlier: Known) -> Bool {
     and every sensor, reading in earlier.readings {
       reading is none or @readings[sensor] == reading
     }
+}
+
+// Whether each known reading is the one that was measured.
+pub spec fn Known.agrees_with(self, measured: [Reading]) -> Bool {
+  every sensor, reading in @readings { reading is none or reading == measured.get(sensor) }
+}
+
+spec fn share_of(sensor: SensorId?, measured: [Reading]) -> Reading {
+  if sensor is some(id) { measured.get(id) else 0 } else { 0 }
 }

@@ -78,3 +78,14 @@ pub spec fn Packet.lists(self, sensor: Int) -> Bool {
 pub spec fn Packet.has_ids_below(self, sensors: Int) -> Bool {
   every sensor in @ingredients() { sensor < sensors }
 }
+
+// Whether the payload is the XOR of the ingredients' readings, where `measured` has each sensor's
+// reading in the packet's round.
+pub spec fn Packet.agrees_with(self, measured: [Reading]) -> Bool {
+  @has_ids_below(measured.size) and @payload == xor_of(@ingredients(), measured)
+}
+
+pub spec fn xor_of(sensors: [SensorId], measured: [Reading]) -> Reading {
+  last = sensors.last() else return 0
+  xor_of(sensors[..sensors.size - 1], measured) ^ (measured.get(last) else 0)
+}
