@@ -1,6 +1,5 @@
 // One sensor's part in the network: what it holds, and what it sends.
 
-import sorted
 import ./packet { Degree, Packet, Reading, Round, SensorId }
 
 pub type SlotCount = Size where it >= 1
@@ -41,6 +40,16 @@ pub fn Node.own_packet(self) -> Packet { Packet.single(@round, @sensor, @reading
 // Returns the packet to send next, to a neighbor or to the base. If it has fewer than `degree`
 // ingredients, the node's reading is mixed in where it can be. A degree of 1 is plain copying.
 pub fn Node.offer(self, degree: Degree) -> Packet {
+  spec held = @slots[@next_slot]
+
+  claim result.round == held.round
+  claim if held.round == @round and held.degree < degree and not held.has(@sensor) {
+    result.ingredients() == held.ingredients() + [@sensor]
+      and result.payload == held.payload ^ @reading
+  } else {
+    result == held
+  }
+
   claim never allocates
 
   var packet = @slots[@next_slot]
@@ -62,7 +71,9 @@ pub fn Node.accept(edit self, packet: Packet) {
 // Swaps offers with a neighbor.
 pub fn Node.trade(edit self, edit neighbor: Node, degree: Degree) {
   claim neighbor.own_packet() == (old neighbor).own_packet()
-  claim neighbor.slots.size == old neighbor.slots.size
+  claim neighbor.slots
+    == (old neighbor.slots).with_item_at(old neighbor.next_slot, (old self).offer(degree))
+  claim @slots == (old @slots).with_item_at(old @next_slot, (old neighbor).offer(degree))
   claim never allocates
 
   sent = @offer(degree)
@@ -77,12 +88,34 @@ pub fn Node.measure(edit self, round: Round, reading: Reading) fails StaleRound 
   claim fails == (round <= old @round)
   claim if fails { identical(self, old self) } else { @round == round and @reading == reading }
   claim @sensor == old @sensor
+  claim every held in @slots { held == @own_packet() or (old @slots).has(held) }
   claim never allocates
 
   if round <= @round { fail StaleRound { latest: @round } }
   @round = round
   @reading = reading
-  sorted.sort_unstable(edit @slots, (a, b) => a.round < b.round)
-  @slots[..@slots.size.ceil_div(2)].fill(@own_packet())
+  replace_oldest(edit @slots, @slots.size.ceil_div(2), @own_packet())
   @next_slot = 0  // The new reading is nowhere else yet, so its copies leave first.
+}
+
+// Drops the `count` oldest packets, and puts that many copies of a new one at the front. It makes a
+// pass for each round that it drops packets from, which is seldom more than two.
+fn replace_oldest(edit slots: [Packet], count: Size, fresh: Packet) {
+  claim every held in slots { held == fresh or (old slots).has(held) }
+
+  var done = 0
+  while done < count {
+    invariant every held in slots { held == fresh or (old slots).has(held) }
+
+    oldest = slots[done..].min_by(held => held.round)?.round else panic("count is at most the size")
+    for at in done..slots.size {
+      invariant every held in slots { held == fresh or (old slots).has(held) }
+
+      if done < count and slots[at].round == oldest {
+        slots[at] = slots[done]
+        slots[done] = fresh
+        done += 1
+      }
+    }
+  }
 }

@@ -49,3 +49,13 @@ test "a round can't be measured twice, or out of order" {
   expect node.measure(each(0, 5), 11) fails StaleRound { latest: 5 }
   expect node.own_packet() == Packet.single(5, 1, 10)
 }
+
+test "the packets that outlast a new reading are the newest" (first: u8, others: List<u8>) {
+  rounds = (others + [first]).map(round => u32(round))
+  var node = Node.new(1, rounds.size, 3, 10)
+  for round in rounds { node.accept(Packet.single(round, 2, 20)) }
+  node.measure(4, 11)
+  fresh = (rounds.size + 1) / 2
+  expect node.slots[..fresh].all(held => held == Packet.single(4, 1, 11))
+  expect node.slots[fresh..].map(held => held.round).sorted() == rounds.sorted()[fresh..]
+}

@@ -1,0 +1,85 @@
+// Follows a reading all the way from its sensor to the base. This file is only here for its proof.
+
+import ./base { Base, readings_are_exact }
+import ./node { Node, SlotCount }
+import ./packet { Degree, Packet, Reading, Round, SensorCount, SensorId }
+
+// Something that a program does. It names nodes and packets by their positions. A packet that has
+// been sent can reach anyone, at any later time and any number of times, or never.
+pub type Event =
+  | join(sensor: SensorId, slots: SlotCount, round: Round, reading: Reading)
+  | measure(node: Size, round: Round, reading: Reading)
+  | trade(node: Size, neighbor: Size, degree: Degree)
+  | send_offer(node: Size, degree: Degree)
+  | send_own(node: Size)
+  | reach_node(packet: Size, node: Size)
+  | reach_base(packet: Size)
+  | forget_before(Round)
+
+// In the watched round, sensors take their readings from `measured`. In the others they read
+// anything.
+pub fn run(sensors: SensorCount, watched: Round, measured: [Reading], events: [Event]) -> Base {
+  // Every decoded reading is exactly what its sensor measured in that round.
+  claim every sensor: SensorId {
+    if result.reading(watched, sensor) is some(reading) { measured.get(sensor) == reading }
+  }
+
+  var station = Base.new(sensors), nodes = List<Node>(), sent = List<Packet>()
+  for event in events {
+    invariant every member in nodes { is_sound(member, watched, measured) }
+    invariant every item in sent { is_true(item, watched, measured) }
+    invariant every item in station.heard(watched) { item.agrees_with(measured) }
+
+    match event {
+      :join(sensor, slots, round, other) => {
+        nodes.push(
+          Node.new(sensor, slots, round, if round == watched { measured[sensor] } else { other })
+        )
+      }
+      :measure(at, round, other) => {
+        reading = if round == watched { measured[nodes[at].sensor] } else { other }
+        nodes[at].measure(round, reading) catch _ { continue }
+        prove is_sound(nodes[at], watched, measured)
+      }
+      :trade(at, neighbor, degree) => {
+        if max(at, neighbor) >= nodes.size { continue }
+        proof offer_is_true(nodes[at], degree, watched, measured)
+        proof offer_is_true(nodes[neighbor], degree, watched, measured)
+        nodes.edit_two(at, neighbor, (a, b) => a.trade(edit b, degree))
+        prove is_sound(nodes[at], watched, measured)
+        prove is_sound(nodes[neighbor], watched, measured)
+      }
+      :send_offer(at, degree) => {
+        sent.push(nodes[at].offer(degree))
+        proof offer_is_true(nodes[at], degree, watched, measured)
+      }
+      :send_own(at) => sent.push(nodes[at].own_packet())
+      :reach_node(item, at) => nodes[at].accept(sent[item])
+      :reach_base(item) => _ = station.receive(sent[item]) catch _ { continue }
+      :forget_before(round) => station.forget_before(round)
+    }
+  }
+
+  prove every sensor: SensorId {
+    if station.reading(watched, sensor) is some(reading) { measured.get(sensor) == reading }
+  } by {
+    readings_are_exact(station, watched, measured, sensor)
+  }
+
+  station
+}
+
+spec fn is_true(item: Packet, watched: Round, measured: [Reading]) -> Bool {
+  item.round != watched or item.agrees_with(measured)
+}
+
+spec fn is_sound(member: Node, watched: Round, measured: [Reading]) -> Bool {
+  (member.round != watched or measured.get(member.sensor) == member.reading)
+    and every held in member.slots { is_true(held, watched, measured) }
+}
+
+proof fn offer_is_true(member: Node, degree: Degree, watched: Round, measured: [Reading]) {
+  require is_sound(member, watched, measured)
+
+  claim is_true(member.offer(degree), watched, measured)
+}
