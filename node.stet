@@ -37,8 +37,8 @@ pub fn Node.new(sensor: SensorId, slots: SlotCount, round: Round, reading: Readi
 // Returns the node's latest reading, unmixed.
 pub fn Node.own_packet(self) -> Packet { Packet.single(@round, @sensor, @reading) }
 
-// Returns the packet to send next, to a neighbor or to the base. If it has fewer than `degree`
-// ingredients, the node's reading is mixed in where it can be. A degree of 1 is plain copying.
+// Returns the packet to trade next. If it has fewer than `degree` ingredients, the node's reading
+// is mixed in where it can be. A degree of 1 is plain copying.
 pub fn Node.offer(self, degree: Degree) -> Packet {
   spec held = @slots[@next_slot]
 
@@ -65,6 +65,21 @@ pub fn Node.accept(edit self, packet: Packet) {
   claim never allocates
 
   @slots[@next_slot] = packet
+  @move_on()
+}
+
+// Returns the offer to send to the base, which gives nothing back. The node keeps what it holds and
+// moves on to its next slot, so that even one with no neighbors left sends all of them in turn.
+pub fn Node.send_copy(edit self, degree: Degree) -> Packet {
+  claim result == (old self).offer(degree) and @slots == old @slots
+  claim never allocates
+
+  packet = @offer(degree)
+  @move_on()
+  packet
+}
+
+fn Node.move_on(edit self) {
   @next_slot = if @next_slot + 1 < @slots.size { @next_slot + 1 } else { 0 }
 }
 

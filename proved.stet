@@ -11,6 +11,7 @@ pub type Event =
   | measure(node: Size, round: Round, reading: Reading)
   | trade(node: Size, neighbor: Size, degree: Degree)
   | send_offer(node: Size, degree: Degree)
+  | send_copy(node: Size, degree: Degree)
   | send_own(node: Size)
   | reach_node(packet: Size, node: Size)
   | reach_base(packet: Size)
@@ -52,6 +53,11 @@ pub fn run(sensors: SensorCount, watched: Round, measured: [Reading], events: [E
       :send_offer(at, degree) => {
         sent.push(nodes[at].offer(degree))
         proof offer_is_true(nodes[at], degree, watched, measured)
+      }
+      :send_copy(at, degree) => {
+        spec earlier = nodes
+        sent.push(nodes[at].send_copy(degree))
+        proof offer_is_true(earlier[at], degree, watched, measured)
       }
       :send_own(at) => sent.push(nodes[at].own_packet())
       :reach_node(item, at) => nodes[at].accept(sent[item])

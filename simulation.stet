@@ -126,14 +126,14 @@ pub fn Simulation.measure(edit self, readings: [Reading]) {
 }
 
 // Runs one tick. Each living sensor calls a random neighbor, and trades a packet with it if it's
-// alive. Then the base overhears the offers of some of the sensors near it, and the fires spread.
+// alive. Then some of the sensors near the base each send it a packet, and the fires spread.
 pub fn Simulation.step(edit self) {
   degree = @degree()
   trades = @draw_trades()
   @near_base.retain(sensor => @alive[sensor])
-  overheard = @rng.sample(@near_base, @settings.base_packets_per_tick)
-  @growth.step(trades, overheard, degree)
-  @copying.step(trades, overheard, 1)
+  senders = @rng.sample(@near_base, @settings.base_packets_per_tick)
+  @growth.step(trades, senders, degree)
+  @copying.step(trades, senders, 1)
   @tick += 1
   @spread_fires()
 }
@@ -175,7 +175,7 @@ fn Network.measure(edit self, sensor: Size, round: Round, reading: Reading) {
   @nodes[sensor].measure(round, reading) catch _ { panic("the rounds only go up") }
 }
 
-fn Network.step(edit self, trades: [(SensorId, SensorId)], overheard: [SensorId], degree: Degree) {
+fn Network.step(edit self, trades: [(SensorId, SensorId)], senders: [SensorId], degree: Degree) {
   for at, (sensor, neighbor) in trades {
     // A large network mostly waits for memory, so a neighbor is fetched early, and then its slot.
     if trades.get(at + 16) is some((_, later)) { @nodes.prefetch(later) }
@@ -183,8 +183,8 @@ fn Network.step(edit self, trades: [(SensorId, SensorId)], overheard: [SensorId]
     @nodes.edit_two(sensor, neighbor, (a, b) => a.trade(edit b, degree))
   }
 
-  for sensor in overheard {
-    _ = @base.receive(@nodes[sensor].offer(degree)) catch _ { panic(never_refused) }
+  for sensor in senders {
+    _ = @base.receive(@nodes[sensor].send_copy(degree)) catch _ { panic(never_refused) }
   }
 }
 

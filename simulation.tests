@@ -150,3 +150,13 @@ test "a sensor dies when the first fire reaches it" {
     simulation.step()
   }
 }
+
+test "a last survivor with nobody to trade with still sends the base every slot" {
+  var simulation = start(Settings { plantation: medium, base_range: 0 })
+  simulation.run(10)
+  for sensor in 1..144 { simulation.destroy(u16(sensor)) }
+  simulation.run(4)
+  for held in simulation.copying.nodes[0].slots {
+    expect simulation.copying.base.reading(0, held.ingredients()[0]) == held.payload
+  }
+}
