@@ -109,9 +109,11 @@ pub fn Node.measure(edit self, round: Round, reading: Reading) fails StaleRound 
   if round <= @round { fail StaleRound { latest: @round } }
   @round = round
   @reading = reading
-  replace_oldest(edit @slots, @slots.size.ceil_div(2), @own_packet())
+  replace_oldest(edit @slots, slots_for_new_reading(@slots.size), @own_packet())
   @next_slot = 0  // The new reading is nowhere else yet, so its copies leave first.
 }
+
+internal fn slots_for_new_reading(slots: SlotCount) -> SlotCount { slots.ceil_div(2) }
 
 // Drops the `count` oldest packets, and puts that many copies of a new one at the front. It makes a
 // pass for each round that it drops packets from, which is seldom more than two.

@@ -6,7 +6,7 @@
 import random
 import ./base { Base }
 import ./fire { Fire }
-import ./node { Node, SlotCount }
+import ./node { Node, SlotCount, slots_for_new_reading }
 import ./packet { Degree, Packet, Reading, Round, SensorId, max_degree }
 import ./plantation { Place, Plantation }
 import ./schedule { Schedule }
@@ -51,6 +51,8 @@ pub type Simulation {
   near_base: List<SensorId>,
   // The sensors that the fires have yet to reach, with the soonest last.
   burns: List<Burn>,
+  // How many packets the base hears in a tick while every sensor is alive.
+  planned_packets_per_tick: Size,
   round_start: Size = 0,
   schedule: Schedule,
   rng: random.Rng,
@@ -69,14 +71,17 @@ pub fn Simulation.new(settings: Settings, readings: [Reading]) -> Simulation {
     base: Base.new(plantation.sensors()),
   }
 
+  near_base = everyone.filter(sensor => {
+    plantation.place_of(sensor).is_within(settings.base_range, settings.base_place)
+  })
+
   var simulation = Simulation {
     settings,
     growth: network,
     copying: network,
     alive: List.filled(plantation.sensors(), true),
-    near_base: everyone.filter(sensor => {
-      plantation.place_of(sensor).is_within(settings.base_range, settings.base_place)
-    }),
+    near_base,
+    planned_packets_per_tick: min(Int(settings.base_packets_per_tick), near_base.size),
     burns: plan_burns(settings, everyone),
     schedule: Schedule.new(plantation.sensors(), settings.final_degree),
     rng: random.new(settings.seed),
@@ -140,7 +145,12 @@ pub fn Simulation.step(edit self) {
 
 // Returns the degree that the growth code's nodes are mixing up to. They go by the clock alone.
 pub fn Simulation.degree(self) -> Degree {
-  @schedule.degree_after((@tick - @round_start) * @settings.base_packets_per_tick)
+  heard = (@tick - @round_start) * @planned_packets_per_tick
+
+  // A later round shares the slots with the one before, so only some of those packets are its own.
+  // Counting them all would make mixtures that are too large for the base to start peeling.
+  own_slots = if @round == 0 { @settings.slots } else { slots_for_new_reading(@settings.slots) }
+  @schedule.degree_after(heard * own_slots / @settings.slots)
 }
 
 // Reads every living node, and changes nothing.

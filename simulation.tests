@@ -160,3 +160,20 @@ test "a last survivor with nobody to trade with still sends the base every slot"
     expect simulation.copying.base.reading(0, held.ingredients()[0]) == held.payload
   }
 }
+
+test "the growth code stays ahead in a round that shares the slots with an earlier one" {
+  var simulation = start(Settings { plantation: medium, slots: each(2, 3, 4) })
+  simulation.run(50)
+  simulation.measure(readings_of(1, 144))
+  simulation.run(144)
+  expect simulation.degree() == 1
+  simulation.run(4 * 144)
+  report = simulation.report(1)
+  expect report.growth.decoded > report.copying.decoded
+}
+
+test "mixtures grow no faster than the sensors near the base can send" {
+  var simulation = start(Settings { plantation: medium, base_range: 0, base_packets_per_tick: 50 })
+  simulation.run(50)
+  expect simulation.degree() == 1
+}
