@@ -37,13 +37,14 @@ pub fn Node.new(sensor: SensorId, slots: SlotCount, round: Round, reading: Readi
 // Returns the node's latest reading, unmixed.
 pub fn Node.own_packet(self) -> Packet { Packet.single(@round, @sensor, @reading) }
 
-// Returns the packet to trade next. If it has fewer than `degree` ingredients, the node's reading
-// is mixed in where it can be. A degree of 1 is plain copying.
+// Returns the packet to trade next. If it has fewer than `degree` ingredients and isn't settled,
+// the node's reading is mixed in where it can be. A degree of 1 is plain copying.
 pub fn Node.offer(self, degree: Degree) -> Packet {
   spec held = @slots[@next_slot]
+  spec may_grow = held.degree < degree and not held.is_settled()
 
   claim result.round == held.round
-  claim if held.round == @round and held.degree < degree and not held.has(@sensor) {
+  claim if held.round == @round and may_grow and not held.has(@sensor) {
     result.ingredients() == held.ingredients() + [@sensor]
       and result.payload == held.payload ^ @reading
   } else {
@@ -53,7 +54,10 @@ pub fn Node.offer(self, degree: Degree) -> Packet {
   claim never allocates
 
   var packet = @slots[@next_slot]
-  if packet.degree < degree { _ = packet.mix_in(@round, @sensor, @reading) }
+  if packet.degree < degree and not packet.is_settled() {
+    _ = packet.mix_in(@round, @sensor, @reading)
+  }
+
   packet
 }
 

@@ -1,3 +1,6 @@
+import random
+import ./base { Base }
+
 test "neighbors swap the packets that have waited longest" {
   var ash = Node.new(1, 2, 0, 10), box = Node.new(2, 2, 0, 20), gum = Node.new(3, 2, 0, 30)
   ash.trade(edit box, 1)
@@ -58,4 +61,16 @@ test "the packets that outlast a new reading are the newest" (first: u8, others:
   fresh = (rounds.size + 1) / 2
   expect node.slots[..fresh].all(held => held == Packet.single(4, 1, 11))
   expect node.slots[fresh..].map(held => held.round).sorted() == rounds.sorted()[fresh..]
+}
+
+test "the base still decodes everything if mixtures grew long before it began to listen" {
+  var rng = random.new(each(0..5))
+  var nodes = List.filled_by(100, sensor => Node.new(u16(sensor), 4, 0, 0)), station = Base.new(100)
+  for turn in 0..6000 {
+    (at, other) = (turn % 100, (turn + rng.between(1, 99)) % 100)
+    nodes.edit_two(at, other, (a, b) => a.trade(edit b, 8))
+    if turn >= 4000 { _ = station.receive(nodes[at].send_copy(8)) }
+  }
+
+  expect station.decoded(0).size == 100
 }

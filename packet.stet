@@ -51,6 +51,19 @@ pub fn Packet.has(self, sensor: SensorId) -> Bool {
   found
 }
 
+// Whether nodes leave this packet at its present size, as they do a fifth of those of each degree.
+// If all of them grew, a base that had fallen behind would have nothing small to start peeling
+// from. It's a hash of the round and the ids, so every node agrees and it takes no room in the
+// packet.
+pub fn Packet.is_settled(self) -> Bool {
+  key = (u64(@round) << 32) | (u64(@ids[0]) << 16) | u64(@ids[@degree - 1])
+  spread = key *% hash_multiplier
+  hash = ((spread ^ (spread >> 32)) *% hash_multiplier) >> 32
+  hash % 5 == 0
+}
+
+const hash_multiplier: u64 = 0x9e37_79b9_7f4a_7c15  // 2^64 divided by the golden ratio.
+
 // Mixes in one more reading. Returns false, and changes nothing, if the reading is from another
 // round or is in the packet already, or if the packet is full.
 pub fn Packet.mix_in(edit self, round: Round, sensor: SensorId, reading: Reading) -> Bool {

@@ -18,3 +18,15 @@ test "a packet takes eight ingredients and no more" {
   expect not packet.mix_in(0, 7, 128)
   expect packet.ingredients() == [65_535, 0, 1, 2, 3, 4, 5, 6] and packet.payload == 127
 }
+
+test "about a fifth of the packets are settled" {
+  (round, is_pair) = (each(u32(0), 1, u32.max_value()), each(false, true))
+  var settled = 0
+  for sensor in 1..=1000 {
+    var packet = Packet.single(round, u16(sensor), 0)
+    if is_pair { expect packet.mix_in(round, u16(sensor + 1), 0) }
+    settled += Int(packet.is_settled())
+  }
+
+  expect 160 <= settled <= 240
+}
