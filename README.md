@@ -1,2 +1,75 @@
 # growthcode
-Spreads sensors' readings among their neighbors in ever larger XOR mixtures, so that many survive when sensors are destroyed. SPEC.md describes it, and NOTES.md has its rules.
+Sensors in a plantation may burn before their last readings reach the base. With this package, each node holds a few packets and trades them with its neighbors, starting with single readings and gradually XORing more together. The base peels a mixture apart whenever it knows all but one ingredient. A simulation reports what's recoverable at each moment, compared with plain copying.
+
+To add it to a program, run `stet add DIR local/growthcode`, where DIR is this folder.
+
+## Simulating a fire
+```stet
+import local/growthcode { Fire, Place, Plantation, Settings, Simulation }
+
+fn main() {
+  plantation = Plantation { columns: 32, rows: 16, radio_range: 3 }
+  origin = Place { column: 31, row: 15 }
+  fire = Fire { origin, start_tick: 100, ticks_per_gap: 26, radius: 40 }
+  readings = List.filled_by(plantation.sensors(), sensor => u64(280 + sensor))
+  var simulation = Simulation.new(Settings { plantation, fires: [fire] }, readings)
+  for _ in 0..1000 { simulation.step() }
+  report = simulation.report(round: 0)
+  Console.print("{report.growth.decoded} against {report.copying.decoded}")  // 443 against 395
+}
+```
+`measure` starts another round, and `destroy` kills one sensor. `stet run demo/main.stet` follows the same fire, and maps whose readings got out. Here are some of its rows:
+
+                       |          growth code          |         plain copying
+     tick alive degree | decoded  rescued  recoverable | decoded  rescued  recoverable
+      200   497      1 |     146        1          512 |     146        1          512
+      600   232      3 |     354      159          507 |     327      154          495
+      800   100      8 |     417      320          473 |     376      294          444
+     1000     0      8 |     443      443          443 |     395      395          395
+
+The *degree* is how many readings a packet may mix. The base has the *decoded* readings, and the *rescued* ones among them are from dead sensors. It would have the *recoverable* ones if it also got all that the living nodes hold.
+
+Over seeds 0 to 99 of this fire, the growth code always saved more: 440 readings on average, against 385. It has no lead until the base knows about half of a round, and it can trail while packets spread more slowly than the base listens.
+
+## Using the nodes and the base yourself
+```stet
+import local/growthcode { Base, Frame, Node }
+
+fn main() {
+  var ridge = Node.new(sensor: 0, slots: 1, round: 1, reading: 612)
+  var gully = Node.new(sensor: 1, slots: 1, round: 1, reading: 287)
+  ridge.trade(edit gully, degree: 1)  // Then the ridge burns.
+
+  var base = Base.new(sensors: 2)
+  frame = Frame(gully.send_copy(degree: 2))  // This holds 612 XOR 287.
+  _ = base.receive(Frame.parse(frame.bytes()))
+  _ = base.receive(gully.own_packet())
+  if base.reading(round: 1, sensor: 0) is some(reading) { Console.print("{reading}") }  // 612
+}
+```
+
+| Call | What it does |
+|-|-|
+| `node.offer(degree)`, `node.accept(packet)` | The two halves of a trade. On a lossy radio, resend an offer until it arrives, since a one-way trade overwrites a packet |
+| `node.send_copy(degree)` | Returns the next packet for the base |
+| `node.measure(round, reading)` | Takes a reading in a later round |
+| `Schedule.new(sensors).degree_after(heard)` | The degree to use once the base should have heard that many packets of this round |
+| `Frame(packet).bytes()`, `Frame.parse(bytes)` | A packet as 18 to 32 bytes, with a CRC-32 |
+| `base.receive(packet)` | Decodes all that follows from a packet, and returns how many readings were new |
+| `base.reading(round, sensor)`, `base.decoded(round)` | One reading, or the sensors whose readings are known |
+| `base.forget_before(round)` | Frees the earlier rounds |
+
+A reading is any 64 bits, and there can be up to 65,536 sensors. A slot takes 32 bytes and mixes at most 8 readings. Give each sensor its own id, and don't reuse a round's number after a restart. The checksum catches noise, but not forgery.
+
+## What's proved
+- **Every decoded reading is exactly what its sensor measured in that round,** however nodes measure and trade, and however packets are lost, delayed or repeated (proved.stet). This assumes one reading for each sensor and round, and that packets arrive unchanged.
+- **Rounds are never mixed.** A node only mixes its reading into a packet of the same round, and a packet changes no reading of another round at the base.
+- **A node keeps its own reading** until it takes one in a later round.
+- **A node never exceeds its slots.** Measuring, trading and sending allocate nothing.
+- **The base leaves no mixture with just one unknown,** among all the packets that it has taken in the rounds that it keeps. It only refuses one with an unknown sensor or a forgotten round.
+- No bytes can make `Frame.parse` panic.
+
+These are only tested: that a frame reads back and a damaged one is refused, the schedule, which slots a new reading takes, that the base doesn't panic, and the whole simulation, with its fires, its reports and its fairness to plain copying. The simulation checks as it runs that it's given real sensors and a reading for each, and panics otherwise.
+
+## Speed
+`stet build bench/main.stet -o tmp/bench && tmp/bench` times 65,536 sensors. On one core of a shared x86-64 machine, the base took about 30 ns a packet, or 500 ns if the largest mixtures came first. A tick of both strategies took 5 ms and a report 20 ms, all in under 50 MB.
