@@ -45,6 +45,7 @@ pub fn Decoder.add(edit self, packet: Packet) {
   @heard = proof_only(@heard + [packet])
   spec peeled = @known
   while revisited < @known.decoded.size {
+    // All that's learned comes from the waiting mixtures, and any solvable one is due a visit.
     invariant @known.extends(peeled) and follows_from(@known, peeled, @waiting)
     invariant every entry in @waiting.entries() {
       if @known.lacks_just_one(entry.key) { @known.has_news_for(entry.key, revisited) }
@@ -74,6 +75,7 @@ fn revisit(mixtures: Waiting, edit known: Known, at: Size) {
   sensor = known.decoded[at]
   var link = mixtures.first_link(sensor)
   while link != 0 {
+    // A solvable mixture is either further down this list, or on a later sensor's.
     invariant known.extends(old known) and follows_from(known, old known, mixtures)
     invariant every position, entry in mixtures.entries() {
       if known.lacks_just_one(entry.key) {

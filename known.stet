@@ -63,10 +63,6 @@ pub fn Known.peel(edit self, packet: Packet) -> Peeled {
       if @agrees_with(measured) and packet.agrees_with(measured) {
         sensor < measured.size and packet.payload ^ mixed == measured[sensor]
       }
-    } by {
-      prove packet.ingredients()[..packet.ingredients().size] == packet.ingredients()
-      prove sensor < measured.size
-      prove packet.payload == mixed ^ measured[sensor]
     }
 
     @readings[sensor] = packet.payload ^ mixed

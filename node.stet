@@ -126,12 +126,8 @@ fn replace_oldest(edit slots: [Packet], count: Size, fresh: Packet) {
 
   var done = 0
   while done < count {
-    invariant every held in slots { held == fresh or (old slots).has(held) }
-
     oldest = slots[done..].min_by(held => held.round)?.round else panic("count is at most the size")
     for at in done..slots.size {
-      invariant every held in slots { held == fresh or (old slots).has(held) }
-
       if done < count and slots[at].round == oldest {
         slots[at] = slots[done]
         slots[done] = fresh

@@ -27,6 +27,7 @@ pub fn run(sensors: SensorCount, watched: Round, measured: [Reading], events: [E
 
   var station = Base.new(sensors), nodes = List<Node>(), sent = List<Packet>()
   for event in events {
+    // Every packet of the watched round is the XOR of its ingredients' readings, wherever it is.
     invariant every member in nodes { is_sound(member, watched, measured) }
     invariant every item in sent { is_true(item, watched, measured) }
     invariant every item in station.heard(watched) { item.agrees_with(measured) }
