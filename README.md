@@ -72,4 +72,4 @@ A reading is any 64 bits, and there can be up to 65,536 sensors. A slot takes 32
 These are only tested: that a frame reads back and a damaged one is refused, the schedule, which slots a new reading takes, that the base doesn't panic, and the whole simulation, with its fires, its reports and its fairness to plain copying. The simulation checks as it runs that it's given real sensors and a reading for each, and panics otherwise.
 
 ## Speed
-`stet build bench/main.stet -o tmp/bench && tmp/bench` times 65,536 sensors. On one core of a shared x86-64 machine, the base took about 30 ns a packet, or 500 ns if the largest mixtures came first. A tick of both strategies took 5 ms and a report 20 ms, all in under 50 MB.
+`stet build bench/main.stet -o tmp/bench && tmp/bench` times 65,536 sensors. On one core of a shared x86-64 machine, the base took 30 to 110 ns a packet, or 0.5 to 1.2 µs if the largest mixtures came first. A tick of both strategies took 7 to 9 ms and a report about 30 ms, all in under 50 MB.

@@ -5,7 +5,7 @@ import ./packet { Degree, Packet, Reading, Round, SensorId }
 pub type SlotCount = Size where it >= 1
 
 // Holds its sensor's latest reading, and beside that a fixed number of packets to trade. The slots
-// take turns, so the packet that has waited longest is the next to leave. Only `new` allocates.
+// take turns to be on offer. Only `new` allocates.
 pub type Node {
   pub readonly reading: Reading,
   pub readonly round: Round,
@@ -35,7 +35,12 @@ pub fn Node.new(sensor: SensorId, slots: SlotCount, round: Round, reading: Readi
 }
 
 // Returns the node's latest reading, unmixed.
-pub fn Node.own_packet(self) -> Packet { Packet.single(@round, @sensor, @reading) }
+pub fn Node.own_packet(self) -> Packet {
+  claim result.round == @round and result.ingredients() == [@sensor] and result.payload == @reading
+  claim never allocates
+
+  Packet.single(@round, @sensor, @reading)
+}
 
 // Returns the packet to trade next. If it has fewer than `degree` ingredients and isn't settled,
 // the node's reading is mixed in where it can be. A degree of 1 is plain copying.
