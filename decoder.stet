@@ -20,12 +20,17 @@ pub type Decoder {
     packet.round == @round and packet.has_ids_below(@known.readings.size)
   }
   // No packet is dropped before it's solved, and none that's waiting could be solved.
-  claim every packet in @heard { @known.has_all(packet) or @waiting.has(packet) }
+  claim every packet in @heard {
+    @known.has_all(packet)
+      or any entry in @waiting.entries() { @known.stands_for(entry.key, packet) }
+  }
   claim every entry in @waiting.entries() { not @known.lacks_just_one(entry.key) }
-  // What it knows follows from what it has heard.
-  claim every entry in @waiting.entries() { @heard.has(entry.key) }
+  // What it knows, and what's waiting, follow from what it has heard.
   claim every measured: List<Reading> {
-    if every packet in @heard { packet.agrees_with(measured) } { @known.agrees_with(measured) }
+    if every packet in @heard { packet.agrees_with(measured) } {
+      @known.agrees_with(measured)
+        and every entry in @waiting.entries() { entry.key.agrees_with(measured) }
+    }
   }
 
 pub fn Decoder.new(round: Round, sensors: SensorCount) -> Decoder {
@@ -41,7 +46,11 @@ pub fn Decoder.add(edit self, packet: Packet) {
   claim @round == old @round and @known.extends(old @known)
 
   var revisited = @known.decoded.size
-  if @known.peel(packet) is :stuck { @waiting.add(packet) }
+  if @known.peel(packet) is :stuck {
+    // The same unknowns keep arriving in different company, and this way they're only kept once.
+    @waiting.add(@known.unknown_part(packet) else panic("a stuck packet has unknown ingredients"))
+  }
+
   @heard = proof_only(@heard + [packet])
   spec peeled = @known
   while revisited < @known.decoded.size {

@@ -28,6 +28,20 @@ test "a complete round keeps no mixtures" {
   expect decoder.waiting == Waiting.new(2)
 }
 
+test "the same unknowns are kept once, whichever known readings they arrive with" {
+  var decoder = Decoder.new(0, 50)
+  for sensor in 2..50 {
+    for sensors in [[0, 1, sensor], [0, sensor, 1], [sensor, 0, 1]] {
+      decoder.add(mixture(0, [sensor]))
+      decoder.add(mixture(0, sensors))
+    }
+  }
+
+  var just_the_pair = Waiting.new(50)
+  just_the_pair.add(mixture(0, [0, 1]))
+  expect decoder.waiting == just_the_pair
+}
+
 test "the longest chain and the busiest sensor are both decoded" {
   is_chain = each(true, false)
   var decoder = Decoder.new(0, 65_536)

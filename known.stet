@@ -72,6 +72,36 @@ pub fn Known.peel(edit self, packet: Packet) -> Peeled {
   :solved
 }
 
+// Returns what's left of a packet without the known readings, or none if they're all known.
+pub fn Known.unknown_part(self, packet: Packet) -> Packet? {
+  claim (result is none) == @has_all(packet)
+  claim if result is some(rest) {
+    @stands_for(rest, packet) and every sensor in rest.ingredients() { not @has(sensor) }
+  }
+
+  claim every measured: List<Reading> {
+    if result is some(rest) and @agrees_with(measured) and packet.agrees_with(measured) {
+      rest.agrees_with(measured)
+    }
+  }
+
+  var rest = packet
+  for at, sensor in packet.ingredients() {
+    invariant @stands_for(rest, packet)
+    invariant every id in packet.ingredients()[..at] { not (@has(id) and rest.lists(id)) }
+    invariant every id in packet.ingredients()[at..] { rest.lists(id) }
+    invariant rest.round == packet.round
+    invariant every measured: List<Reading> {
+      if @agrees_with(measured) and packet.agrees_with(measured) { rest.agrees_with(measured) }
+    }
+
+    reading = @readings[sensor] else continue
+    if not rest.take_out(packet.round, sensor, reading) { return none }
+  }
+
+  rest
+}
+
 // Claims are written in terms of these definitions.
 
 pub spec fn Known.has(self, sensor: SensorId) -> Bool {
@@ -86,6 +116,12 @@ pub spec fn Known.lacks_just_one(self, packet: Packet) -> Bool {
   any unknown in packet.ingredients() {
     not @has(unknown) and every sensor in packet.ingredients() { sensor == unknown or @has(sensor) }
   }
+}
+
+// Whether `rest` has just the packet's ingredients, apart from some that are known.
+pub spec fn Known.stands_for(self, rest: Packet, packet: Packet) -> Bool {
+  (every sensor in rest.ingredients() { packet.lists(sensor) })
+    and every sensor in packet.ingredients() { @has(sensor) or rest.lists(sensor) }
 }
 
 // Whether an ingredient of the packet is in `decoded[start..]`.

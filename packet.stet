@@ -82,6 +82,46 @@ pub fn Packet.mix_in(edit self, round: Round, sensor: SensorId, reading: Reading
   true
 }
 
+// Takes a reading back out. Returns false, and changes nothing, if the reading is from another
+// round or isn't in the packet, or if it's the only one.
+internal fn Packet.take_out(edit self, round: Round, sensor: SensorId, reading: Reading) -> Bool {
+  spec before = (old self).ingredients()
+
+  claim result == (round == old @round and (old self).has(sensor) and old @degree > 1)
+  claim @round == old @round
+  claim if result {
+    before.find(sensor) is some(at)
+      and @ingredients() == before[..at] + before[at + 1..]
+      and @payload == (old @payload) ^ reading
+  } else {
+    self == old self
+  }
+
+  claim every measured: List<Reading> {
+    if (old self).agrees_with(measured) and measured.get(sensor) == reading {
+      @agrees_with(measured)
+    }
+  }
+
+  if round != @round or @degree == 1 { return false }
+  at = @ingredients().find(sensor) else return false
+  var ids = [@ids[if at == 0 { 1 } else { 0 }]; max_degree]
+  for i in 0..Int(@degree) - 1 {
+    ids[i] = @ids[if i < at { i } else { i + 1 }]
+  }
+
+  prove every measured: List<Reading> {
+    xor_of(before[..at] + before[at + 1..], measured)
+      == xor_of(before, measured) ^ (measured.get(sensor) else 0)
+  } by {
+    xor_without(before, at, measured)
+  }
+
+  self = Packet { payload: @payload ^ reading, ids, round, degree: @degree - 1 }
+  prove @ingredients() == before[..at] + before[at + 1..]
+  true
+}
+
 // Claims are written in terms of these definitions.
 
 pub spec fn Packet.lists(self, sensor: Int) -> Bool {
@@ -101,4 +141,13 @@ pub spec fn Packet.agrees_with(self, measured: [Reading]) -> Bool {
 pub spec fn xor_of(sensors: [SensorId], measured: [Reading]) -> Reading {
   last = sensors.last() else return 0
   xor_of(sensors[..sensors.size - 1], measured) ^ (measured.get(last) else 0)
+}
+
+proof fn xor_without(sensors: [SensorId], at: Int, measured: [Reading]) {
+  require 0 <= at < sensors.size
+
+  claim xor_of(sensors[..at] + sensors[at + 1..], measured)
+    == xor_of(sensors, measured) ^ (measured.get(sensors[at]) else 0)
+
+  if at < sensors.size - 1 { xor_without(sensors[..sensors.size - 1], at, measured) }
 }
