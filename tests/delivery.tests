@@ -1,0 +1,95 @@
+// Whether readings get to the base: all of them if nothing burns, and most of them in a fire.
+
+import growthcode { Base, Fire, Place, Plantation, Report, Round, Settings, Simulation }
+import ../helpers { reading_of, readings_of }
+
+const patience = 20_000  // In ticks.
+
+fn grid(columns: Int, rows: Int) -> Plantation { Plantation { columns, rows, radio_range: 1 } }
+
+fn run(settings: Settings, ticks: Int) -> Simulation {
+  var simulation = Simulation.new(settings, readings_of(0, settings.plantation.sensors()))
+  for _ in 0..ticks { simulation.step() }
+  simulation
+}
+
+fn is_complete(base: Base, round: Round) -> Bool { base.decoded(round).size == base.sensors }
+
+fn expect_every_reading(base: Base, round: Round) {
+  expect base.decoded(round).size == base.sensors
+  for sensor in 0..base.sensors {
+    expect base.reading(round, u16(sensor)) == reading_of(round, sensor)
+  }
+}
+
+// Runs each earlier round for its number of ticks, and then waits for all of the next one.
+fn expect_delivery(settings: Settings, earlier_rounds: [u8] = []) {
+  var simulation = run(settings, 0)
+  for ticks in earlier_rounds {
+    for _ in 0..ticks { simulation.step() }
+    simulation.measure(readings_of(simulation.round + 1, settings.plantation.sensors()))
+  }
+
+  round = simulation.round
+  for _ in 0..patience {
+    if is_complete(simulation.growth.base, round) and is_complete(simulation.copying.base, round) {
+      break
+    }
+
+    simulation.step()
+  }
+
+  expect_every_reading(simulation.growth.base, round)
+  expect_every_reading(simulation.copying.base, round)
+}
+
+test "every reading arrives when the base hears all four sensors" {
+  expect_delivery(Settings { plantation: grid(2, 2), seed: each(0..200) })
+}
+
+test "every reading arrives along a line" {
+  expect_delivery(Settings { plantation: grid(20, 1), seed: each(0..200) })
+}
+
+test "every reading arrives through the one sensor that the base hears" {
+  expect_delivery(Settings { plantation: grid(8, 1), slots: 2, base_range: 0, seed: each(0..200) })
+}
+
+test "every reading arrives from 512 sensors of one slot" {
+  set_time_limit(120s)
+  expect_delivery(Settings {
+    plantation: grid(32, 16),
+    slots: 1,
+    base_packets_per_tick: 8,
+    seed: each(0..5),
+  })
+}
+
+test "every reading of a later round arrives" {
+  expect_delivery(Settings { plantation: grid(20, 1), seed: each(0..200) }, earlier_rounds: [100])
+}
+
+const far_corner = Place { column: 31, row: 15 }
+
+// Burns the README's plantation once for each seed.
+fn reports_after(fire: Fire, ticks: Int, seeds: Size) -> List<Report> {
+  plantation = Plantation { columns: 32, rows: 16, radio_range: 3 }
+  List.filled_by(seeds, seed => run(Settings { plantation, fires: [fire], seed }, ticks).report(0))
+}
+
+test "the growth code keeps its lead in the README's fire" {
+  set_time_limit(120s)
+  fire = Fire { origin: far_corner, start_tick: 100, ticks_per_gap: 26, radius: 40 }
+  reports = reports_after(fire, ticks: 1000, seeds: 100)
+  expect reports.sum(report => report.growth.decoded) >= 435 * reports.size
+  expect reports.sum(report => report.growth.decoded - report.copying.decoded) >= 45 * reports.size
+  expect reports.all(report => report.growth.decoded > report.copying.decoded)
+}
+
+test "dead sensors' readings stay with the survivors until the base has them" {
+  set_time_limit(120s)
+  fire = Fire { origin: far_corner, start_tick: 800, ticks_per_gap: 0, radius: 27 }
+  reports = reports_after(fire, ticks: patience, seeds: 10)
+  expect reports.all(report => report.alive == 96)
+  expect reports.sum(report => report.growth.rescued) >= 405 * reports.size
+}
