@@ -1,6 +1,8 @@
 // Whether readings get to the base: all of them if nothing burns, and most of them in a fire.
 
-import growthcode { Base, Fire, Place, Plantation, Report, Round, Settings, Simulation }
+import growthcode {
+  Base, Fire, Node, Place, Plantation, Report, Round, Schedule, Settings, Simulation,
+}
 import ../helpers { reading_of, readings_of }
 
 const patience = 20_000  // In ticks.
@@ -67,6 +69,51 @@ test "every reading arrives from 512 sensors of one slot" {
 
 test "every reading of a later round arrives" {
   expect_delivery(Settings { plantation: grid(20, 1), seed: each(0..200) }, earlier_rounds: [100])
+}
+
+test "every reading arrives from two sensors that can only call each other" {
+  settings = Settings { plantation: grid(2, 1), slots: each(1..10), base_range: 0 }
+  expect_delivery(settings, earlier_rounds: List.filled(each(0..3), u8(5)))
+}
+
+fn node_in(round: Round, sensor: Int, slots: Int) -> Node {
+  Node.new(u16(sensor), slots, round, reading_of(round, sensor))
+}
+
+test "packets pass through a node that trades with its two neighbors in turn" {
+  slots = each(1..7)
+  var nodes = List.filled_by(5, sensor => node_in(0, sensor, slots)), base = Base.new(5)
+  schedule = Schedule.new(5)
+  for tick in 0..patience {
+    if is_complete(base, 0) { break }
+    degree = schedule.degree_after(tick)
+    for at in 1..nodes.size {
+      nodes.edit_two(at - 1, at, (a, b) => a.trade(edit b, degree))
+    }
+
+    _ = base.receive(nodes[0].send_copy(degree))
+  }
+
+  expect_every_reading(base, 0)
+}
+
+test "a reading arrives though a neighbor that measured later overwrote its only packet" {
+  round = u32(each(1..50))  // In some of these, the packet that's left is settled.
+  trades_per_tick = each(1, 2)
+  var late = node_in(0, sensor: 0, slots: 1), early = node_in(round, sensor: 1, slots: 1)
+  early.trade(edit late, 1)
+  late.measure(round, reading_of(round, 0))
+
+  var base = Base.new(2)
+  schedule = Schedule.new(2)
+  for tick in 0..patience {
+    if is_complete(base, round) { break }
+    degree = schedule.degree_after(tick)
+    for _ in 0..trades_per_tick { early.trade(edit late, degree) }
+    _ = base.receive(late.send_copy(degree))
+  }
+
+  expect_every_reading(base, round)
 }
 
 const far_corner = Place { column: 31, row: 15 }
