@@ -1,8 +1,9 @@
 // Whether readings get to the base: all of them if nothing burns, and most of them in a fire.
 
 import growthcode {
-  Base, Fire, Node, Place, Plantation, Report, Round, Schedule, Settings, Simulation,
+  Base, Degree, Fire, Node, Place, Plantation, Report, Round, Schedule, Settings, Simulation,
 }
+import random
 import ../helpers { reading_of, readings_of }
 
 const patience = 20_000  // In ticks.
@@ -111,6 +112,71 @@ test "a reading arrives though a neighbor that measured later overwrote its only
     degree = schedule.degree_after(tick)
     for _ in 0..trades_per_tick { early.trade(edit late, degree) }
     _ = base.receive(late.send_copy(degree))
+  }
+
+  expect_every_reading(base, round)
+}
+
+type Few = Int where 1 <= it <= 5
+type EarlierRounds = List<u8> where it.size <= 3
+
+test "every reading arrives in any connected plantation" (
+  columns: Few,
+  rows: Few,
+  radio_range: Few,
+  slots: Few,
+  final_degree: Degree,
+  base_at: u8,
+  base_range: Size,
+  base_packets_per_tick: Few,
+  earlier_rounds: EarlierRounds,
+  seed: Int,
+) {
+  plantation = Plantation { columns, rows, radio_range }
+  settings = Settings {
+    plantation,
+    slots,
+    final_degree,
+    base_place: plantation.place_of(u16(Int(base_at) % plantation.sensors())),
+    base_range: each(0, base_range),
+    base_packets_per_tick: u16(base_packets_per_tick),
+    seed,
+  }
+
+  expect_delivery(settings, earlier_rounds)
+}
+
+// `link` picks a neighbor among the earlier members, so that all have a chain to the first.
+data Member { slots: Few, link: u8, measures_at: u8 }
+type Members = List<Member> where 1 <= it.size <= 12
+
+test "every reading arrives in any network that's driven as the README says" (
+  members: Members,
+  old_round: u16,
+  base_starts_at: u8,
+  seed: Int,
+) {
+  round = u32(old_round) + 1
+  schedule = Schedule.new(members.size, final_degree: each(2, 3, 8))
+  var nodes = List.filled_by(members.size, at => node_in(old_round, at, members[at].slots))
+  var base = Base.new(members.size), rng = random.new(seed)
+  for tick in 0..patience {
+    if is_complete(base, round) { break }
+    for at, member in members {
+      if tick == member.measures_at { nodes[at].measure(round, reading_of(round, at)) }
+      if rng.chance(0.5) { continue }
+      degree = schedule.degree_after(
+        if tick < member.measures_at { tick } else { tick - member.measures_at }
+      )
+      if at > 0 {
+        other = Int(member.link) % at
+        (sent, returned) = (nodes[at].offer(degree), nodes[other].offer(degree))
+        nodes[other].accept(sent)
+        nodes[at].accept(returned)
+      } else if tick >= base_starts_at {
+        _ = base.receive(nodes[at].send_copy(degree))
+      }
+    }
   }
 
   expect_every_reading(base, round)
