@@ -44,6 +44,9 @@ pub fn Node.own_packet(self) -> Packet {
 
 // Returns the packet to trade next. If it has fewer than `degree` ingredients and isn't settled,
 // the node's reading is mixed in where it can be. A degree of 1 is plain copying.
+//
+// If the node mixed its reading in on an earlier visit, it now takes it out. So mixtures keep
+// changing, and can't freeze into a set that the base is unable to peel.
 pub fn Node.offer(self, degree: Degree) -> Packet {
   spec held = @slots[@next_slot]
   spec may_grow = held.degree < degree and not held.is_settled()
@@ -52,14 +55,22 @@ pub fn Node.offer(self, degree: Degree) -> Packet {
   claim if held.round == @round and may_grow and not held.has(@sensor) {
     result.ingredients() == held.ingredients() + [@sensor]
       and result.payload == held.payload ^ @reading
+  } else if held.round == @round and held.ingredients().find(@sensor) is some(at) and at > 0 {
+    result.ingredients() == held.ingredients()[..at] + held.ingredients()[at + 1..]
+      and result.payload == held.payload ^ @reading
   } else {
     result == held
   }
 
+  // A packet never loses the reading that it set out with, nor that of a sensor that may be dead.
+  claim result.ingredients()[0] == held.ingredients()[0]
+  claim every other: SensorId { other == @sensor or result.has(other) == held.has(other) }
   claim never allocates
 
   var packet = @slots[@next_slot]
-  if packet.degree < degree and not packet.is_settled() {
+  if packet.has(@sensor) {
+    if packet.origin() != @sensor { _ = packet.take_out(@round, @sensor, @reading) }
+  } else if packet.degree < degree and not packet.is_settled() {
     _ = packet.mix_in(@round, @sensor, @reading)
   }
 

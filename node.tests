@@ -1,5 +1,6 @@
 import random
 import ./base { Base }
+import ./helpers { mixture, reading_of }
 
 test "neighbors swap the packets that have waited longest" {
   var ash = Node.new(1, 2, 0, 10), box = Node.new(2, 2, 0, 20), gum = Node.new(3, 2, 0, 30)
@@ -22,6 +23,17 @@ test "a node adds its reading only to a packet that's below the degree" {
   node.accept(pair)
   expect node.offer(each(1, 2)) == pair
   expect node.offer(3).ingredients() == [2, 3, 1] and node.offer(3).payload == 0b111
+}
+
+test "a node takes its reading back out of a mixture, unless the mixture set out with it" {
+  var node = Node.new(1, 1, 5, reading_of(5, 1))
+  degree = each(1, 3, 8)
+  node.accept(mixture(5, [2, 1, 3]))
+  expect node.offer(degree) == mixture(5, [2, 3])
+  for untouched in [mixture(5, [1, 2, 3]), mixture(4, [2, 1, 3])] {
+    node.accept(untouched)
+    expect node.offer(degree) == untouched
+  }
 }
 
 test "a packet from an earlier or a later round is passed on untouched" {

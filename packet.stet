@@ -43,6 +43,9 @@ pub fn Packet.single(round: Round, sensor: SensorId, reading: Reading) -> Packet
 // Returns the sensors whose readings are in the packet, in the order that they were mixed in.
 pub fn Packet.ingredients(self) -> [SensorId] { @ids[..@degree] }
 
+// Returns the first ingredient, which is the sensor that the packet set out from.
+internal fn Packet.origin(self) -> SensorId { @ids[0] }
+
 pub fn Packet.has(self, sensor: SensorId) -> Bool {
   claim result == @ingredients().has(sensor)
 
@@ -51,7 +54,7 @@ pub fn Packet.has(self, sensor: SensorId) -> Bool {
   found
 }
 
-// Whether nodes leave this packet at its present size, as they do a fifth of those of each degree.
+// Whether nodes add nothing more to this packet, as is true of a fifth of those of each degree.
 // If all of them grew, a base that had fallen behind would have nothing small to start peeling
 // from. It's a hash of the round and the ids, so every node agrees and it takes no room in the
 // packet.
