@@ -15,17 +15,17 @@ fn main() {
   var simulation = Simulation.new(Settings { plantation, fires: [fire] }, readings)
   for _ in 0..1000 { simulation.step() }
   report = simulation.report(round: 0)
-  Console.print("{report.growth.decoded} against {report.copying.decoded}")  // 440 against 395
+  Console.print("{report.growth.decoded} against {report.copying.decoded}")  // 440 against 384
 }
 ```
 `measure` starts another round, and `destroy` kills one sensor. `stet run demo/main.stet` follows the same fire, and maps whose readings got out. Here are some of its rows:
 
                        |          growth code          |         plain copying
      tick alive degree | decoded  rescued  recoverable | decoded  rescued  recoverable
-      200   497      1 |     146        1          512 |     146        1          512
-      600   232      3 |     347      158          505 |     327      154          495
-      800   100      8 |     420      320          473 |     376      294          444
-     1000     0      8 |     440      440          440 |     395      395          395
+      200   497      1 |     128        0          512 |     128        0          512
+      600   232      3 |     325      152          499 |     312      152          490
+      800   100      8 |     399      305          482 |     359      276          439
+     1000     0      8 |     440      440          440 |     384      384          384
 
 The *degree* is how many readings a packet may mix. The base has the *decoded* readings, and the *rescued* ones among them are from dead sensors. It would have the *recoverable* ones if it also got all that the living nodes hold.
 

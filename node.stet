@@ -1,5 +1,6 @@
 // One sensor's part in the network: what it holds, and what it sends.
 
+import ./chance { scramble }
 import ./packet { Degree, Packet, Reading, Round, SensorId }
 
 pub type SlotCount = Size where it >= 1
@@ -11,6 +12,7 @@ pub type Node {
   pub readonly round: Round,
   pub readonly sensor: SensorId,
   pub readonly slots: List<Packet>,
+  trades: u32 = 0,  // This wraps around.
   next_slot: Size,
 } where next_slot < slots.size
   // A node never exceeds its slots.
@@ -85,7 +87,15 @@ pub fn Node.accept(edit self, packet: Packet) {
   claim never allocates
 
   @slots[@next_slot] = packet
+  @trades = @trades +% 1
   @move_on()
+  if @skips_a_slot() { @move_on() }
+}
+
+// If the slots took strict turns, they could fall in step with the trades, and a neighbor or the
+// base would only ever meet the same few. So once each has had a turn, one is sometimes skipped.
+fn Node.skips_a_slot(self) -> Bool {
+  @trades > @slots.size and scramble((u64(@sensor) << 32) | u64(@trades)) % 16 == 0
 }
 
 // Returns the offer to send to the base, which gives nothing back. The node keeps what it holds and

@@ -1,5 +1,7 @@
 // The packet, which is what nodes hold and trade, and what the base decodes.
 
+import ./chance { scramble }
+
 pub type SensorId = u16
 
 // Any 64 bits, such as four 16-bit channels or the bits of a float.
@@ -60,12 +62,8 @@ pub fn Packet.has(self, sensor: SensorId) -> Bool {
 // packet.
 pub fn Packet.is_settled(self) -> Bool {
   key = (u64(@round) << 32) | (u64(@ids[0]) << 16) | u64(@ids[@degree - 1])
-  spread = key *% hash_multiplier
-  hash = ((spread ^ (spread >> 32)) *% hash_multiplier) >> 32
-  hash % 5 == 0
+  scramble(key) % 5 == 0
 }
-
-const hash_multiplier: u64 = 0x9e37_79b9_7f4a_7c15  // 2^64 divided by the golden ratio.
 
 // Mixes in one more reading. Returns false, and changes nothing, if the reading is from another
 // round or is in the packet already, or if the packet is full.
