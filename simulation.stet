@@ -171,6 +171,8 @@ fn Simulation.draw_trades(edit self) -> List<(SensorId, SensorId)> {
     if @alive[neighbor] { trades.push((u16(sensor), neighbor)) }
   }
 
+  // Two sensors can only call each other, and the second trade could undo the first in every tick.
+  if @alive.size == 2 { trades.truncate(1) }
   trades
 }
 

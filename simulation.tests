@@ -107,7 +107,7 @@ test "a report on two sensors, one of which dies after a trade" {
   var simulation = start(Settings { plantation: pair, base_range: 0 })
   expect simulation.report(0).growth == Tally { decoded: 0, rescued: 0, recoverable: 2 }
 
-  // Sensor 0 sends its own reading, and holds two copies of its neighbor's.
+  // Sensor 0 sends its own reading, and holds a copy of its neighbor's.
   simulation.step()
   simulation.destroy(1)
   both = Tally { decoded: 1, rescued: 0, recoverable: 2 }
