@@ -5,6 +5,10 @@ import ./packet { Degree, Packet, Reading, Round, SensorId }
 
 pub type SlotCount = Size where it >= 1
 
+// Only a fifth of the single readings are settled, so a run this long suggests there's nothing
+// else.
+const long_settled_run: u8 = 16
+
 // Holds its sensor's latest reading, and beside that a fixed number of packets to trade. The slots
 // take turns to be on offer. Only `new` allocates.
 pub type Node {
@@ -12,8 +16,10 @@ pub type Node {
   pub readonly round: Round,
   pub readonly sensor: SensorId,
   pub readonly slots: List<Packet>,
-  trades: u32 = 0,  // This wraps around.
   next_slot: Size,
+  trades: u32 = 0,  // This wraps around.
+  // How many in a row of other sensors' packets of this round have been settled single readings.
+  settled_run: u8 = 0,
 } where next_slot < slots.size
   // A node never exceeds its slots.
   claim every method { @slots.size == old @slots.size }
@@ -51,7 +57,7 @@ pub fn Node.own_packet(self) -> Packet {
 // changing, and can't freeze into a set that the base is unable to peel.
 pub fn Node.offer(self, degree: Degree) -> Packet {
   spec held = @slots[@next_slot]
-  spec may_grow = held.degree < degree and not held.is_settled()
+  spec may_grow = held.degree < degree and (not held.is_settled() or @is_shut_out())
 
   claim result.round == held.round
   claim if held.round == @round and may_grow and not held.has(@sensor) {
@@ -72,12 +78,16 @@ pub fn Node.offer(self, degree: Degree) -> Packet {
   var packet = @slots[@next_slot]
   if packet.has(@sensor) {
     if packet.origin() != @sensor { _ = packet.take_out(@round, @sensor, @reading) }
-  } else if packet.degree < degree and not packet.is_settled() {
+  } else if packet.degree < degree and (not packet.is_settled() or @is_shut_out()) {
     _ = packet.mix_in(@round, @sensor, @reading)
   }
 
   packet
 }
+
+// A neighbor that measures late can overwrite every packet that a node sent out. The node's reading
+// then has to travel in other sensors' packets, so if those are all settled, it mixes in anyway.
+fn Node.is_shut_out(self) -> Bool { @settled_run >= long_settled_run }
 
 internal fn Node.prefetch_offer(self) { @slots.prefetch(@next_slot) }
 
@@ -90,6 +100,12 @@ pub fn Node.accept(edit self, packet: Packet) {
   @trades = @trades +% 1
   @move_on()
   if @skips_a_slot() { @move_on() }
+  if packet.round != @round or packet.origin() == @sensor { return }
+  if packet.degree > 1 or not packet.is_settled() {
+    @settled_run = 0
+  } else if not @is_shut_out() {
+    @settled_run += 1
+  }
 }
 
 // If the slots took strict turns, they could fall in step with the trades, and a neighbor or the
@@ -139,6 +155,7 @@ pub fn Node.measure(edit self, round: Round, reading: Reading) fails StaleRound 
   if round <= @round { fail StaleRound { latest: @round } }
   @round = round
   @reading = reading
+  @settled_run = 0
   replace_oldest(edit @slots, slots_for_new_reading(@slots.size), @own_packet())
   @next_slot = 0  // The new reading is nowhere else yet, so its copies leave first.
 }

@@ -36,6 +36,21 @@ test "a node takes its reading back out of a mixture, unless the mixture set out
   }
 }
 
+test "a node only mixes into a settled packet after a long run of settled single readings" {
+  singles = List.filled_by(50, sensor => mixture(5, [sensor]))
+  settled = singles.first_where(single => single.is_settled()) else panic("a fifth are settled")
+  var node = Node.new(99, 1, 5, reading_of(5, 99))
+  for run in 1..=300 {
+    node.accept(settled)
+    expect node.offer(2).has(99) == (run >= 16)
+    expect node.offer(1) == settled
+  }
+
+  node.accept(mixture(5, [1, 2]))
+  node.accept(settled)
+  expect node.offer(2) == settled
+}
+
 test "a packet from an earlier or a later round is passed on untouched" {
   var node = Node.new(1, 1, 5, 10)
   other = Packet.single(each(4, 6), 2, 20)
