@@ -189,9 +189,13 @@ fn Network.measure(edit self, sensor: Size, round: Round, reading: Reading) {
 
 fn Network.step(edit self, trades: [(SensorId, SensorId)], senders: [SensorId], degree: Degree) {
   for at, (sensor, neighbor) in trades {
-    // A large network mostly waits for memory, so a neighbor is fetched early, and then its slot.
+    // A large network mostly waits for memory, so a neighbor is fetched early, then both offers.
     if trades.get(at + 16) is some((_, later)) { @nodes.prefetch(later) }
-    if trades.get(at + 8) is some((_, soon)) { @nodes[soon].prefetch_offer() }
+    if trades.get(at + 8) is some((caller, called)) {
+      @nodes[caller].prefetch_offer()
+      @nodes[called].prefetch_offer()
+    }
+
     @nodes.edit_two(sensor, neighbor, (a, b) => a.trade(edit b, degree))
   }
 
