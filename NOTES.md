@@ -1,9 +1,7 @@
 # Notes
 
 ## Open questions
-- **What does "recoverable" mean?** It could be what the base has decoded, or what it could decode if it collected every surviving node. A report gives both.
-- **How small is "very small"?** A packet has at most 8 ingredients, a sensor's id is 16 bits and a reading is 64, so that a slot is 32 bytes. The caller chooses the number of slots.
-- **What becomes of a round when the next one is measured?** A burned sensor's last reading is in an old round, so old packets aren't all dropped. A new reading takes half of its node's slots, rounded up, starting with the oldest rounds.
+- **May the README ask a program for trades in a random order, and a degree of 2 or more?** Rule 7 relies on both. Nodes with one slot can't steer a packet out of a fixed order of trades. And a node that measures late takes half of its slots even from the current round, which only mixing makes up for. To do without them, nodes would have to overwrite packets, which may hold dead sensors' readings.
 
 ## Rules that must always hold
 1. Every decoded reading is exactly what its sensor measured.
@@ -12,12 +10,19 @@
 4. A node never exceeds its slots.
 5. The base leaves no mixture with just one unknown unsolved.
 6. The comparison is fair: plain copying gets the same slots, trades and fire as the growth code.
+7. In a connected plantation where nothing is destroyed or lost, waiting gets the base every reading of the current round. The README says what this asks of a program.
+8. The growth code keeps its lead in a fire.
 
 ## Other rules
 - A node's own reading is kept beside its slots, and doesn't use one.
-- A fifth of the packets of each degree stop growing, so that a base that's behind the schedule can catch up. The paper's protocol doesn't do this.
-- A node passes on packets of other rounds unchanged, so a round's mixtures stop growing when the next is measured. A node with one slot keeps nothing of the earlier round.
+- A new reading takes half of its node's slots, rounded up, starting with the oldest rounds.
+- A fifth of the packets of each degree are settled and don't grow, so that a base that's behind the schedule can catch up. The paper's protocol doesn't do this.
+- A node mixes into a settled packet anyway if the last 16 that it accepted of its round, apart from those that set out from it, were all settled single readings.
+- A node takes its reading out of a mixture that it offers, unless that's the mixture's first ingredient. The paper's protocol doesn't do this either.
+- A node's slots take turns. Once it has made more trades than it has slots, it skips a slot after about one trade in 16.
+- A node passes on packets of other rounds unchanged, so a round's mixtures stop changing when the next is measured. A node with one slot keeps nothing of the earlier round.
 - Under either strategy, a node doesn't refill its slots with its reading when the copies that it sent out burn.
 - In plain copying, nodes swap single readings, and send them to the base, just as they do mixtures.
 - The base trusts any packet that names real sensors. If two disagree, the reading that it decoded first stays.
 - The simulated radio loses nothing, and the simulated base never burns or forgets a round. A call to a dead neighbor wastes that sensor's turn.
+- A simulated plantation of just two sensors has one trade in a tick.

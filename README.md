@@ -29,7 +29,7 @@ fn main() {
 
 The *degree* is how many readings a packet may mix. The base has the *decoded* readings, and the *rescued* ones among them are from dead sensors. It would have the *recoverable* ones if it also got all that the living nodes hold.
 
-Over seeds 0 to 99 of this fire, the growth code always saved more: 440 readings on average, against 385. It has no lead until the base knows about half of a round, and it can trail while packets spread more slowly than the base listens.
+Over seeds 0 to 99 of this fire, the growth code always saved more: 439 readings on average, against 385. It has no lead until the base knows about half of a round, and it can trail while packets spread more slowly than the base listens.
 
 ## Using the nodes and the base yourself
 ```stet
@@ -50,7 +50,7 @@ fn main() {
 
 | Call | What it does |
 |-|-|
-| `node.offer(degree)`, `node.accept(packet)` | The two halves of a trade. On a lossy radio, resend an offer until it arrives, since a one-way trade overwrites a packet |
+| `node.offer(degree)`, `node.accept(packet)` | The two halves of a trade, with no other trade, send or measurement by that node between them. On a lossy radio, resend an offer until it arrives, since a one-way trade overwrites a packet |
 | `node.send_copy(degree)` | Returns the next packet for the base |
 | `node.measure(round, reading)` | Takes a reading in a later round |
 | `Schedule.new(sensors).degree_after(heard)` | The degree to use once the base should have heard that many packets of this round |
@@ -61,15 +61,25 @@ fn main() {
 
 A reading is any 64 bits, and there can be up to 65,536 sensors. A slot takes 32 bytes and mixes at most 8 readings. Give each sensor its own id, and don't reuse a round's number after a restart. The checksum catches noise, but not forgery.
 
+## Getting every reading
+If a round lasts long enough, the base gets all of its readings, with any number of slots. Mixtures never stop changing, since a node takes its reading back out of one that returns to it, so the base goes on hearing new ones until it can peel them. This depends on four things:
+- **Nothing is destroyed or lost.** Both halves of each trade arrive, and the base keeps the round.
+- **Every sensor has a chain of neighbors to one that the base hears.** The nodes go on trading, and those near the base go on calling `send_copy`.
+- **The order of the trades is left to chance,** as it is when each node calls a random neighbor. With one slot, a fixed order can take a packet around the same circle for ever.
+- **The degree gets to at least 2,** as `Schedule.new(sensors)` has it do. Nodes may then measure at different moments. If the degree stays at 1, all of them have to measure before any trades again, since one that measures late can overwrite another's only packets.
+
+The simulation sees to the last two. There's no deadline, because packets wander at random. In a few runs with one slot and a radio range of 1, a grid of 512 sensors took under 2,000 ticks at 8 packets a tick, and a line of 200 that was heard at one end took up to 44,000.
+
 ## What's proved
 - **Every decoded reading is exactly what its sensor measured in that round,** however nodes measure and trade, and however packets are lost, delayed or repeated (proved.stet). This assumes one reading for each sensor and round, and that packets arrive unchanged.
 - **Rounds are never mixed.** A node only mixes its reading into a packet of the same round, and a packet changes no reading of another round at the base.
 - **A node keeps its own reading** until it takes one in a later round.
 - **A node never exceeds its slots.** Measuring, trading and sending allocate nothing.
 - **The base leaves no mixture with just one unknown,** among all the packets that it has taken in the rounds that it keeps. It only refuses one with an unknown sensor or a forgotten round.
+- **A node never takes another sensor's reading out of a packet,** nor the reading that the packet set out with.
 - No bytes can make `Frame.parse` panic.
 
-These are only tested: that a frame reads back and a damaged one is refused, the schedule, which slots a new reading takes, that the base doesn't panic, and the whole simulation, with its fires, its reports and its fairness to plain copying. The simulation checks as it runs that it's given real sensors and a reading for each, and panics otherwise.
+These are only tested: that waiting gets every reading, the growth code's lead in a fire, that a frame reads back and a damaged one is refused, the schedule, which slots a new reading takes, that the base doesn't panic, and the whole simulation, with its fires, its reports and its fairness to plain copying. The simulation checks as it runs that it's given real sensors and a reading for each, and panics otherwise.
 
 ## Speed
 `stet build bench/main.stet -o tmp/bench && tmp/bench` times 65,536 sensors. On one core of a shared x86-64 machine, the base took 30 to 110 ns a packet, or 0.5 to 1.2 µs if the largest mixtures came first. A tick of both strategies took 7 to 9 ms and a report about 30 ms, all in under 50 MB.

@@ -53,7 +53,7 @@ pub fn Node.own_packet(self) -> Packet {
 // Returns the packet to trade next. If it has fewer than `degree` ingredients and isn't settled,
 // the node's reading is mixed in where it can be. A degree of 1 is plain copying.
 //
-// If the node mixed its reading in on an earlier visit, it now takes it out. So mixtures keep
+// If the node added its reading on an earlier visit, it now takes it out. So mixtures keep
 // changing, and can't freeze into a set that the base is unable to peel.
 pub fn Node.offer(self, degree: Degree) -> Packet {
   spec held = @slots[@next_slot]
