@@ -1,6 +1,6 @@
 // The base station, which hears packets from any round and decodes each round separately.
 
-import ./decoder { Decoder }
+import ./decoder { Decoder, none_is_solvable }
 import ./packet { Packet, Reading, Round, SensorCount, SensorId }
 
 // Each round that it has heard of takes memory, until `forget_before` drops it.
@@ -118,6 +118,9 @@ pub proof fn no_lone_unknown(base: Base, round: Round, packet: Packet, sensor: S
   }
 
   claim base.reading(round, sensor) is not none
+
+  decoder = base.rounds.get(round) else return
+  none_is_solvable(decoder, packet)
 }
 
 // If a round's packets were made from the measured readings, those are the readings that it

@@ -53,6 +53,19 @@ pub fn Decoder.add(edit self, packet: Packet) {
 
   @heard = proof_only(@heard + [packet])
   spec peeled = @known
+  prove every item in @heard {
+    peeled.has_all(item) or any entry in @waiting.entries() { peeled.stands_for(entry.key, item) }
+  }
+
+  prove every measured: List<Reading> {
+    if every item in @heard { item.agrees_with(measured) } {
+      (every item in old @heard { item.agrees_with(measured) })
+        and packet.agrees_with(measured)
+        and peeled.agrees_with(measured)
+        and every entry in @waiting.entries() { entry.key.agrees_with(measured) }
+    }
+  }
+
   while revisited < @known.decoded.size {
     // All that's learned comes from the waiting mixtures, and any solvable one is due a visit.
     invariant @known.extends(peeled) and follows_from(@known, peeled, @waiting)
@@ -97,6 +110,17 @@ fn revisit(mixtures: Waiting, edit known: Known, at: Size) {
     (mixture, next) = mixtures.follow(sensor, link)
     _ = known.peel(mixture)
     link = next
+  }
+}
+
+// A packet has the same unknowns as the waiting mixture that stands for it.
+pub proof fn none_is_solvable(decoder: Decoder, packet: Packet) {
+  require decoder.heard.has(packet)
+
+  claim not decoder.known.lacks_just_one(packet)
+
+  prove every entry in decoder.waiting.entries() {
+    if decoder.known.stands_for(entry.key, packet) { not decoder.known.lacks_just_one(packet) }
   }
 }
 
