@@ -87,6 +87,7 @@ pub fn Known.unknown_part(self, packet: Packet) -> Packet? {
 
   var rest = packet
   for at, sensor in packet.ingredients() {
+    // Just the known readings so far have been taken out, and the rest is still a true mixture.
     invariant @stands_for(rest, packet)
     invariant every id in packet.ingredients()[..at] { not (@has(id) and rest.lists(id)) }
     invariant every id in packet.ingredients()[at..] { rest.lists(id) }

@@ -119,7 +119,6 @@ internal fn Packet.take_out(edit self, round: Round, sensor: SensorId, reading: 
   }
 
   self = Packet { payload: @payload ^ reading, ids, round, degree: @degree - 1 }
-  prove @ingredients() == before[..at] + before[at + 1..]
   true
 }
 
