@@ -82,4 +82,4 @@ The simulation sees to the last two. There's no deadline, because packets wander
 These are only tested: that waiting gets every reading, the growth code's lead in a fire, that a frame reads back and a damaged one is refused, the schedule, which slots a new reading takes, that the base doesn't panic, and the whole simulation, with its fires, its reports and its fairness to plain copying. The simulation checks as it runs that it's given real sensors and a reading for each, and panics otherwise.
 
 ## Speed
-`stet build bench/main.stet -o tmp/bench && tmp/bench` times 65,536 sensors. On one core of a shared x86-64 machine, the base took 30 to 110 ns a packet, or 0.5 to 1.2 µs if the largest mixtures came first. A tick of both strategies took 7 to 9 ms and a report about 30 ms, all in under 50 MB.
+`stet build bench/main.stet -o tmp/bench && tmp/bench` times 65,536 sensors. On one core of a shared x86-64 machine, the base took 30 to 110 ns a packet, or 0.5 to 1.2 µs if the largest mixtures came first. A tick of both strategies took 6 to 10 ms and a report about 30 ms, all in under 50 MB.
