@@ -28,7 +28,9 @@ Refusal is Shown {
 // Returns a base for the sensors whose ids are 0 to `sensors` - 1.
 pub fn Base.new(sensors: SensorCount) -> Base {
   claim result.sensors == sensors and result.first_kept_round == 0
-  claim every round: Round { result.heard(round).is_empty() }
+  claim every round: Round {
+    result.heard(round).is_empty() and result.decoded(round).is_empty()
+  }
 
   Base { sensors }
 }
@@ -56,6 +58,12 @@ pub fn Base.receive(edit self, packet: Packet) -> Size fails Refusal {
     }
   }
 
+  // It counts just the readings that weren't known before, and are now.
+  claim if succeeds {
+    (old self).decoded(packet.round).is_prefix_of(@decoded(packet.round))
+      and result == @decoded(packet.round).size - (old self).decoded(packet.round).size
+  }
+
   @check(packet)
   edit decoder = @rounds.get_or_insert_by(packet.round, () => Decoder.new(packet.round, @sensors))
   known_before = decoder.known.decoded.size
@@ -78,6 +86,9 @@ pub fn Base.reading(self, round: Round, sensor: SensorId) -> Reading? {
 
 // Returns the sensors whose readings from a round are known, in the order that they were decoded.
 pub fn Base.decoded(self, round: Round) -> [SensorId] {
+  claim every sensor: SensorId { result.has(sensor) == (@reading(round, sensor) is not none) }
+  claim result.all_distinct(sensor => sensor) and every sensor in result { sensor < @sensors }
+
   decoder = @rounds.get(round) else return []
   decoder.known.decoded
 }

@@ -8,6 +8,9 @@ pub type Known {
   pub readonly decoded: List<SensorId> = [],
 }
   claim @decoded.size == @readings.count(reading => reading is not none)
+  // The list has each sensor whose reading is known, once, and no others.
+  claim every sensor: SensorId { @decoded.has(sensor) == @has(sensor) }
+  claim @decoded.all_distinct(sensor => sensor)
 
 pub fn Known.new(sensors: SensorCount) -> Known {
   claim result.readings.size == sensors and result.readings.all(reading => reading is none)
