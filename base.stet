@@ -12,6 +12,9 @@ pub type Base {
   claim every round, decoder in @rounds {
     decoder.round == round and decoder.known.readings.size == @sensors
   }
+  // The base refuses packets by these two, so nothing else may move them.
+  claim every method { @sensors == old @sensors }
+  claim every method except [forget_before] { @first_kept_round == old @first_kept_round }
 
 // Why the base didn't take a packet.
 pub type Refusal = unknown_sensor(SensorId) | forgotten_round(Round)
@@ -109,6 +112,20 @@ pub fn Base.forget_before(edit self, round: Round) {
   claim every other: Round {
     if other < round { @heard(other).is_empty() } else { @heard(other) == (old self).heard(other) }
   }
+
+  // The kept rounds have all of their readings, and the others have none.
+  claim every other: Round {
+    every sensor: SensorId {
+      @reading(other, sensor)
+        == if other < round { none } else { (old self).reading(other, sensor) }
+    }
+  }
+
+  claim every other: Round {
+    other < round or @decoded(other) == (old self).decoded(other)
+  }
+
+  claim @first_kept_round == max(old @first_kept_round, round)
 
   @first_kept_round = max(@first_kept_round, round)
   @rounds.retain((kept, _) => kept >= round)

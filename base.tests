@@ -36,6 +36,20 @@ test "a forgotten round stays forgotten" {
   expect base.reading(1, 0) is none and base.reading(2, 0) == reading_of(2, 0)
 }
 
+test "a kept round's mixtures can still be solved after an earlier one is forgotten" {
+  var base = Base.new(3)
+  for round in [u32(3), 1, 2] {
+    _ = base.receive(mixture(round, [2]))
+    _ = base.receive(mixture(round, [0, 1]))
+  }
+
+  base.forget_before(2)
+  kept = each(u32(2), 3)
+  expect base.receive(mixture(kept, [1])) == 2
+  expect base.decoded(kept) == [2, 1, 0] and base.reading(kept, 0) == reading_of(kept, 0)
+  expect base.decoded(1).is_empty()
+}
+
 test "what more packets would yield builds on what has been heard, from that round only" {
   var base = Base.new(3)
   _ = base.receive(mixture(0, [0, 1]))
