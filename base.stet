@@ -1,5 +1,7 @@
 // The base station, which hears packets from any round and decodes each round separately.
 
+must not panic
+
 import ./decoder { Decoder, none_is_solvable }
 import ./packet { Packet, Reading, Round, SensorCount, SensorId }
 
@@ -43,6 +45,8 @@ pub fn Base.new(sensors: SensorCount) -> Base {
 pub fn Base.receive(edit self, packet: Packet) -> Size fails Refusal {
   claim succeeds == (packet.round >= @first_kept_round and packet.has_ids_below(@sensors))
   claim if fails { identical(self, old self) }
+  claim never panics
+  claim terminates
   claim if succeeds {
     @heard(packet.round) == (old self).heard(packet.round) + [packet]
   }
@@ -98,6 +102,9 @@ pub fn Base.decoded(self, round: Round) -> [SensorId] {
 
 // Returns what `decoded(round)` would be if the base also received these packets.
 pub fn Base.decodable_with(self, round: Round, packets: [Packet]) -> List<SensorId> fails Refusal {
+  claim never panics
+  claim terminates
+
   var trial = Base { sensors: @sensors, first_kept_round: @first_kept_round }
   if @rounds.get(round) is some(decoder) { trial.rounds[round] = decoder }
   for packet in packets {

@@ -20,10 +20,7 @@ pub type Decoder {
     packet.round == @round and packet.has_ids_below(@known.readings.size)
   }
   // No packet is dropped before it's solved, and none that's waiting could be solved.
-  claim every packet in @heard {
-    @known.has_all(packet)
-      or any entry in @waiting.entries() { @known.stands_for(entry.key, packet) }
-  }
+  claim every packet in @heard { accounts_for(@known, @waiting, packet) }
   claim every entry in @waiting.entries() { not @known.lacks_just_one(entry.key) }
   // What it knows, and what's waiting, follow from what it has heard.
   claim every measured: List<Reading> {
@@ -44,6 +41,8 @@ pub fn Decoder.add(edit self, packet: Packet) {
   proved require packet.round == @round and packet.has_ids_below(@known.readings.size)
   claim @heard == old @heard + [packet]
   claim @round == old @round and @known.extends(old @known)
+  claim never panics
+  claim terminates
 
   var revisited = @known.decoded.size
   if @known.peel(packet) is :stuck {
@@ -51,11 +50,14 @@ pub fn Decoder.add(edit self, packet: Packet) {
     @waiting.add(@known.unknown_part(packet) else panic("a stuck packet has unknown ingredients"))
   }
 
-  @heard = proof_only(@heard + [packet])
+  // The earlier packets are still accounted for, and so is this one. It's quicker to prove apart.
   spec peeled = @known
-  prove every item in @heard {
-    peeled.has_all(item) or any entry in @waiting.entries() { peeled.stands_for(entry.key, item) }
+  prove every item in @heard { accounts_for(peeled, @waiting, item) } by {
+    stays_accounted_for(old @known, old @waiting, peeled, @waiting, item)
   }
+
+  prove accounts_for(peeled, @waiting, packet)
+  @heard = proof_only(@heard + [packet])
 
   prove every measured: List<Reading> {
     if every item in @heard { item.agrees_with(measured) } {
@@ -73,6 +75,8 @@ pub fn Decoder.add(edit self, packet: Packet) {
       if @known.lacks_just_one(entry.key) { @known.has_news_for(entry.key, revisited) }
     }
 
+    decreases @known.readings.size - revisited
+
     if @known.is_complete() {
       @waiting = Waiting.new(@known.readings.size)  // This frees the round's mixtures.
       return
@@ -85,6 +89,7 @@ pub fn Decoder.add(edit self, packet: Packet) {
 
 // Tries again each mixture that was waiting for the reading of `known.decoded[at]`.
 fn revisit(mixtures: Waiting, edit known: Known, at: Size) {
+  proved require at < known.decoded.size and mixtures.sensors() == known.readings.size
   proved require every entry in mixtures.entries() {
     if known.lacks_just_one(entry.key) { known.has_news_for(entry.key, at) }
   }
@@ -93,6 +98,9 @@ fn revisit(mixtures: Waiting, edit known: Known, at: Size) {
   claim every entry in mixtures.entries() {
     if known.lacks_just_one(entry.key) { known.has_news_for(entry.key, at + 1) }
   }
+
+  claim never panics
+  claim terminates
 
   sensor = known.decoded[at]
   var link = mixtures.first_link(sensor)
@@ -105,6 +113,8 @@ fn revisit(mixtures: Waiting, edit known: Known, at: Size) {
       }
     }
 
+    invariant link == 0
+      or (link <= mixtures.entries().size and mixtures.entries()[link - 1].key.lists(sensor))
     decreases link
 
     (mixture, next) = mixtures.follow(sensor, link)
@@ -122,6 +132,24 @@ pub proof fn none_is_solvable(decoder: Decoder, packet: Packet) {
   prove every entry in decoder.waiting.entries() {
     if decoder.known.stands_for(entry.key, packet) { not decoder.known.lacks_just_one(packet) }
   }
+}
+
+// Whether the packet is solved, or one of the mixtures stands for it.
+spec fn accounts_for(known: Known, mixtures: Waiting, packet: Packet) -> Bool {
+  known.has_all(packet) or any entry in mixtures.entries() { known.stands_for(entry.key, packet) }
+}
+
+proof fn stays_accounted_for(
+  earlier: Known,
+  fewer: Waiting,
+  known: Known,
+  mixtures: Waiting,
+  packet: Packet,
+) {
+  require accounts_for(earlier, fewer, packet) and known.extends(earlier)
+  require every entry in fewer.entries() { mixtures.has(entry.key) }
+
+  claim accounts_for(known, mixtures, packet)
 }
 
 // Whether what's known is right for any readings that the earlier knowledge and the mixtures fit.

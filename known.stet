@@ -1,12 +1,13 @@
 // The readings of one round that have been decoded so far.
 
-import ./packet { Packet, Reading, SensorCount, SensorId, xor_of }
+import ./packet { Packet, Reading, SensorCount, SensorId, max_sensors, xor_of }
 
 pub type Known {
   pub readonly readings: List<Reading?>,
   // The sensors whose readings are known, in the order that they were learned.
   pub readonly decoded: List<SensorId> = [],
 }
+  claim 1 <= @readings.size <= max_sensors
   claim @decoded.size == @readings.count(reading => reading is not none)
   // The list has each sensor whose reading is known, once, and no others.
   claim every sensor: SensorId { @decoded.has(sensor) == @has(sensor) }
@@ -28,7 +29,10 @@ pub type Peeled = solved | stuck
 
 // Takes the known readings out of a packet, and learns what's left if that's just one reading.
 pub fn Known.peel(edit self, packet: Packet) -> Peeled {
-  claim if result is :solved { @has_all(packet) } else { identical(self, old self) }
+  proved require packet.has_ids_below(@readings.size)
+  claim never panics
+  claim (result is :solved) == @has_all(packet)
+  claim if result is :stuck { identical(self, old self) }
   claim not @lacks_just_one(packet)
   claim @extends(old self)
   claim every other: Packet {
@@ -77,6 +81,8 @@ pub fn Known.peel(edit self, packet: Packet) -> Peeled {
 
 // Returns what's left of a packet without the known readings, or none if they're all known.
 pub fn Known.unknown_part(self, packet: Packet) -> Packet? {
+  proved require packet.has_ids_below(@readings.size)
+  claim never panics
   claim (result is none) == @has_all(packet)
   claim if result is some(rest) {
     @stands_for(rest, packet) and every sensor in rest.ingredients() { not @has(sensor) }

@@ -12,6 +12,7 @@ pub type Waiting {
   // The start of each sensor's list, which runs from the newest mixture to the oldest.
   newest: List<Link>,
 }
+  claim every entry in @mixtures.entry_list() { entry.key.has_ids_below(@newest.size) }
   // Each sensor's list has all of its mixtures, and no others.
   claim every sensor, link in @newest {
     is_newest(@mixtures.entry_list(), sensor, @mixtures.size, link)
@@ -29,6 +30,8 @@ pub fn Waiting.new(sensors: SensorCount) -> Waiting {
 }
 
 pub fn Waiting.add(edit self, mixture: Packet) {
+  proved require mixture.has_ids_below(@sensors())
+  claim never panics
   claim @sensors() == (old self).sensors()
   claim every other: Packet { @has(other) == ((old self).has(other) or other == mixture) }
 
@@ -41,6 +44,8 @@ pub fn Waiting.add(edit self, mixture: Packet) {
 }
 
 pub fn Waiting.first_link(self, sensor: SensorId) -> Link {
+  proved require sensor < @sensors()
+  claim never panics
   claim is_newest(@entries(), sensor, @entries().size, result)
 
   @newest[sensor]
@@ -48,6 +53,8 @@ pub fn Waiting.first_link(self, sensor: SensorId) -> Link {
 
 // Returns the mixture at a link of this sensor's list, and the next link.
 pub fn Waiting.follow(self, sensor: SensorId, link: Link) -> (Packet, Link) {
+  proved require 1 <= link <= @entries().size and @entries()[link - 1].key.lists(sensor)
+  claim never panics
   claim 1 <= link <= @entries().size and result.0 == @entries()[link - 1].key
   claim is_newest(@entries(), sensor, link - 1, result.1)
 
