@@ -43,7 +43,7 @@ pub fn Base.new(sensors: SensorCount) -> Base {
 // Takes in a packet, and returns how many new readings it led to. Their sensors are the last in
 // `decoded(packet.round)`.
 pub fn Base.receive(edit self, packet: Packet) -> Size fails Refusal {
-  claim succeeds == (packet.round >= @first_kept_round and packet.has_ids_below(@sensors))
+  claim succeeds == @would_take(packet)
   claim if fails { identical(self, old self) }
   claim never panics
   claim terminates
@@ -102,16 +102,64 @@ pub fn Base.decoded(self, round: Round) -> [SensorId] {
 
 // Returns what `decoded(round)` would be if the base also received these packets.
 pub fn Base.decodable_with(self, round: Round, packets: [Packet]) -> List<SensorId> fails Refusal {
+  spec all = @heard(round) + packets.filter(packet => packet.round == round)
+
+  claim succeeds == every packet in packets { packet.round != round or @would_take(packet) }
   claim never panics
   claim terminates
 
-  var trial = Base { sensors: @sensors, first_kept_round: @first_kept_round }
-  if @rounds.get(round) is some(decoder) { trial.rounds[round] = decoder }
-  for packet in packets {
-    if packet.round == round { _ = trial.receive(packet) }
+  // It has the sensors that are decoded already, and counts none twice.
+  claim if succeeds {
+    @decoded(round).is_prefix_of(result) and result.all_distinct(sensor => sensor)
+  }
+
+  // It leaves out no sensor that could be peeled from one of the packets.
+  claim if succeeds {
+    every packet in all { not packet.has_just_one_outside(result) }
+  }
+
+  // It has no sensor whose reading the packets leave in doubt.
+  claim if succeeds {
+    every sensor in result {
+      any reading: Reading { pins_down(all, sensor, reading) }
+    }
+  }
+
+  trial = @round_with(round, packets)
+  prove every packet in all { not packet.has_just_one_outside(trial.decoded(round)) } by {
+    decoded_is_closed(trial, round, packet)
+  }
+
+  prove every sensor in trial.decoded(round) {
+    any reading: Reading { pins_down(all, sensor, reading) }
+  } by {
+    decoded_is_certain(trial, round, sensor)
   }
 
   copy trial.decoded(round)
+}
+
+// Returns a base that has just this round, and has also received these packets of it.
+fn Base.round_with(self, round: Round, packets: [Packet]) -> Base fails Refusal {
+  claim succeeds == every packet in packets { packet.round != round or @would_take(packet) }
+  claim if succeeds {
+    result.heard(round) == @heard(round) + packets.filter(packet => packet.round == round)
+      and @decoded(round).is_prefix_of(result.decoded(round))
+  }
+
+  var trial = Base { sensors: @sensors, first_kept_round: @first_kept_round }
+  if @rounds.get(round) is some(decoder) { trial.rounds[round] = decoder }
+  for at, packet in packets {
+    invariant trial.sensors == @sensors and trial.first_kept_round == @first_kept_round
+    invariant every item in packets[..at] { item.round != round or @would_take(item) }
+    invariant trial.heard(round)
+      == @heard(round) + packets[..at].filter(item => item.round == round)
+    invariant @decoded(round).is_prefix_of(trial.decoded(round))
+
+    if packet.round == round { _ = trial.receive(packet) }
+  }
+
+  trial
 }
 
 // Frees the readings and mixtures of all earlier rounds, and refuses their packets from now on.
@@ -144,6 +192,17 @@ pub spec fn Base.heard(self, round: Round) -> [Packet] {
   decoder.heard
 }
 
+pub spec fn Base.would_take(self, packet: Packet) -> Bool {
+  packet.round >= @first_kept_round and packet.has_ids_below(@sensors)
+}
+
+// Whether the sensor has this reading, whatever readings the packets were made from.
+pub spec fn pins_down(packets: [Packet], sensor: SensorId, reading: Reading) -> Bool {
+  every measured: List<Reading> {
+    if every packet in packets { packet.agrees_with(measured) } { measured.get(sensor) == reading }
+  }
+}
+
 // The base leaves no mixture with just one unknown unsolved: if it knows all the other ingredients
 // of a packet that it has heard, it knows this one too.
 pub proof fn no_lone_unknown(base: Base, round: Round, packet: Packet, sensor: SensorId) {
@@ -164,4 +223,30 @@ pub proof fn readings_are_exact(base: Base, round: Round, measured: [Reading], s
   require every packet in base.heard(round) { packet.agrees_with(measured) }
 
   claim if base.reading(round, sensor) is some(reading) { measured.get(sensor) == reading }
+}
+
+proof fn decoded_is_closed(base: Base, round: Round, packet: Packet) {
+  require base.heard(round).has(packet)
+
+  claim not packet.has_just_one_outside(base.decoded(round))
+
+  decoder = base.rounds.get(round) else return
+  none_is_solvable(decoder, packet)
+}
+
+proof fn decoded_is_certain(base: Base, round: Round, sensor: SensorId) {
+  require base.decoded(round).has(sensor)
+
+  claim any reading: Reading { pins_down(base.heard(round), sensor, reading) }
+
+  decoded = base.reading(round, sensor) else return
+  prove every measured: List<Reading> {
+    if every packet in base.heard(round) { packet.agrees_with(measured) } {
+      measured.get(sensor) == decoded
+    }
+  } by {
+    readings_are_exact(base, round, measured, sensor)
+  }
+
+  prove pins_down(base.heard(round), sensor, decoded)
 }

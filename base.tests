@@ -1,3 +1,4 @@
+import random
 import ./helpers { mixture, reading_of }
 
 test "it says how many readings each packet led to" {
@@ -56,4 +57,23 @@ test "what more packets would yield builds on what has been heard, from that rou
   expect base.decodable_with(0, [mixture(1, [2]), mixture(0, [1])]) == [1, 0]
   expect base.decodable_with(1, [mixture(1, [2]), mixture(0, [1])]) == [2]
   expect base.decodable_with(0, [mixture(0, [3])]) fails :unknown_sensor(3)
+}
+
+test "what more packets would yield is what receiving them does" (seed: u32) {
+  var rng = random.new(seed)
+  everyone = List.filled_by(rng.between(1, 10), sensor => sensor)
+  packets = List.filled_by(3 * everyone.size, _ => {
+    round = u32(rng.below(2))
+    mixture(round, rng.sample(everyone, rng.between(1, 3)))
+  })
+
+  var finished = Base.new(everyone.size), base = Base.new(everyone.size)
+  for packet in packets { _ = finished.receive(packet) }
+  for at, packet in packets {
+    for round in [u32(0), 1] {
+      expect base.decodable_with(round, packets[at..]) == finished.decoded(round)
+    }
+
+    _ = base.receive(packet)
+  }
 }

@@ -132,6 +132,12 @@ pub spec fn Packet.has_ids_below(self, sensors: Int) -> Bool {
   every sensor in @ingredients() { sensor < sensors }
 }
 
+pub spec fn Packet.has_just_one_outside(self, sensors: [SensorId]) -> Bool {
+  any outsider in @ingredients() {
+    not sensors.has(outsider) and every id in @ingredients() { id == outsider or sensors.has(id) }
+  }
+}
+
 // Whether the payload is the XOR of the ingredients' readings, where `measured` has each sensor's
 // reading in the packet's round.
 pub spec fn Packet.agrees_with(self, measured: [Reading]) -> Bool {
