@@ -1,5 +1,7 @@
 // One sensor's part in the network: what it holds, and what it sends.
 
+must not panic
+
 import ./chance { scramble }
 import ./packet { Degree, Packet, Reading, Round, SensorId }
 
@@ -150,7 +152,15 @@ pub fn Node.measure(edit self, round: Round, reading: Reading) fails StaleRound 
   claim if fails { identical(self, old self) } else { @round == round and @reading == reading }
   claim @sensor == old @sensor
   claim every held in @slots { held == @own_packet() or (old @slots).has(held) }
+
+  // The new reading gets half of the slots, and is the next to be offered.
+  claim if succeeds {
+    @next_slot == 0
+      and every at in 0..@slots.size { 2 * at >= @slots.size or @slots[at] == @own_packet() }
+  }
+
   claim never allocates
+  claim terminates
 
   if round <= @round { fail StaleRound { latest: @round } }
   @round = round
@@ -165,12 +175,25 @@ internal fn slots_for_new_reading(slots: SlotCount) -> SlotCount { slots.ceil_di
 // Drops the `count` oldest packets, and puts that many copies of a new one at the front. It makes a
 // pass for each round that it drops packets from, which is seldom more than two.
 fn replace_oldest(edit slots: [Packet], count: Size, fresh: Packet) {
+  proved require count <= slots.size
   claim every held in slots { held == fresh or (old slots).has(held) }
+  claim every at in 0..count { slots[at] == fresh }
+  claim never panics
+  claim terminates
 
   var done = 0
   while done < count {
+    invariant every at in 0..done { slots[at] == fresh }
+    decreases count - done
+
+    spec started = done
     oldest = slots[done..].min_by(held => held.round)?.round else panic("count is at most the size")
     for at in done..slots.size {
+      // A pass replaces at least one packet, since the oldest is still ahead until it does.
+      invariant done > started
+        or (done == started and any ahead in at..slots.size { slots[ahead].round == oldest })
+      invariant done <= at and every i in 0..done { slots[i] == fresh }
+
       if done < count and slots[at].round == oldest {
         slots[at] = slots[done]
         slots[done] = fresh
