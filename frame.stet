@@ -34,12 +34,18 @@ BadFrame is Shown {
 
 pub fn Frame.new(packet: Packet) -> Frame {
   claim result.bytes().size == 16 + 2 * Int(packet.degree)
+  claim spells(result.bytes(), packet)
   claim never allocates
 
   var buffer = [u8(0); max_frame_size]
   buffer.store_le32(0, packet.round)
   buffer.store_le64(payload_offset, packet.payload)
-  for i, sensor in packet.ingredients() { buffer.store_le16(ids_offset + 2 * i, sensor) }
+  for i, sensor in packet.ingredients() {
+    invariant has_start_of(buffer, packet, i)
+
+    buffer.store_le16(ids_offset + 2 * i, sensor)
+  }
+
   end = ids_offset + 2 * Int(packet.degree)
   buffer.store_le32(end, crc.crc32(0, buffer[..end]))
   Frame { buffer, size: end + checksum_size }
@@ -49,6 +55,12 @@ pub fn Frame.bytes(self) -> [u8] { @buffer[..@size] }
 
 // Returns the packet in one whole frame.
 pub fn Frame.parse(bytes: [u8]) -> Packet fails BadFrame {
+  // It accepts the frame of every packet, and nothing else.
+  claim every sent: Packet {
+    if spells(bytes, sent) { succeeds and result == sent }
+  }
+
+  claim if succeeds { spells(bytes, result) }
   claim never allocates
 
   if bytes.size < min_frame_size or bytes.size > max_frame_size or bytes.size % 2 != 0 {
@@ -62,9 +74,33 @@ pub fn Frame.parse(bytes: [u8]) -> Packet fails BadFrame {
   // it.
   round = bytes.load_le32(0)
   var packet = Packet.single(round, bytes.load_le16(ids_offset), bytes.load_le64(payload_offset))
-  for offset in ids_offset + 2..end by 2 {
-    if not packet.mix_in(round, bytes.load_le16(offset), 0) { fail :repeated_ingredient }
+  for i in 1..(end - ids_offset) / 2 {
+    invariant packet.degree == i and has_start_of(bytes, packet, i)
+
+    if not packet.mix_in(round, bytes.load_le16(ids_offset + 2 * i), 0) {
+      fail :repeated_ingredient
+    }
   }
 
   packet
 }
+
+// Whether these bytes are the packet's frame. It has the format's numbers, and not the constants
+// above, so that a slip in one of those is caught.
+pub spec fn spells(bytes: [u8], packet: Packet) -> Bool {
+  bytes.size == 16 + 2 * Int(packet.degree)
+    and has_start_of(bytes, packet, packet.degree)
+    and bytes.load_le32(bytes.size - 4) == crc.crc32_of(0, bytes[..bytes.size - 4])
+}
+
+// Whether the bytes have the packet's round, its payload and its first `count` ids.
+spec fn has_start_of(bytes: [u8], packet: Packet, count: Int) -> Bool {
+  0 <= count <= packet.degree
+    and bytes.size >= 12 + 2 * count
+    and bytes.load_le32(0) == packet.round
+    and bytes.load_le64(4) == packet.payload
+    and every i in 0..count { bytes.load_le16(12 + 2 * i) == packet.ingredients()[i] }
+}
+
+// Every packet reads back from its frame.
+pub proof fn reads_back(packet: Packet) { claim Frame.parse(Frame(packet).bytes()) == packet }
