@@ -1,10 +1,12 @@
-// Follows a reading all the way from its sensor to the base. This file is only here for its proof.
+// Follows a reading all the way from its sensor, through the radio's frames, to the base. This file
+// is only here for its proof.
 
 import ./base { Base, readings_are_exact }
+import ./frame { Frame, spells }
 import ./node { Node, SlotCount }
 import ./packet { Degree, Packet, Reading, Round, SensorCount, SensorId }
 
-// Something that a program does. It names nodes and packets by their positions. A packet that has
+// Something that a program does. It names nodes and frames by their positions. A frame that has
 // been sent can reach anyone, at any later time and any number of times, or never.
 pub type Event =
   | join(sensor: SensorId, slots: SlotCount, round: Round, reading: Reading)
@@ -13,23 +15,24 @@ pub type Event =
   | send_offer(node: Size, degree: Degree)
   | send_copy(node: Size, degree: Degree)
   | send_own(node: Size)
-  | reach_node(packet: Size, node: Size)
-  | reach_base(packet: Size)
+  | reach_node(frame: Size, node: Size)
+  | reach_base(frame: Size)
   | forget_before(Round)
 
 // In the watched round, sensors take their readings from `measured`. In the others they read
 // anything.
 pub fn run(sensors: SensorCount, watched: Round, measured: [Reading], events: [Event]) -> Base {
-  // Every decoded reading is exactly what its sensor measured in that round.
-  claim every sensor: SensorId {
+  // No frame is refused, and every decoded reading is exactly what its sensor measured in that
+  // round.
+  claim succeeds and every sensor: SensorId {
     if result.reading(watched, sensor) is some(reading) { measured.get(sensor) == reading }
   }
 
-  var station = Base.new(sensors), nodes = List<Node>(), sent = List<Packet>()
+  var station = Base.new(sensors), nodes = List<Node>(), sent = List<Frame>()
   for event in events {
     // Every packet of the watched round is the XOR of its ingredients' readings, wherever it is.
     invariant every member in nodes { is_sound(member, watched, measured) }
-    invariant every item in sent { is_true(item, watched, measured) }
+    invariant every item in sent { is_true_frame(item, watched, measured) }
     invariant every item in station.heard(watched) { item.agrees_with(measured) }
 
     match event {
@@ -52,17 +55,20 @@ pub fn run(sensors: SensorCount, watched: Round, measured: [Reading], events: [E
         prove is_sound(nodes[neighbor], watched, measured)
       }
       :send_offer(at, degree) => {
-        sent.push(nodes[at].offer(degree))
+        sent.push(Frame(nodes[at].offer(degree)))
         proof offer_is_true(nodes[at], degree, watched, measured)
       }
       :send_copy(at, degree) => {
         spec earlier = nodes
-        sent.push(nodes[at].send_copy(degree))
+        sent.push(Frame(nodes[at].send_copy(degree)))
         proof offer_is_true(earlier[at], degree, watched, measured)
       }
-      :send_own(at) => sent.push(nodes[at].own_packet())
-      :reach_node(item, at) => nodes[at].accept(sent[item])
-      :reach_base(item) => _ = station.receive(sent[item]) catch _ { continue }
+      :send_own(at) => sent.push(Frame(nodes[at].own_packet()))
+      :reach_node(item, at) => nodes[at].accept(Frame.parse(sent[item].bytes()))
+      :reach_base(item) => {
+        arrived = Frame.parse(sent[item].bytes())
+        _ = station.receive(arrived) catch _ { continue }
+      }
       :forget_before(round) => station.forget_before(round)
     }
   }
@@ -78,6 +84,12 @@ pub fn run(sensors: SensorCount, watched: Round, measured: [Reading], events: [E
 
 spec fn is_true(item: Packet, watched: Round, measured: [Reading]) -> Bool {
   item.round != watched or item.agrees_with(measured)
+}
+
+spec fn is_true_frame(item: Frame, watched: Round, measured: [Reading]) -> Bool {
+  any inside: Packet {
+    spells(item.bytes(), inside) and is_true(inside, watched, measured)
+  }
 }
 
 spec fn is_sound(member: Node, watched: Round, measured: [Reading]) -> Bool {
