@@ -7,6 +7,7 @@ pub module
 import ./base
 import ./fire
 import ./frame
+import ./network
 import ./node
 import ./packet
 import ./plantation
@@ -22,7 +23,7 @@ pub type Base = base.Base
 pub type Degree = packet.Degree
 pub type Fire = fire.Fire
 pub type Frame = frame.Frame
-pub type Network = simulation.Network
+pub type Network = network.Network
 pub type Node = node.Node
 pub type Packet = packet.Packet
 pub type Place = plantation.Place
@@ -38,4 +39,4 @@ pub type Settings = simulation.Settings
 pub type Simulation = simulation.Simulation
 pub type SlotCount = node.SlotCount
 pub type StaleRound = node.StaleRound
-pub type Tally = simulation.Tally
+pub type Tally = network.Tally

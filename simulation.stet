@@ -4,10 +4,10 @@
 // the two differ only in whether readings are mixed.
 
 import random
-import ./base { Base }
 import ./fire { Fire }
-import ./node { Node, SlotCount, slots_for_new_reading }
-import ./packet { Degree, Packet, Reading, Round, SensorId, max_degree }
+import ./network { Network, Tally }
+import ./node { SlotCount, slots_for_new_reading }
+import ./packet { Degree, Reading, Round, SensorId, max_degree }
 import ./plantation { Place, Plantation }
 import ./schedule { Schedule }
 
@@ -22,19 +22,6 @@ pub data Settings {
   // How many packets the base hears in a tick. Each is from a different sensor.
   base_packets_per_tick: u16 = 1,
   seed: Int = 0,
-}
-
-// One strategy's nodes, by sensor, and its base. A dead sensor's node stays as it was when it died.
-pub type Network { pub readonly nodes: List<Node>, pub readonly base: Base }
-
-// How many of a round's readings one strategy has saved.
-pub data Tally {
-  // The base has these now, and would keep them if every sensor were destroyed.
-  decoded: Size,
-  // The decoded readings whose sensors are dead.
-  rescued: Size,
-  // The base would have these if it also got all that the living nodes hold.
-  recoverable: Size,
 }
 
 // How one round stands at one moment.
@@ -66,11 +53,7 @@ pub fn Simulation.new(settings: Settings, readings: [Reading]) -> Simulation {
 
   plantation = settings.plantation
   everyone = List.filled_by(plantation.sensors(), sensor => u16(sensor))
-  network = Network {
-    nodes: everyone.map(sensor => Node.new(sensor, settings.slots, 0, readings[sensor])),
-    base: Base.new(plantation.sensors()),
-  }
-
+  network = Network.new(settings.slots, readings)
   near_base = everyone.filter(sensor => {
     plantation.place_of(sensor).is_within(settings.base_range, settings.base_place)
   })
@@ -123,11 +106,8 @@ pub fn Simulation.measure(edit self, readings: [Reading]) {
 
   @round += 1
   @round_start = @tick
-  for sensor, reading in readings {
-    if not @alive[sensor] { continue }
-    @growth.measure(sensor, @round, reading)
-    @copying.measure(sensor, @round, reading)
-  }
+  @growth.measure(@round, readings, @alive)
+  @copying.measure(@round, readings, @alive)
 }
 
 // Runs one tick. Each living sensor calls a random neighbor, and trades a packet with it if it's
@@ -182,43 +162,3 @@ fn Simulation.spread_fires(edit self) {
     _ = @burns.pop()
   }
 }
-
-fn Network.measure(edit self, sensor: Size, round: Round, reading: Reading) {
-  @nodes[sensor].measure(round, reading) catch _ { panic("the rounds only go up") }
-}
-
-fn Network.step(edit self, trades: [(SensorId, SensorId)], senders: [SensorId], degree: Degree) {
-  for at, (sensor, neighbor) in trades {
-    // A large network mostly waits for memory, so a neighbor is fetched early, then both offers.
-    if trades.get(at + 16) is some((_, later)) { @nodes.prefetch(later) }
-    if trades.get(at + 8) is some((caller, called)) {
-      @nodes[caller].prefetch_offer()
-      @nodes[called].prefetch_offer()
-    }
-
-    @nodes.edit_two(sensor, neighbor, (a, b) => a.trade(edit b, degree))
-  }
-
-  for sensor in senders {
-    _ = @base.receive(@nodes[sensor].send_copy(degree)) catch _ { panic(never_refused) }
-  }
-}
-
-fn Network.tally(self, round: Round, alive: [Bool]) -> Tally {
-  var surviving = List<Packet>()
-  for sensor, holder in @nodes {
-    if not alive[sensor] { continue }
-    surviving.push(holder.own_packet())
-    surviving.extend(holder.slots)
-  }
-
-  recoverable = @base.decodable_with(round, surviving) catch _ { panic(never_refused) }
-  decoded = @base.decoded(round)
-  Tally {
-    decoded: decoded.size,
-    rescued: decoded.count(sensor => not alive[sensor]),
-    recoverable: recoverable.size,
-  }
-}
-
-const never_refused = "the base knows every sensor, and keeps every round"

@@ -1,4 +1,6 @@
 import ./helpers { reading_of, readings_of }
+import ./node { Node }
+import ./packet { Packet }
 
 fn start(settings: Settings) -> Simulation {
   Simulation.new(settings, readings_of(0, settings.plantation.sensors()))
