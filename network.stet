@@ -1,11 +1,24 @@
 // The nodes and the base that one strategy has in a simulation.
 
-import ./base { Base }
+import ./base { Base, readings_are_exact }
 import ./node { Node, SlotCount }
 import ./packet { Degree, Packet, Reading, Round, SensorId }
 
 // One strategy's nodes, by sensor, and its base. A dead sensor's node stays as it was when it died.
-pub type Network { pub readonly nodes: List<Node>, pub readonly base: Base }
+pub type Network {
+  pub readonly nodes: List<Node>,
+  pub readonly base: Base,
+  // The readings that it has been given, by round and then by sensor.
+  pub readonly measured: ProofOnly<List<List<Reading>>>,
+}
+  claim @base.sensors == @nodes.size and @base.first_kept_round == 0
+  claim every readings in @measured { readings.size == @nodes.size }
+  claim every sensor, member in @nodes { member.sensor == sensor }
+  // Every packet is the XOR of its ingredients' readings in its round, wherever it is.
+  claim every member in @nodes { is_sound(member, @measured) }
+  claim every round: Round {
+    every item in @base.heard(round) { item.round == round and is_true(item, @measured) }
+  }
 
 // How many of a round's readings one strategy has saved.
 pub data Tally {
@@ -19,17 +32,45 @@ pub data Tally {
 
 // Starts round 0, with a node for each reading.
 internal fn Network.new(slots: SlotCount, readings: [Reading]) -> Network {
+  claim result.measured == [readings]
+  claim every member in result.nodes { member.round == 0 and member.slots.size == slots }
+
   Network {
     nodes: List.filled_by(
       readings.size,
       sensor => Node.new(u16(sensor), slots, 0, readings[sensor]),
     ),
     base: Base.new(readings.size),
+    measured: proof_only([readings]),
   }
 }
 
 internal fn Network.measure(edit self, round: Round, readings: [Reading], alive: [Bool]) {
+  proved require round == @measured.size
+    and readings.size == @nodes.size
+    and alive.size == @nodes.size
+  claim @measured == old @measured + [readings] and @nodes.size == old @nodes.size
+  claim every sensor, member in @nodes {
+    if alive[sensor] {
+      member.round == round and member.slots.size == (old @nodes)[sensor].slots.size
+    } else {
+      identical(member, (old @nodes)[sensor])
+    }
+  }
+
+  claim never panics
+
+  @measured = proof_only(@measured + [readings])
   for sensor, reading in readings {
+    invariant every at, member in @nodes { member.sensor == at and is_sound(member, @measured) }
+    invariant every at, member in @nodes {
+      if at < sensor and alive[at] {
+        member.round == round and member.slots.size == (old @nodes)[at].slots.size
+      } else {
+        identical(member, (old @nodes)[at])
+      }
+    }
+
     if not alive[sensor] { continue }
     @nodes[sensor].measure(round, reading) catch _ { panic("the rounds only go up") }
   }
@@ -41,7 +82,15 @@ internal fn Network.step(
   senders: [SensorId],
   degree: Degree,
 ) {
+  proved require every pair in trades { pair.0 != pair.1 and max(pair.0, pair.1) < @nodes.size }
+  proved require every sensor in senders { sensor < @nodes.size }
+  claim @measured == old @measured and keep_their_own(@nodes, old @nodes)
+  claim never panics
+
   for at, (sensor, neighbor) in trades {
+    invariant keep_their_own(@nodes, old @nodes)
+    invariant every member in @nodes { is_sound(member, @measured) }
+
     // A large network mostly waits for memory, so a neighbor is fetched early, then both offers.
     if trades.get(at + 16) is some((_, later)) { @nodes.prefetch(later) }
     if trades.get(at + 8) is some((caller, called)) {
@@ -49,10 +98,21 @@ internal fn Network.step(
       @nodes[called].prefetch_offer()
     }
 
+    prove is_true(@nodes[sensor].offer(degree), @measured)
+    prove is_true(@nodes[neighbor].offer(degree), @measured)
     @nodes.edit_two(sensor, neighbor, (a, b) => a.trade(edit b, degree))
+    prove is_sound(@nodes[sensor], @measured) and is_sound(@nodes[neighbor], @measured)
   }
 
   for sensor in senders {
+    invariant keep_their_own(@nodes, old @nodes)
+    invariant every member in @nodes { is_sound(member, @measured) }
+    invariant @base.sensors == @nodes.size and @base.first_kept_round == 0
+    invariant every round: Round {
+      every item in @base.heard(round) { item.round == round and is_true(item, @measured) }
+    }
+
+    prove is_true(@nodes[sensor].offer(degree), @measured)
     _ = @base.receive(@nodes[sensor].send_copy(degree)) catch _ { panic(never_refused) }
   }
 }
@@ -75,3 +135,41 @@ internal fn Network.tally(self, round: Round, alive: [Bool]) -> Tally {
 }
 
 const never_refused = "the base knows every sensor, and keeps every round"
+
+spec fn is_true(item: Packet, measured: [List<Reading>]) -> Bool {
+  item.round < measured.size and item.agrees_with(measured[item.round])
+}
+
+spec fn is_sound(member: Node, measured: [List<Reading>]) -> Bool {
+  member.round < measured.size
+    and measured[member.round].get(member.sensor) == member.reading
+    and every held in member.slots { is_true(held, measured) }
+}
+
+// Whether every node has this many slots, and each living one has its own reading of this round.
+pub spec fn Network.is_up_to_date(self, alive: [Bool], round: Round, slots: Int) -> Bool {
+  @nodes.size == alive.size and round < @measured.size and every sensor, member in @nodes {
+    member.slots.size == slots
+      and (not alive[sensor]
+        or (member.round == round and @measured[round].get(sensor) == member.reading))
+  }
+}
+
+// Whether each node has the same reading as before, and as many slots.
+pub spec fn keep_their_own(nodes: [Node], earlier: [Node]) -> Bool {
+  nodes.size == earlier.size and every at, member in nodes {
+    member.sensor == earlier[at].sensor
+      and member.round == earlier[at].round
+      and member.reading == earlier[at].reading
+      and member.slots.size == earlier[at].slots.size
+  }
+}
+
+// Every reading at the base is the one that the network was given for that round and sensor.
+pub proof fn decodes_exactly(network: Network, round: Round, sensor: SensorId) {
+  claim if network.base.reading(round, sensor) is some(reading) {
+    round < network.measured.size and network.measured[round].get(sensor) == reading
+  }
+
+  readings_are_exact(network.base, round, network.measured.get(round) else [], sensor)
+}

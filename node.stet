@@ -75,6 +75,14 @@ pub fn Node.offer(self, degree: Degree) -> Packet {
   // A packet never loses the reading that it set out with, nor that of a sensor that may be dead.
   claim result.ingredients()[0] == held.ingredients()[0]
   claim every other: SensorId { other == @sensor or result.has(other) == held.has(other) }
+
+  // A true mixture stays true.
+  claim every measured: List<Reading> {
+    if held.agrees_with(measured) and (held.round != @round or measured.get(@sensor) == @reading) {
+      result.agrees_with(measured)
+    }
+  }
+
   claim never allocates
 
   var packet = @slots[@next_slot]

@@ -76,6 +76,12 @@ pub fn Packet.mix_in(edit self, round: Round, sensor: SensorId, reading: Reading
     self == old self
   }
 
+  claim every measured: List<Reading> {
+    if (old self).agrees_with(measured) and measured.get(sensor) == reading {
+      @agrees_with(measured)
+    }
+  }
+
   if round != @round or @degree == max_degree or @has(sensor) { return false }
   @ids[@degree] = sensor
   @degree += 1

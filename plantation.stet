@@ -28,6 +28,8 @@ pub fn Place.is_within(self, range: Size, other: Place) -> Bool {
 
 // Returns one of a sensor's neighbors, each equally likely, or none if it has no neighbors.
 internal fn Plantation.random_neighbor(self, sensor: SensorId, edit rng: random.Rng) -> SensorId? {
+  claim if result is some(neighbor) { neighbor != sensor and neighbor < @sensors() }
+
   place = @place_of(sensor)
   (left, width) = span_around(place.column, @radio_range, @columns)
   (top, height) = span_around(place.row, @radio_range, @rows)

@@ -44,12 +44,21 @@ pub type Simulation {
   schedule: Schedule,
   rng: random.Rng,
 }
+  claim @alive.size == @settings.plantation.sensors()
+  claim every sensor in @near_base { sensor < @alive.size }
+  // Both strategies are given the same readings.
+  claim @growth.measured == @copying.measured and @growth.measured.size == @round + 1
+  claim @growth.is_up_to_date(@alive, @round, @settings.slots)
+  claim @copying.is_up_to_date(@alive, @round, @settings.slots)
+  claim every pub method except [measure] { @growth.measured == old @growth.measured }
 
 data Burn { tick: Int, sensor: SensorId }
 
 // Starts round 0, with a reading for each sensor.
 pub fn Simulation.new(settings: Settings, readings: [Reading]) -> Simulation {
   require readings.size == settings.plantation.sensors()
+
+  claim result.growth.measured == [readings] and identical(result.settings, settings)
 
   plantation = settings.plantation
   everyone = List.filled_by(plantation.sensors(), sensor => u16(sensor))
@@ -104,6 +113,8 @@ pub fn Simulation.measure(edit self, readings: [Reading]) {
   require readings.size == @settings.plantation.sensors()
   require @round < u32.max_value()
 
+  claim @growth.measured == old @growth.measured + [readings]
+
   @round += 1
   @round_start = @tick
   @growth.measure(@round, readings, @alive)
@@ -144,8 +155,13 @@ pub fn Simulation.report(self, round: Round) -> Report {
 }
 
 fn Simulation.draw_trades(edit self) -> List<(SensorId, SensorId)> {
+  claim identical(self, Simulation { ..old self, rng: @rng })
+  claim every pair in result { can_trade(pair, @alive) }
+
   var trades = List<(SensorId, SensorId)>()
   for sensor, is_alive in @alive {
+    invariant every pair in trades { can_trade(pair, @alive) }
+
     if not is_alive { continue }
     neighbor = @settings.plantation.random_neighbor(u16(sensor), edit @rng) else continue
     if @alive[neighbor] { trades.push((u16(sensor), neighbor)) }
@@ -161,4 +177,8 @@ fn Simulation.spread_fires(edit self) {
     @alive[burn.sensor] = false
     _ = @burns.pop()
   }
+}
+
+spec fn can_trade(pair: (SensorId, SensorId), alive: [Bool]) -> Bool {
+  pair.0 != pair.1 and alive.get(pair.0) == true and alive.get(pair.1) == true
 }
