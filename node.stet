@@ -3,6 +3,7 @@
 must not panic
 
 import ./chance { scramble }
+import ./copier { Copier, first_oldest, label_of, labels_of, with_oldest_replaced }
 import ./packet { Degree, Packet, Reading, Round, SensorId }
 
 pub type SlotCount = Size where it >= 1
@@ -61,7 +62,7 @@ pub fn Node.offer(self, degree: Degree) -> Packet {
   spec held = @slots[@next_slot]
   spec may_grow = held.degree < degree and (not held.is_settled() or @is_shut_out())
 
-  claim result.round == held.round
+  claim result.round == held.round and label_of(result) == @as_copier().offer()
   claim if held.round == @round and may_grow and not held.has(@sensor) {
     result.ingredients() == held.ingredients() + [@sensor]
       and result.payload == held.payload ^ @reading
@@ -104,12 +105,13 @@ internal fn Node.prefetch_offer(self) { @slots.prefetch(@next_slot) }
 // Stores a neighbor's packet in place of the one that was on offer.
 pub fn Node.accept(edit self, packet: Packet) {
   claim @slots == (old @slots).with_item_at(old @next_slot, packet)
+  claim @as_copier() == (old self).as_copier().after_accepting(label_of(packet))
   claim never allocates
 
   @slots[@next_slot] = packet
   @trades = @trades +% 1
   @move_on()
-  if @skips_a_slot() { @move_on() }
+  if skips_a_slot(@sensor, @trades, @slots.size) { @move_on() }
   if packet.round != @round or packet.origin() == @sensor { return }
   if packet.degree > 1 or not packet.is_settled() {
     @settled_run = 0
@@ -120,14 +122,15 @@ pub fn Node.accept(edit self, packet: Packet) {
 
 // If the slots took strict turns, they could fall in step with the trades, and a neighbor or the
 // base would only ever meet the same few. So once each has had a turn, one is sometimes skipped.
-fn Node.skips_a_slot(self) -> Bool {
-  @trades > @slots.size and scramble((u64(@sensor) << 32) | u64(@trades)) % 16 == 0
+internal fn skips_a_slot(sensor: SensorId, trades: u32, slots: Size) -> Bool {
+  trades > slots and scramble((u64(sensor) << 32) | u64(trades)) % 16 == 0
 }
 
 // Returns the offer to send to the base, which gives nothing back. The node keeps what it holds and
 // moves on to its next slot, so that even one with no neighbors left sends all of them in turn.
 pub fn Node.send_copy(edit self, degree: Degree) -> Packet {
   claim result == (old self).offer(degree) and @slots == old @slots
+  claim @as_copier() == (old self).as_copier().moved_on()
   claim never allocates
 
   packet = @offer(degree)
@@ -145,6 +148,9 @@ pub fn Node.trade(edit self, edit neighbor: Node, degree: Degree) {
   claim neighbor.slots
     == (old neighbor.slots).with_item_at(old neighbor.next_slot, (old self).offer(degree))
   claim @slots == (old @slots).with_item_at(old @next_slot, (old neighbor).offer(degree))
+  claim @as_copier() == (old self).as_copier().after_accepting((old neighbor).as_copier().offer())
+  claim neighbor.as_copier()
+    == (old neighbor).as_copier().after_accepting((old self).as_copier().offer())
   claim never allocates
 
   sent = @offer(degree)
@@ -167,6 +173,10 @@ pub fn Node.measure(edit self, round: Round, reading: Reading) fails StaleRound 
       and every at in 0..@slots.size { 2 * at >= @slots.size or @slots[at] == @own_packet() }
   }
 
+  claim if succeeds {
+    @as_copier() == (old self).as_copier().after_measuring(round)
+  }
+
   claim never allocates
   claim terminates
 
@@ -186,12 +196,15 @@ fn replace_oldest(edit slots: [Packet], count: Size, fresh: Packet) {
   proved require count <= slots.size
   claim every held in slots { held == fresh or (old slots).has(held) }
   claim every at in 0..count { slots[at] == fresh }
+  claim labels_of(slots) == with_oldest_replaced(labels_of(old slots), count, label_of(fresh))
   claim never panics
   claim terminates
 
   var done = 0
   while done < count {
     invariant every at in 0..done { slots[at] == fresh }
+    invariant done <= count
+      and labels_of(slots) == with_oldest_replaced(labels_of(old slots), done, label_of(fresh))
     decreases count - done
 
     spec started = done
@@ -202,11 +215,25 @@ fn replace_oldest(edit slots: [Packet], count: Size, fresh: Packet) {
         or (done == started and any ahead in at..slots.size { slots[ahead].round == oldest })
       invariant done <= at and every i in 0..done { slots[i] == fresh }
 
+      // Each packet that it replaces is the first of the oldest, as in the model.
+      invariant done == count or every i in done..slots.size {
+        slots[i].round > oldest or (i >= at and slots[i].round == oldest)
+      }
+
+      invariant done <= count
+        and labels_of(slots) == with_oldest_replaced(labels_of(old slots), done, label_of(fresh))
+
       if done < count and slots[at].round == oldest {
+        prove first_oldest(labels_of(slots), done) == at
         slots[at] = slots[done]
         slots[done] = fresh
         done += 1
       }
     }
   }
+}
+
+// The node, without its readings and whatever has been mixed into its packets.
+internal spec fn Node.as_copier(self) -> Copier {
+  Copier { sensor: @sensor, slots: labels_of(@slots), next_slot: @next_slot, trades: @trades }
 }

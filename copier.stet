@@ -1,0 +1,67 @@
+// A model of a node that only copies. It's just for proofs.
+//
+// A real node moves its packets as this does, whatever it mixes into them. The model has no degree,
+// so mixing can't win a strategy more slots, turns or trades.
+
+import ./node { skips_a_slot }
+import ./packet { Packet, Round, SensorId }
+
+// The reading that a packet set out with, which is all that plain copying would have in it.
+pub data Label { round: Round, origin: SensorId }
+
+pub spec fn label_of(packet: Packet) -> Label {
+  Label { round: packet.round, origin: packet.ingredients()[0] }
+}
+
+pub spec fn labels_of(packets: [Packet]) -> [Label] { packets.map(packet => label_of(packet)) }
+
+pub spec data Copier { sensor: SensorId, slots: List<Label>, next_slot: Int, trades: u32 }
+
+pub spec fn Copier.offer(self) -> Label {
+  @slots.get(@next_slot) else Label { round: 0, origin: @sensor }
+}
+
+pub spec fn Copier.moved_on(self) -> Copier {
+  Copier { ..self, next_slot: if @next_slot + 1 < @slots.size { @next_slot + 1 } else { 0 } }
+}
+
+pub spec fn Copier.after_accepting(self, label: Label) -> Copier {
+  if not (0 <= @next_slot < @slots.size <= Size.max_items()) { return self }
+  next = Copier { ..self, slots: @slots.with_item_at(@next_slot, label), trades: @trades +% 1 }
+  if skips_a_slot(@sensor, next.trades, @slots.size) {
+    next.moved_on().moved_on()
+  } else {
+    next.moved_on()
+  }
+}
+
+pub spec fn Copier.after_measuring(self, round: Round) -> Copier {
+  fresh = Label { round, origin: @sensor }
+  Copier { ..self, slots: with_oldest_replaced(@slots, (@slots.size + 1) / 2, fresh), next_slot: 0 }
+}
+
+// Fills the first `count` slots, one at a time. What was in each moves to the place of the first of
+// the oldest packets that are left.
+pub spec fn with_oldest_replaced(slots: [Label], count: Int, fresh: Label) -> [Label] {
+  claim result.size == slots.size
+
+  if not (1 <= count <= slots.size) { return slots }
+  earlier = with_oldest_replaced(slots, count - 1, fresh)
+  earlier
+    .with_item_at(first_oldest(earlier, count - 1), earlier[count - 1])
+    .with_item_at(count - 1, fresh)
+}
+
+// The position of the first of the oldest packets in `slots[start..]`.
+pub spec fn first_oldest(slots: [Label], start: Int) -> Int {
+  require 0 <= start < slots.size
+
+  claim start <= result < slots.size
+  claim every at in start..slots.size { slots[result].round <= slots[at].round }
+  claim every at in start..result { slots[result].round < slots[at].round }
+  decreases slots.size - start
+
+  if start == slots.size - 1 { return start }
+  later = first_oldest(slots, start + 1)
+  if slots[later].round < slots[start].round { later } else { start }
+}
