@@ -1,6 +1,6 @@
-// A model of a node that only copies. It's just for proofs.
+// A model of nodes that only copy. It's just for proofs.
 //
-// A real node moves its packets as this does, whatever it mixes into them. The model has no degree,
+// A real node moves its packets as these do, whatever it mixes into them. The model has no degree,
 // so mixing can't win a strategy more slots, turns or trades.
 
 import ./node { skips_a_slot }
@@ -64,4 +64,42 @@ pub spec fn first_oldest(slots: [Label], start: Int) -> Int {
   if start == slots.size - 1 { return start }
   later = first_oldest(slots, start + 1)
   if slots[later].round < slots[start].round { later } else { start }
+}
+
+// A whole network of copiers, by sensor, and all that they've sent to the base.
+pub spec data Traffic { copiers: List<Copier>, delivered: List<Label> }
+
+pub spec fn Traffic.after_measuring(self, round: Round, alive: [Bool]) -> Traffic {
+  copiers = @copiers.map(copier => {
+    if alive.get(copier.sensor) == true { copier.after_measuring(round) } else { copier }
+  })
+
+  Traffic { ..self, copiers }
+}
+
+pub spec fn Traffic.after_trades(self, trades: [(SensorId, SensorId)]) -> Traffic {
+  (sensor, neighbor) = trades.last() else return self
+  @after_trades(trades[..trades.size - 1]).after_trade(sensor, neighbor)
+}
+
+pub spec fn Traffic.after_trade(self, sensor: SensorId, neighbor: SensorId) -> Traffic {
+  caller = @copiers.get(sensor) else return self
+  called = @copiers.get(neighbor) else return self
+  copiers = @copiers
+    .with_item_at(sensor, caller.after_accepting(called.offer()))
+    .with_item_at(neighbor, called.after_accepting(caller.offer()))
+  Traffic { ..self, copiers }
+}
+
+pub spec fn Traffic.after_sends(self, senders: [SensorId]) -> Traffic {
+  sensor = senders.last() else return self
+  @after_sends(senders[..senders.size - 1]).after_send(sensor)
+}
+
+pub spec fn Traffic.after_send(self, sensor: SensorId) -> Traffic {
+  sender = @copiers.get(sensor) else return self
+  Traffic {
+    copiers: @copiers.with_item_at(sensor, sender.moved_on()),
+    delivered: @delivered + [sender.offer()],
+  }
 }

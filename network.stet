@@ -1,6 +1,7 @@
 // The nodes and the base that one strategy has in a simulation.
 
 import ./base { Base, readings_are_exact }
+import ./copier { Copier, Label, Traffic, label_of, labels_of }
 import ./node { Node, SlotCount }
 import ./packet { Degree, Packet, Reading, Round, SensorId }
 
@@ -10,10 +11,13 @@ pub type Network {
   pub readonly base: Base,
   // The readings that it has been given, by round and then by sensor.
   pub readonly measured: ProofOnly<List<List<Reading>>>,
+  // The label of each packet that has been sent to the base.
+  delivered: ProofOnly<List<Label>> = proof_only([]),
 }
   claim @base.sensors == @nodes.size and @base.first_kept_round == 0
   claim every readings in @measured { readings.size == @nodes.size }
   claim every sensor, member in @nodes { member.sensor == sensor }
+  claim has_heard(@base, @delivered)
   // Every packet is the XOR of its ingredients' readings in its round, wherever it is.
   claim every member in @nodes { is_sound(member, @measured) }
   claim every round: Round {
@@ -34,6 +38,7 @@ pub data Tally {
 internal fn Network.new(slots: SlotCount, readings: [Reading]) -> Network {
   claim result.measured == [readings]
   claim every member in result.nodes { member.round == 0 and member.slots.size == slots }
+  claim result.is_unmixed()
 
   Network {
     nodes: List.filled_by(
@@ -58,6 +63,8 @@ internal fn Network.measure(edit self, round: Round, readings: [Reading], alive:
     }
   }
 
+  claim @traffic() == (old self).traffic().after_measuring(round, alive)
+  claim if (old self).is_unmixed() { @is_unmixed() }
   claim never panics
 
   @measured = proof_only(@measured + [readings])
@@ -70,6 +77,12 @@ internal fn Network.measure(edit self, round: Round, readings: [Reading], alive:
         identical(member, (old @nodes)[at])
       }
     }
+
+    invariant every at in 0..sensor {
+      not alive[at] or @nodes[at].as_copier() == (old @nodes)[at].as_copier().after_measuring(round)
+    }
+
+    invariant if (old self).is_unmixed() { hold_no_mixtures(@nodes) }
 
     if not alive[sensor] { continue }
     @nodes[sensor].measure(round, reading) catch _ { panic("the rounds only go up") }
@@ -85,9 +98,15 @@ internal fn Network.step(
   proved require every pair in trades { pair.0 != pair.1 and max(pair.0, pair.1) < @nodes.size }
   proved require every sensor in senders { sensor < @nodes.size }
   claim @measured == old @measured and keep_their_own(@nodes, old @nodes)
+  claim @traffic() == (old self).traffic().after_trades(trades).after_sends(senders)
+  claim if degree == 1 and (old self).is_unmixed() { @is_unmixed() }
   claim never panics
 
+  spec start = @traffic()
+  spec only_copies = degree == 1 and @is_unmixed()
   for at, (sensor, neighbor) in trades {
+    invariant traffic_of(@nodes, @delivered) == start.after_trades(trades[..at])
+    invariant if only_copies { hold_no_mixtures(@nodes) }
     invariant keep_their_own(@nodes, old @nodes)
     invariant every member in @nodes { is_sound(member, @measured) }
 
@@ -104,7 +123,11 @@ internal fn Network.step(
     prove is_sound(@nodes[sensor], @measured) and is_sound(@nodes[neighbor], @measured)
   }
 
-  for sensor in senders {
+  for at, sensor in senders {
+    invariant traffic_of(@nodes, @delivered)
+      == start.after_trades(trades).after_sends(senders[..at])
+    invariant has_heard(@base, @delivered)
+    invariant if only_copies { hold_no_mixtures(@nodes) and heard_no_mixtures(@base) }
     invariant keep_their_own(@nodes, old @nodes)
     invariant every member in @nodes { is_sound(member, @measured) }
     invariant @base.sensors == @nodes.size and @base.first_kept_round == 0
@@ -113,7 +136,9 @@ internal fn Network.step(
     }
 
     prove is_true(@nodes[sensor].offer(degree), @measured)
-    _ = @base.receive(@nodes[sensor].send_copy(degree)) catch _ { panic(never_refused) }
+    sent = @nodes[sensor].send_copy(degree)
+    _ = @base.receive(sent) catch _ { panic(never_refused) }
+    @delivered = proof_only(@delivered + [label_of(sent)])
   }
 }
 
@@ -162,6 +187,35 @@ pub spec fn keep_their_own(nodes: [Node], earlier: [Node]) -> Bool {
       and member.round == earlier[at].round
       and member.reading == earlier[at].reading
       and member.slots.size == earlier[at].slots.size
+  }
+}
+
+// Where each packet is, and which have been sent to the base, whatever has been mixed into them.
+internal spec fn Network.traffic(self) -> Traffic { traffic_of(@nodes, @delivered) }
+
+spec fn traffic_of(nodes: [Node], delivered: [Label]) -> Traffic {
+  Traffic { copiers: nodes.map(member => member.as_copier()), delivered }
+}
+
+spec fn has_heard(station: Base, delivered: [Label]) -> Bool {
+  every round: Round {
+    labels_of(station.heard(round)) == delivered.filter(label => label.round == round)
+  }
+}
+
+pub spec fn Network.is_unmixed(self) -> Bool {
+  hold_no_mixtures(@nodes) and heard_no_mixtures(@base)
+}
+
+spec fn hold_no_mixtures(nodes: [Node]) -> Bool {
+  every member in nodes {
+    every held in member.slots { held.degree == 1 }
+  }
+}
+
+spec fn heard_no_mixtures(station: Base) -> Bool {
+  every round: Round {
+    every item in station.heard(round) { item.degree == 1 }
   }
 }
 

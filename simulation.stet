@@ -4,6 +4,7 @@
 // the two differ only in whether readings are mixed.
 
 import random
+import ./copier { labels_of }
 import ./fire { Fire }
 import ./network { Network, Tally }
 import ./node { SlotCount, slots_for_new_reading }
@@ -50,6 +51,8 @@ pub type Simulation {
   claim @growth.measured == @copying.measured and @growth.measured.size == @round + 1
   claim @growth.is_up_to_date(@alive, @round, @settings.slots)
   claim @copying.is_up_to_date(@alive, @round, @settings.slots)
+  // The comparison is fair: the strategies differ only in that plain copying never mixes.
+  claim @growth.traffic() == @copying.traffic() and @copying.is_unmixed()
   claim every pub method except [measure] { @growth.measured == old @growth.measured }
 
 data Burn { tick: Int, sensor: SensorId }
@@ -181,4 +184,21 @@ fn Simulation.spread_fires(edit self) {
 
 spec fn can_trade(pair: (SensorId, SensorId), alive: [Bool]) -> Bool {
   pair.0 != pair.1 and alive.get(pair.0) == true and alive.get(pair.1) == true
+}
+
+// Wherever the growth code has a packet, plain copying has the reading that the packet set out
+// with.
+pub proof fn slots_match(simulation: Simulation, sensor: SensorId) {
+  require sensor < simulation.settings.plantation.sensors()
+
+  claim labels_of(simulation.copying.nodes[sensor].slots)
+    == labels_of(simulation.growth.nodes[sensor].slots)
+
+  prove simulation.copying.traffic().copiers[sensor] == simulation.growth.traffic().copiers[sensor]
+}
+
+// The same goes for what the two bases have heard.
+pub proof fn deliveries_match(simulation: Simulation, round: Round) {
+  claim labels_of(simulation.copying.base.heard(round))
+    == labels_of(simulation.growth.base.heard(round))
 }
