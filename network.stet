@@ -99,6 +99,7 @@ internal fn Network.step(
   proved require every sensor in senders { sensor < @nodes.size }
   claim @measured == old @measured and keep_their_own(@nodes, old @nodes)
   claim @traffic() == (old self).traffic().after_trades(trades).after_sends(senders)
+  claim idle_nodes_stay(@nodes, old @nodes, trades, senders)
   claim if degree == 1 and (old self).is_unmixed() { @is_unmixed() }
   claim never panics
 
@@ -107,6 +108,7 @@ internal fn Network.step(
   for at, (sensor, neighbor) in trades {
     invariant traffic_of(@nodes, @delivered) == start.after_trades(trades[..at])
     invariant if only_copies { hold_no_mixtures(@nodes) }
+    invariant idle_nodes_stay(@nodes, old @nodes, trades, senders)
     invariant keep_their_own(@nodes, old @nodes)
     invariant every member in @nodes { is_sound(member, @measured) }
 
@@ -128,6 +130,7 @@ internal fn Network.step(
       == start.after_trades(trades).after_sends(senders[..at])
     invariant has_heard(@base, @delivered)
     invariant if only_copies { hold_no_mixtures(@nodes) and heard_no_mixtures(@base) }
+    invariant idle_nodes_stay(@nodes, old @nodes, trades, senders)
     invariant keep_their_own(@nodes, old @nodes)
     invariant every member in @nodes { is_sound(member, @measured) }
     invariant @base.sensors == @nodes.size and @base.first_kept_round == 0
@@ -187,6 +190,20 @@ pub spec fn keep_their_own(nodes: [Node], earlier: [Node]) -> Bool {
       and member.round == earlier[at].round
       and member.reading == earlier[at].reading
       and member.slots.size == earlier[at].slots.size
+  }
+}
+
+// Whether each node that neither trades nor sends is just as it was.
+internal spec fn idle_nodes_stay(
+  nodes: [Node],
+  earlier: [Node],
+  trades: [(SensorId, SensorId)],
+  senders: [SensorId],
+) -> Bool {
+  nodes.size == earlier.size and every at, member in nodes {
+    identical(member, earlier[at])
+      or (any pair in trades { pair.0 == at or pair.1 == at })
+      or any sensor in senders { sensor == at }
   }
 }
 

@@ -53,6 +53,15 @@ pub type Simulation {
   claim @copying.is_up_to_date(@alive, @round, @settings.slots)
   // The comparison is fair: the strategies differ only in that plain copying never mixes.
   claim @growth.traffic() == @copying.traffic() and @copying.is_unmixed()
+  // A dead sensor stays dead, and under both strategies its node never changes again.
+  claim every pub method {
+    identical(@settings, old @settings) and every sensor, was_alive in old @alive {
+      was_alive
+        or (not @alive[sensor]
+          and identical(@growth.nodes[sensor], (old @growth).nodes[sensor])
+          and identical(@copying.nodes[sensor], (old @copying).nodes[sensor]))
+    }
+  }
   claim every pub method except [measure] { @growth.measured == old @growth.measured }
 
 data Burn { tick: Int, sensor: SensorId }
@@ -127,6 +136,12 @@ pub fn Simulation.measure(edit self, readings: [Reading]) {
 // Runs one tick. Each living sensor calls a random neighbor, and trades a packet with it if it's
 // alive. Then some of the sensors near the base each send it a packet, and the fires spread.
 pub fn Simulation.step(edit self) {
+  // Only the living trade and send.
+  claim before Network.step(_, pairs, heard, _) {
+    (every pair in pairs { can_trade(pair, old @alive) })
+      and every sensor in heard { (old @alive).get(sensor) == true }
+  }
+
   degree = @degree()
   trades = @draw_trades()
   @near_base.retain(sensor => @alive[sensor])
@@ -176,6 +191,9 @@ fn Simulation.draw_trades(edit self) -> List<(SensorId, SensorId)> {
 }
 
 fn Simulation.spread_fires(edit self) {
+  claim identical(self, Simulation { ..old self, alive: @alive, burns: @burns })
+  claim every sensor, is_alive in @alive { not is_alive or (old @alive)[sensor] }
+
   while @burns.last() is some(burn) and burn.tick <= @tick {
     @alive[burn.sensor] = false
     _ = @burns.pop()
