@@ -110,7 +110,9 @@ pub fn Base.decodable_with(self, round: Round, packets: [Packet]) -> List<Sensor
 
   // It has the sensors that are decoded already, and counts none twice.
   claim if succeeds {
-    @decoded(round).is_prefix_of(result) and result.all_distinct(sensor => sensor)
+    @decoded(round).is_prefix_of(result)
+      and result.all_distinct(sensor => sensor)
+      and result.size <= @sensors
   }
 
   // It leaves out no sensor that could be peeled from one of the packets.
@@ -145,6 +147,7 @@ fn Base.round_with(self, round: Round, packets: [Packet]) -> Base fails Refusal 
   claim if succeeds {
     result.heard(round) == @heard(round) + packets.filter(packet => packet.round == round)
       and @decoded(round).is_prefix_of(result.decoded(round))
+      and result.sensors == @sensors
   }
 
   var trial = Base { sensors: @sensors, first_kept_round: @first_kept_round }

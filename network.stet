@@ -146,14 +146,12 @@ internal fn Network.step(
 }
 
 internal fn Network.tally(self, round: Round, alive: [Bool]) -> Tally {
-  var surviving = List<Packet>()
-  for sensor, holder in @nodes {
-    if not alive[sensor] { continue }
-    surviving.push(holder.own_packet())
-    surviving.extend(holder.slots)
-  }
+  proved require alive.size == @nodes.size
+  claim @is_counted_by(result, round, alive)
+  claim result.rescued <= result.decoded <= result.recoverable <= @nodes.size
+  claim never panics
 
-  recoverable = @base.decodable_with(round, surviving) catch _ { panic(never_refused) }
+  recoverable = @base.decodable_with(round, @surviving(alive)) catch _ { panic(never_refused) }
   decoded = @base.decoded(round)
   Tally {
     decoded: decoded.size,
@@ -162,7 +160,42 @@ internal fn Network.tally(self, round: Round, alive: [Bool]) -> Tally {
   }
 }
 
+// Returns all that the living nodes hold.
+fn Network.surviving(self, alive: [Bool]) -> List<Packet> {
+  proved require alive.size == @nodes.size
+  claim every item: Packet {
+    result.has(item) == any sensor, holder in @nodes { alive[sensor] and holds(holder, item) }
+  }
+
+  var surviving = List<Packet>()
+  for sensor, holder in @nodes {
+    invariant every item: Packet {
+      surviving.has(item) == any at in 0..sensor { alive[at] and holds(@nodes[at], item) }
+    }
+
+    if not alive[sensor] { continue }
+    surviving.push(holder.own_packet())
+    surviving.extend(holder.slots)
+  }
+
+  surviving
+}
+
 const never_refused = "the base knows every sensor, and keeps every round"
+
+// Claims are written in terms of these definitions.
+
+internal spec fn Network.is_counted_by(self, tally: Tally, round: Round, alive: [Bool]) -> Bool {
+  alive.size == @nodes.size
+    and tally.decoded == @base.decoded(round).size
+    and tally.rescued == @base.decoded(round).count(sensor => alive.get(sensor) == false)
+    and @base.decodable_with(round, @surviving(alive)) returns sensors
+    and tally.recoverable == sensors.size
+}
+
+spec fn holds(holder: Node, item: Packet) -> Bool {
+  item == holder.own_packet() or holder.slots.has(item)
+}
 
 spec fn is_true(item: Packet, measured: [List<Reading>]) -> Bool {
   item.round < measured.size and item.agrees_with(measured[item.round])

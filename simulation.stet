@@ -164,6 +164,10 @@ pub fn Simulation.degree(self) -> Degree {
 
 // Reads every living node, and changes nothing.
 pub fn Simulation.report(self, round: Round) -> Report {
+  claim result.tick == @tick and result.alive == @alive.count_of(true)
+  claim @growth.is_counted_by(result.growth, round, @alive)
+  claim @copying.is_counted_by(result.copying, round, @alive)
+
   Report {
     tick: @tick,
     alive: @alive.count(is_alive => is_alive),
