@@ -1,0 +1,118 @@
+// Compares the reports with a plain model, which keeps every packet and uses no decoder.
+
+import growthcode {
+  Degree, Fire, Network, Node, Packet, Place, Plantation, Report, Round, SensorId, Settings,
+  Simulation, Tally,
+}
+import ../helpers { readings_of }
+
+const plantation = Plantation { columns: 5, rows: 4, radio_range: 1 }
+
+// The base only hears sensor 0, so the model can tell what it was sent in each tick.
+const plain_settings = Settings { plantation, base_range: 0 }
+
+type Model {
+  simulation: Simulation,
+  growth_heard: List<Packet> = [],
+  copying_heard: List<Packet> = [],
+}
+
+fn Model.new(settings: Settings) -> Model {
+  Model { simulation: Simulation.new(settings, readings_of(0, plantation.sensors())) }
+}
+
+fn Model.step(edit self) {
+  (is_heard, degree) = (@simulation.is_alive(0), @simulation.degree())
+  @simulation.step()
+  if not is_heard { return }
+  @growth_heard.push(last_sent(@simulation.growth.nodes[0], degree))
+  @copying_heard.push(last_sent(@simulation.copying.nodes[0], 1))
+}
+
+// A node sends its slots in turn, so one more lap ends with the packet that it has just sent.
+fn last_sent(take sender: Node, degree: Degree) -> Packet {
+  for _ in 1..sender.slots.size { _ = sender.send_copy(degree) }
+  sender.offer(degree)
+}
+
+fn Model.report(self, round: Round) -> Report {
+  Report {
+    tick: @simulation.tick,
+    alive: @simulation.growth.nodes.count(node => @simulation.is_alive(node.sensor)),
+    growth: @tally(@simulation.growth, @growth_heard, round),
+    copying: @tally(@simulation.copying, @copying_heard, round),
+  }
+}
+
+fn Model.tally(self, network: Network, heard: [Packet], round: Round) -> Tally {
+  var reachable = copy heard
+  for node in network.nodes {
+    if @simulation.is_alive(node.sensor) { reachable += node.slots + [node.own_packet()] }
+  }
+
+  decoded = peeled(heard, round)
+  Tally {
+    decoded: decoded.size,
+    rescued: decoded.count(sensor => not @simulation.is_alive(sensor)),
+    recoverable: peeled(reachable, round).size,
+  }
+}
+
+// Goes over the round's packets until none has just one unknown.
+fn peeled(packets: [Packet], round: Round) -> List<SensorId> {
+  var known = List<SensorId>()
+  loop {
+    count = known.size
+    for packet in packets {
+      unknown = packet.ingredients().filter(sensor => not known.has(sensor))
+      if packet.round == round and unknown.size == 1 { known.push(unknown[0]) }
+    }
+
+    if known.size == count { return known }
+  }
+}
+
+test "the reports match the model at every tick of a fire" {
+  fire = Fire {
+    origin: Place { column: 4, row: 3 },
+    start_tick: each(5, 30),
+    ticks_per_gap: 4,
+    radius: 5,
+  }
+
+  var model =
+    Model(Settings { ..plain_settings, fires: [fire], slots: each(1, 2, 4), seed: each(0..5) })
+  for _ in 0..55 {
+    expect model.simulation.report(0) == model.report(0)
+    model.step()
+  }
+
+  expect model.report(0).alive == 0
+}
+
+type Few = Int where 1 <= it <= 5
+type Event = wait(Few) | measure | destroy(first: u8, count: Few)
+type Events = List<Event> where it.size <= 20
+
+test "the reports match the model through any rounds and deaths" (
+  events: Events,
+  slots: Few,
+  final_degree: Degree,
+  seed: Int,
+) {
+  var model = Model(Settings { ..plain_settings, slots, final_degree, seed })
+  for event in events {
+    match event {
+      :wait(ticks) => for _ in 0..8 * ticks { model.step() }
+      :measure =>
+        model.simulation.measure(readings_of(model.simulation.round + 1, plantation.sensors()))
+      :destroy(first, count) => for i in 0..count {
+        model.simulation.destroy(u16((i + first) % plantation.sensors()))
+      }
+    }
+
+    for round in 0..=Int(model.simulation.round) + 1 {
+      expect model.simulation.report(u32(round)) == model.report(u32(round))
+    }
+  }
+}
