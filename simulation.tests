@@ -97,11 +97,19 @@ test "each round starts again from single readings" {
   expect simulation.degree() == 1
 }
 
-test "the growth code has every reading while copying is still missing some" {
-  var simulation = start(Settings { plantation: medium, seed: each(0..5) })
-  simulation.run(3 * 144)
-  expect simulation.growth.base.decoded(0).size == 144
-  expect simulation.copying.base.decoded(0).size < 144
+// Over 4,000 seeds, the growth code had all 144 readings by then for 93%, and copying for one seed.
+// The limits are far enough from those rates to hold for nearly any 200 seeds.
+test "the growth code usually has every reading while copying is still missing some" {
+  set_time_limit(120s)
+  reports = List.filled_by(200, seed => {
+    var simulation = start(Settings { plantation: medium, seed })
+    simulation.run(3 * 144)
+    simulation.report(0)
+  })
+
+  expect reports.count(report => report.growth.decoded == 144) >= 170
+  expect reports.sum(report => 144 - report.growth.decoded) <= 40
+  expect reports.count(report => report.copying.decoded == 144) <= 3
 }
 
 test "a report on two sensors, one of which dies after a trade" {
