@@ -35,7 +35,11 @@ fn main() {
     )
   }
 
-  if simulation.growth.base.reading(0, u16(plantation.sensors() - 1)) is some(tenths) {
+  print_first_to_burn(simulation.growth.base)
+}
+
+fn print_first_to_burn(base: Base) {
+  if base.reading(0, u16(plantation.sensors() - 1)) is some(tenths) {
     Console.print("\nThe first sensor to burn had measured {tenths / 10}.{tenths % 10} degrees.")
   }
 }

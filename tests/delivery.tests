@@ -1,7 +1,7 @@
 // Whether readings get to the base: all of them if nothing burns, and most of them in a fire.
 
 import growthcode {
-  Base, Degree, Fire, Node, Place, Plantation, Report, Round, Schedule, Settings, Simulation,
+  Base, Degree, Fire, Node, Place, Plantation, Round, Schedule, Settings, Simulation,
 }
 import random
 import ../helpers { reading_of, readings_of }
@@ -185,24 +185,29 @@ test "every reading arrives in any network that's driven as the README says" (
 const far_corner = Place { column: 31, row: 15 }
 
 // Burns the README's plantation once for each seed.
-fn reports_after(fire: Fire, ticks: Int, seeds: Size) -> List<Report> {
+fn runs_of(fire: Fire, ticks: Int, seeds: Size) -> List<Simulation> {
   plantation = Plantation { columns: 32, rows: 16, radio_range: 3 }
-  List.filled_by(seeds, seed => run(Settings { plantation, fires: [fire], seed }, ticks).report(0))
+  List.filled_by(seeds, seed => run(Settings { plantation, fires: [fire], seed }, ticks))
 }
 
 test "the growth code keeps its lead in the README's fire" {
   set_time_limit(120s)
   fire = Fire { origin: far_corner, start_tick: 100, ticks_per_gap: 26, radius: 40 }
-  reports = reports_after(fire, ticks: 1000, seeds: 100)
+  runs = runs_of(fire, ticks: 1000, seeds: 100)
+  reports = runs.map(simulation => simulation.report(0))
   expect reports.sum(report => report.growth.decoded) >= 435 * reports.size
   expect reports.sum(report => report.growth.decoded - report.copying.decoded) >= 45 * reports.size
   expect reports.all(report => report.growth.decoded > report.copying.decoded)
+
+  // The first sensor to burn is also the farthest from the base. Over 2,000 seeds, 63% saved it.
+  expect runs.count(simulation => simulation.growth.base.reading(0, 511) == reading_of(0, 511))
+    >= 45
 }
 
 test "dead sensors' readings stay with the survivors until the base has them" {
   set_time_limit(120s)
   fire = Fire { origin: far_corner, start_tick: 800, ticks_per_gap: 0, radius: 27 }
-  reports = reports_after(fire, ticks: patience, seeds: 10)
+  reports = runs_of(fire, ticks: patience, seeds: 10).map(simulation => simulation.report(0))
   expect reports.all(report => report.alive == 96)
   expect reports.sum(report => report.growth.rescued) >= 405 * reports.size
 }
