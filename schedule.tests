@@ -26,3 +26,8 @@ test "mixtures never shrink" (sensors: SensorCount, heard: u16, more: u16) {
   schedule = Schedule.new(sensors)
   expect schedule.degree_after(heard) <= schedule.degree_after(Int(heard) + more)
 }
+
+// Getting every reading depends on this, and small counts are where a chance could come out as 0.
+test "the degree gets to at least 2 for each number of sensors from 2 to 1,000" {
+  for sensors in 2..=1000 { expect Schedule.new(sensors).degree_after(sensors) >= 2 }
+}

@@ -161,6 +161,54 @@ test "a sensor dies when the first fire reaches it" {
   }
 }
 
+data SmallFire { column: Few, row: Few, start_tick: Few, ticks_per_gap: Few, radius: Few }
+
+// The plain version, which compares squares and so needs no floats.
+fn has_reached(blaze: Fire, column: Int, row: Int, tick: Int) -> Bool {
+  squared = (column - blaze.origin.column).pow(2) + (row - blaze.origin.row).pow(2)
+  elapsed = tick - blaze.start_tick
+  squared <= Int(blaze.radius).pow(2)
+    and elapsed >= 0
+    and squared * Int(blaze.ticks_per_gap).pow(2) <= elapsed.pow(2)
+}
+
+test "just the sensors that a fire has reached are dead" (drawn: List<SmallFire>) {
+  fires = drawn.map(it => Fire {
+    origin: Place { column: u16(it.column - 1), row: u16(it.row - 1) },
+    start_tick: 3 * (it.start_tick - 1),
+    ticks_per_gap: u32(it.ticks_per_gap - 1),
+    radius: u32(it.radius - 1),
+  })
+
+  var simulation = start(Settings { plantation: small, fires })
+  for tick in 0..30 {
+    for sensor in 0..12 {
+      is_burned = fires.any(blaze => has_reached(blaze, sensor % 4, sensor / 4, tick))
+      expect simulation.is_alive(u16(sensor)) != is_burned
+    }
+
+    simulation.step()
+  }
+}
+
+test "the base hears as many of the living sensors in its range as it may, and no others" {
+  // Nobody has a neighbor, so each packet is its sender's own reading.
+  base_packets_per_tick = u16(each(0..8))
+  var simulation = start(Settings {
+    plantation: Plantation { ..small, radio_range: 0 },
+    base_place: Place { column: 3, row: 1 },
+    base_range: 1,
+    base_packets_per_tick,
+    seed: each(0..5),
+  })
+
+  simulation.destroy(6)
+  simulation.step()
+  heard = simulation.growth.base.decoded(0)
+  expect heard.size == min(base_packets_per_tick, 5)
+  expect heard.all(sensor => sensor is 2 | 3 | 7 | 10 | 11)
+}
+
 test "a last survivor with nobody to trade with still sends the base every slot" {
   var simulation = start(Settings { plantation: medium, base_range: 0 })
   simulation.run(10)
