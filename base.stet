@@ -243,13 +243,5 @@ proof fn decoded_is_certain(base: Base, round: Round, sensor: SensorId) {
   claim any reading: Reading { pins_down(base.heard(round), sensor, reading) }
 
   decoded = base.reading(round, sensor) else return
-  prove every measured: List<Reading> {
-    if every packet in base.heard(round) { packet.agrees_with(measured) } {
-      measured.get(sensor) == decoded
-    }
-  } by {
-    readings_are_exact(base, round, measured, sensor)
-  }
-
   prove pins_down(base.heard(round), sensor, decoded)
 }

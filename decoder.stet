@@ -50,12 +50,14 @@ pub fn Decoder.add(edit self, packet: Packet) {
     @waiting.add(@known.unknown_part(packet) else panic("a stuck packet has unknown ingredients"))
   }
 
-  // The earlier packets are still accounted for, and so is this one. It's quicker to prove apart.
   spec peeled = @known
+
+  // The earlier packets are still accounted for.
   prove every item in @heard { accounts_for(peeled, @waiting, item) } by {
     stays_accounted_for(old @known, old @waiting, peeled, @waiting, item)
   }
 
+  // So is this one, since it was either solved or set waiting.
   prove accounts_for(peeled, @waiting, packet)
   @heard = proof_only(@heard + [packet])
 

@@ -96,11 +96,13 @@ pub fn Known.unknown_part(self, packet: Packet) -> Packet? {
 
   var rest = packet
   for at, sensor in packet.ingredients() {
-    // Just the known readings so far have been taken out, and the rest is still a true mixture.
+    // Just the known readings so far have been taken out.
     invariant @stands_for(rest, packet)
     invariant every id in packet.ingredients()[..at] { not (@has(id) and rest.lists(id)) }
     invariant every id in packet.ingredients()[at..] { rest.lists(id) }
     invariant rest.round == packet.round
+
+    // The rest is still a true mixture.
     invariant every measured: List<Reading> {
       if @agrees_with(measured) and packet.agrees_with(measured) { rest.agrees_with(measured) }
     }

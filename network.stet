@@ -1,7 +1,7 @@
 // The nodes and the base that one strategy has in a simulation.
 
 import ./base { Base, readings_are_exact }
-import ./copier { Copier, Label, Traffic, label_of, labels_of }
+import ./copier { Label, Traffic, label_of, labels_of }
 import ./node { Node, SlotCount }
 import ./packet { Degree, Packet, Reading, Round, SensorId }
 
@@ -50,6 +50,7 @@ internal fn Network.new(slots: SlotCount, readings: [Reading]) -> Network {
   }
 }
 
+// Gives each living node its reading of the next round.
 internal fn Network.measure(edit self, round: Round, readings: [Reading], alive: [Bool]) {
   proved require round == @measured.size
     and readings.size == @nodes.size
@@ -82,13 +83,12 @@ internal fn Network.measure(edit self, round: Round, readings: [Reading], alive:
       not alive[at] or @nodes[at].as_copier() == (old @nodes)[at].as_copier().after_measuring(round)
     }
 
-    invariant if (old self).is_unmixed() { hold_no_mixtures(@nodes) }
-
     if not alive[sensor] { continue }
     @nodes[sensor].measure(round, reading) catch _ { panic("the rounds only go up") }
   }
 }
 
+// Makes the trades in order, and then has each sender send the base a packet.
 internal fn Network.step(
   edit self,
   trades: [(SensorId, SensorId)],
@@ -98,10 +98,12 @@ internal fn Network.step(
   proved require every pair in trades { pair.0 != pair.1 and max(pair.0, pair.1) < @nodes.size }
   proved require every sensor in senders { sensor < @nodes.size }
   claim @measured == old @measured and keep_their_own(@nodes, old @nodes)
-  claim @traffic() == (old self).traffic().after_trades(trades).after_sends(senders)
   claim idle_nodes_stay(@nodes, old @nodes, trades, senders)
   claim if degree == 1 and (old self).is_unmixed() { @is_unmixed() }
   claim never panics
+
+  // Where the packets go doesn't depend on the degree.
+  claim @traffic() == (old self).traffic().after_trades(trades).after_sends(senders)
 
   spec start = @traffic()
   spec only_copies = degree == 1 and @is_unmixed()
@@ -169,10 +171,6 @@ fn Network.surviving(self, alive: [Bool]) -> List<Packet> {
 
   var surviving = List<Packet>()
   for sensor, holder in @nodes {
-    invariant every item: Packet {
-      surviving.has(item) == any at in 0..sensor { alive[at] and holds(@nodes[at], item) }
-    }
-
     if not alive[sensor] { continue }
     surviving.push(holder.own_packet())
     surviving.extend(holder.slots)

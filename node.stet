@@ -202,7 +202,6 @@ fn replace_oldest(edit slots: [Packet], count: Size, fresh: Packet) {
 
   var done = 0
   while done < count {
-    invariant every at in 0..done { slots[at] == fresh }
     invariant done <= count
       and labels_of(slots) == with_oldest_replaced(labels_of(old slots), done, label_of(fresh))
     decreases count - done

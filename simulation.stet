@@ -182,8 +182,6 @@ fn Simulation.draw_trades(edit self) -> List<(SensorId, SensorId)> {
 
   var trades = List<(SensorId, SensorId)>()
   for sensor, is_alive in @alive {
-    invariant every pair in trades { can_trade(pair, @alive) }
-
     if not is_alive { continue }
     neighbor = @settings.plantation.random_neighbor(u16(sensor), edit @rng) else continue
     if @alive[neighbor] { trades.push((u16(sensor), neighbor)) }
@@ -215,8 +213,6 @@ pub proof fn slots_match(simulation: Simulation, sensor: SensorId) {
 
   claim labels_of(simulation.copying.nodes[sensor].slots)
     == labels_of(simulation.growth.nodes[sensor].slots)
-
-  prove simulation.copying.traffic().copiers[sensor] == simulation.growth.traffic().copiers[sensor]
 }
 
 // The same goes for what the two bases have heard.
