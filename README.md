@@ -29,7 +29,7 @@ fn main() {
 
 The *degree* is how many readings a packet may mix. The base has the *decoded* readings, and the *rescued* ones among them are from dead sensors. It would have the *recoverable* ones if it also got all that the living nodes hold.
 
-Over seeds 0 to 99 of this fire, the growth code always saved more: 439 readings on average, against 385. It has no lead until the base knows about half of a round, and it can trail while packets spread more slowly than the base listens.
+Over seeds 0 to 99 of this fire, the growth code always saved more: 439 readings on average, against 385. It has no lead until the base knows about half of a round, and it can trail while packets spread more slowly than the base listens. Nor does it help the first sensor to burn here, whose reading either strategy saves for about two seeds in three.
 
 ## Using the nodes and the base yourself
 ```stet
@@ -71,15 +71,31 @@ If a round lasts long enough, the base gets all of its readings, with any number
 The simulation sees to the last two. There's no deadline, because packets wander at random. In a few runs with one slot and a radio range of 1, a grid of 512 sensors took under 2,000 ticks at 8 packets a tick, and a line of 200 that was heard at one end took up to 44,000.
 
 ## What's proved
-- **Every decoded reading is exactly what its sensor measured in that round,** however nodes measure and trade, and however packets are lost, delayed or repeated (proved.stet). This assumes one reading for each sensor and round, and that packets arrive unchanged.
+Of the nodes, the frames and the base:
+- **Every decoded reading is exactly what its sensor measured in that round,** however nodes measure and trade, and however their frames are lost, delayed or repeated (proved.stet). This assumes one reading for each sensor and round, and that no damaged or forged frame has a good checksum.
 - **Rounds are never mixed.** A node only mixes its reading into a packet of the same round, and a packet changes no reading of another round at the base.
-- **A node keeps its own reading** until it takes one in a later round.
+- **A node keeps its own reading** until it takes one in a later round. The new one also goes in half of its slots, rounded up.
 - **A node never exceeds its slots.** Measuring, trading and sending allocate nothing.
 - **The base leaves no mixture with just one unknown,** among all the packets that it has taken in the rounds that it keeps. It only refuses one with an unknown sensor or a forgotten round.
 - **A node never takes another sensor's reading out of a packet,** nor the reading that the packet set out with.
-- No bytes can make `Frame.parse` panic.
+- **The base's counts are right.** `decoded` lists each sensor that has a `reading`, once, and no others, and `receive` returns how many it added. `decodable_with` has those and all that can be peeled with the extra packets, and no sensor whose reading the packets leave in doubt.
+- **`forget_before` leaves the kept rounds whole,** with their readings and their unsolved mixtures.
+- **Every packet reads back from its frame,** and `Frame.parse` accepts no bytes that aren't some packet's frame.
+- **No call of a node, a frame or the base panics,** whatever packets or bytes it's given, as long as memory lasts. A node's `measure`, and the base's `receive` and `decodable_with`, always end.
 
-These are only tested: that waiting gets every reading, the growth code's lead in a fire, that a frame reads back and a damaged one is refused, the schedule, which slots a new reading takes, that the base doesn't panic, and the whole simulation, with its fires, its reports and its fairness to plain copying. The simulation checks as it runs that it's given real sensors and a reading for each, and panics otherwise.
+Of a simulation, with any settings, rounds and deaths:
+- **Every reading that either base decodes is the one that you gave it,** and each living node has its latest reading and its set number of slots.
+- **The comparison is fair.** Wherever the growth code has a packet, in a slot or at the base, plain copying has the reading that the packet set out with, unmixed (copier.stet has the model behind this). The same sensors are dead for both. They stay dead, and never measure, trade or send.
+- **A report counts what it says.** Its `decoded` and `rescued` count the base's `decoded`, and its `recoverable` counts `decodable_with` of all that the living nodes hold.
+
+The proofs assume the claims of Stet's own libraries. They don't say that any reading gets anywhere, so these are only tested:
+- That waiting gets every reading, and the growth code's lead, which are matters of chance and are tried with many seeds.
+- That damage changes a frame's checksum, which is tried with every error of one or two bits in a frame of each size.
+- The schedule, which packets are settled, and when a node skips a slot.
+- Which neighbors a simulated sensor calls, which sensors the base hears, and when a fire or `destroy` kills one.
+- That `Schedule`, `Fire` and the simulation as a whole don't panic.
+
+The decoder, the reports and the fires are also tested against plain models. The simulation checks as it runs that it's given real sensors and a reading for each, and panics otherwise. A number that's outside its type's range, such as 0 slots, is caught in the caller, and panics there.
 
 ## Speed
 `stet build bench/main.stet -o tmp/bench && tmp/bench` times 65,536 sensors. On one core of a shared x86-64 machine, the base took 30 to 110 ns a packet, or 0.5 to 1.2 µs if the largest mixtures came first. A tick of both strategies took 6 to 10 ms and a report about 30 ms, all in under 50 MB.
