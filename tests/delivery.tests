@@ -117,6 +117,68 @@ test "a reading arrives though a neighbor that measured later overwrote its only
   expect_every_reading(base, round)
 }
 
+// Each node calls a random neighbor in every tick, and one of them sends at fixed times.
+data Routine {
+  neighbors: List<List<Int>>,
+  slots: List<Int>,
+  // How many trades the network has made when each node measures.
+  measures_after: List<Int>,
+  sender: Int = 0,
+  first_send: Int = 0,
+  ticks_per_send: Int,
+  final_degree: Degree = 8,
+}
+
+fn expect_routine_delivery(routine: Routine, round: Round, seed: Int) {
+  sensors = routine.neighbors.size
+  schedule = Schedule.new(sensors, routine.final_degree)
+  var nodes = List.filled_by(sensors, at => node_in(round - 1, at, routine.slots[at]))
+  var base = Base.new(sensors), rng = random.new(seed)
+  for tick in 0..patience {
+    if is_complete(base, round) { break }
+    degree = schedule.degree_after(tick / routine.ticks_per_send)
+    for caller, neighbors in routine.neighbors {
+      for at, trades in routine.measures_after {
+        if trades == tick * sensors + caller { nodes[at].measure(round, reading_of(round, at)) }
+      }
+
+      called = neighbors[rng.below(neighbors.size)]
+      nodes.edit_two(caller, called, (a, b) => a.trade(edit b, degree))
+    }
+
+    if tick >= routine.first_send and tick % routine.ticks_per_send == 0 {
+      _ = base.receive(nodes[routine.sender].send_copy(degree))
+    }
+  }
+
+  expect_every_reading(base, round)
+}
+
+test "both readings of a pair arrive when the base listens in every other tick" {
+  pair = Routine {
+    neighbors: [[1], [0]],
+    slots: [1, 1],
+    measures_after: [0, 0],
+    first_send: 2,
+    ticks_per_send: 2,
+  }
+
+  expect_routine_delivery(pair, round: u32(each(1..50)), seed: 0)
+}
+
+test "every reading of a line of three arrives when the base listens in every other tick" {
+  line = Routine {
+    neighbors: [[1], [0, 2], [1]],
+    slots: [1, 1, 1],
+    measures_after: [0, 0, 0],
+    first_send: 20,
+    ticks_per_send: 2,
+  }
+
+  seed = each(1..500)
+  expect_routine_delivery(line, round: u32(seed), seed: seed)
+}
+
 type Few = Int where 1 <= it <= 5
 type EarlierRounds = List<u8> where it.size <= 3
 
