@@ -244,6 +244,45 @@ test "every reading arrives in any network that's driven as the README says" (
   expect_every_reading(base, round)
 }
 
+type FewMembers = List<Member> where 2 <= it.size <= 6
+
+test "every reading arrives in any small network that keeps to a routine" (
+  members: FewMembers,
+  sender: u8,
+  first_send: u8,
+  ticks_per_send: Few,
+  old_round: u16,
+  seed: Int,
+) {
+  var neighbors = List.filled(members.size, List<Int>())
+  for at in 1..members.size {
+    other = Int(members[at].link) % at
+    neighbors[at].push(other)
+    neighbors[other].push(at)
+  }
+
+  // Single slots leave the least to chance.
+  has_single_slots = each(true, false)
+
+  // Two nodes measure together. A fixed routine could leave one with the old round at every send.
+  measure_together = members.size == 2 or each(true, false)
+  routine = Routine {
+    neighbors,
+    slots: members.map(member => if has_single_slots { 1 } else { member.slots }),
+    measures_after: members.map(member => if measure_together {
+      0
+    } else {
+      Int(member.measures_at)
+    }),
+    sender: Int(sender) % members.size,
+    first_send,
+    ticks_per_send,
+    final_degree: each(2, 3, 8),
+  }
+
+  expect_routine_delivery(routine, round: u32(old_round) + 1, seed: seed)
+}
+
 const far_corner = Place { column: 31, row: 15 }
 
 // Burns the README's plantation once for each seed.
