@@ -19,6 +19,7 @@
 - A fifth of the packets of each degree are settled and don't grow, so that a base that's behind the schedule can catch up. The paper's protocol doesn't do this.
 - A node mixes into a settled packet anyway if the last 16 that it accepted of its round, apart from those that set out from it, were all settled single readings.
 - A node takes its reading out of a mixture that it offers, unless that's the mixture's first ingredient. The paper's protocol doesn't do this either.
+- A node leaves about one offer in 16 as it is, without mixing its reading in or taking it out. It never does so with a packet for the base.
 - A node's slots take turns. Once it has made more trades than it has slots, it skips a slot after about one trade in 16.
 - A node passes on packets of other rounds unchanged, so a round's mixtures stop changing when the next is measured. A node with one slot keeps nothing of the earlier round.
 - Under either strategy, a node doesn't refill its slots with its reading when the copies that it sent out burn.

@@ -15,7 +15,7 @@ fn main() {
   var simulation = Simulation.new(Settings { plantation, fires: [fire] }, readings)
   for _ in 0..1000 { simulation.step() }
   report = simulation.report(round: 0)
-  Console.print("{report.growth.decoded} against {report.copying.decoded}")  // 440 against 384
+  Console.print("{report.growth.decoded} against {report.copying.decoded}")  // 439 against 384
 }
 ```
 `measure` starts another round, and `destroy` kills one sensor. `stet run demo/main.stet` follows the same fire, and maps whose readings got out. Here are some of its rows:
@@ -23,9 +23,9 @@ fn main() {
                        |          growth code          |         plain copying
      tick alive degree | decoded  rescued  recoverable | decoded  rescued  recoverable
       200   497      1 |     128        0          512 |     128        0          512
-      600   232      3 |     325      152          499 |     312      152          490
-      800   100      8 |     399      305          482 |     359      276          439
-     1000     0      8 |     440      440          440 |     384      384          384
+      600   232      3 |     328      155          499 |     312      152          490
+      800   100      8 |     406      311          483 |     359      276          439
+     1000     0      8 |     439      439          439 |     384      384          384
 
 The *degree* is how many readings a packet may mix. The base has the *decoded* readings, and the *rescued* ones among them are from dead sensors. It would have the *recoverable* ones if it also got all that the living nodes hold.
 
@@ -62,13 +62,13 @@ fn main() {
 A reading is any 64 bits, and there can be up to 65,536 sensors. A slot takes 32 bytes and mixes at most 8 readings. Give each sensor its own id, and don't reuse a round's number after a restart. The checksum catches noise, but not forgery.
 
 ## Getting every reading
-If a round lasts long enough, the base gets all of its readings, with any number of slots. Mixtures never stop changing, since a node takes its reading back out of one that returns to it, so the base goes on hearing new ones until it can peel them. This depends on four things:
+If a round lasts long enough, the base gets all of its readings, with any number of slots. Mixtures never stop changing, since a node takes its reading back out of one that returns to it, and now and then passes one on as it is. So the base goes on hearing new ones until it can peel them. This depends on four things:
 - **Nothing is destroyed or lost.** Both halves of each trade arrive, and the base keeps the round.
 - **Every sensor has a chain of neighbors to one that the base hears.** The nodes go on trading, and those near the base go on calling `send_copy`.
 - **The order of the trades is left to chance,** as it is when each node calls a random neighbor. With one slot, a fixed order can take a packet around the same circle for ever.
 - **The degree gets to at least 2,** as `Schedule.new(sensors)` has it do. Nodes may then measure at different moments. If the degree stays at 1, all of them have to measure before any trades again, since one that measures late can overwrite another's only packets.
 
-The simulation sees to the last two. There's no deadline, because packets wander at random. In a few runs with one slot and a radio range of 1, a grid of 512 sensors took under 2,000 ticks at 8 packets a tick, and a line of 200 that was heard at one end took up to 44,000.
+The simulation sees to the last two. There's no deadline, because packets wander at random. In a few runs with one slot and a radio range of 1, a grid of 512 sensors took under 2,300 ticks at 8 packets a tick, and a line of 200 that was heard at one end took up to 54,000.
 
 ## What's proved
 Of the nodes, the frames and the base:
@@ -91,7 +91,7 @@ Of a simulation, with any settings, rounds and deaths:
 The proofs assume the claims of Stet's own libraries. They don't say that any reading gets anywhere, so these are only tested:
 - That waiting gets every reading, and the growth code's lead, which are matters of chance and are tried with many seeds.
 - That damage changes a frame's checksum, which is tried with every error of one or two bits in a frame of each size.
-- The schedule, which packets are settled, and when a node skips a slot.
+- The schedule, which packets are settled, and when a node skips a slot or leaves an offer as it is.
 - Which neighbors a simulated sensor calls, which sensors the base hears, and when a fire or `destroy` kills one.
 - That `Schedule`, `Fire` and the simulation as a whole don't panic.
 

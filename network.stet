@@ -140,7 +140,7 @@ internal fn Network.step(
       every item in @base.heard(round) { item.round == round and is_true(item, @measured) }
     }
 
-    prove is_true(@nodes[sensor].offer(degree), @measured)
+    prove is_true(@nodes[sensor].remixed(degree), @measured)
     sent = @nodes[sensor].send_copy(degree)
     _ = @base.receive(sent) catch _ { panic(never_refused) }
     @delivered = proof_only(@delivered + [label_of(sent)])

@@ -53,12 +53,30 @@ pub fn Node.own_packet(self) -> Packet {
   Packet.single(@round, @sensor, @reading)
 }
 
-// Returns the packet to trade next. If it has fewer than `degree` ingredients and isn't settled,
-// the node's reading is mixed in where it can be. A degree of 1 is plain copying.
+// Returns the packet to trade next, usually with the node's reading mixed in or taken back out. A
+// degree of 1 is plain copying.
+pub fn Node.offer(self, degree: Degree) -> Packet {
+  spec held = @slots[@next_slot]
+
+  claim result == if @skips_remixing() { held } else { @remixed(degree) }
+  claim result.round == held.round and label_of(result) == @as_copier().offer()
+  claim every other: SensorId { other == @sensor or result.has(other) == held.has(other) }
+  claim never allocates
+
+  if @skips_remixing() { @slots[@next_slot] } else { @remixed(degree) }
+}
+
+// If every visit changed a packet, its path would decide its ingredients, and those that get to the
+// base in time for a send might all be mixtures. So an offer is sometimes left as it is. This uses
+// other bits than `skips_a_slot` does, so that the two don't keep in step.
+fn Node.skips_remixing(self) -> Bool { (luck_of(@sensor, @trades) >> 4) % 16 == 0 }
+
+// Returns the packet in the next slot. If it has fewer than `degree` ingredients and isn't settled,
+// the node's reading is mixed in where it can be.
 //
 // If the node added its reading on an earlier visit, it now takes it out. So mixtures keep
 // changing, and can't freeze into a set that the base is unable to peel.
-pub fn Node.offer(self, degree: Degree) -> Packet {
+internal fn Node.remixed(self, degree: Degree) -> Packet {
   spec held = @slots[@next_slot]
   spec may_grow = held.degree < degree and (not held.is_settled() or @is_shut_out())
 
@@ -123,17 +141,20 @@ pub fn Node.accept(edit self, packet: Packet) {
 // If the slots took strict turns, they could fall in step with the trades, and a neighbor or the
 // base would only ever meet the same few. So once each has had a turn, one is sometimes skipped.
 internal fn skips_a_slot(sensor: SensorId, trades: u32, slots: Size) -> Bool {
-  trades > slots and scramble((u64(sensor) << 32) | u64(trades)) % 16 == 0
+  trades > slots and luck_of(sensor, trades) % 16 == 0
 }
 
-// Returns the offer to send to the base, which gives nothing back. The node keeps what it holds and
-// moves on to its next slot, so that even one with no neighbors left sends all of them in turn.
+fn luck_of(sensor: SensorId, trades: u32) -> u64 { scramble((u64(sensor) << 32) | u64(trades)) }
+
+// Returns a packet to send to the base, which gives nothing back. The node keeps what it holds and
+// moves on to its next slot, so that even one with no neighbors left sends all of them in turn. It
+// never skips remixing, since such a node would go on skipping for ever.
 pub fn Node.send_copy(edit self, degree: Degree) -> Packet {
-  claim result == (old self).offer(degree) and @slots == old @slots
+  claim result == (old self).remixed(degree) and @slots == old @slots
   claim @as_copier() == (old self).as_copier().moved_on()
   claim never allocates
 
-  packet = @offer(degree)
+  packet = @remixed(degree)
   @move_on()
   packet
 }

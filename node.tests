@@ -42,13 +42,29 @@ test "a node only mixes into a settled packet after a long run of settled single
   var node = Node.new(99, 1, 5, reading_of(5, 99))
   for run in 1..=300 {
     node.accept(settled)
-    expect node.offer(2).has(99) == (run >= 16)
+    expect node.send_copy(2).has(99) == (run >= 16)
+    expect node.offer(2).has(99) == (run >= 16 and not node.skips_remixing())
     expect node.offer(1) == settled
   }
 
   node.accept(mixture(5, [1, 2]))
   node.accept(settled)
   expect node.offer(2) == settled
+  expect node.send_copy(2) == settled
+}
+
+test "about one offer in 16 is left as it is, and no packet for the base is" {
+  sensor = each(0, 9, 65_535)
+  var node = Node.new(u16(sensor), 1, 5, reading_of(5, sensor)), unchanged = 0
+  (shorter, longer) = (mixture(5, [2, 3]), mixture(5, [2, 3, sensor]))
+  (held, remixed) = each((shorter, longer), (longer, shorter))
+  for _ in 0..1600 {
+    node.accept(held)
+    if node.offer(3) == held { unchanged += 1 } else { expect node.offer(3) == remixed }
+    expect node.send_copy(3) == remixed
+  }
+
+  expect 60 <= unchanged <= 140
 }
 
 test "a packet from an earlier or a later round is passed on untouched" {

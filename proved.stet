@@ -100,5 +100,6 @@ spec fn is_sound(member: Node, watched: Round, measured: [Reading]) -> Bool {
 proof fn offer_is_true(member: Node, degree: Degree, watched: Round, measured: [Reading]) {
   require is_sound(member, watched, measured)
 
+  claim is_true(member.remixed(degree), watched, measured)
   claim is_true(member.offer(degree), watched, measured)
 }

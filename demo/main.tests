@@ -13,18 +13,18 @@ test "the demo prints the README's rows, and maps that agree with them" {
     "  200   497      1 |     128        0          512 |     128        0          512"
   )
   expect lines.has(
-    "  600   232      3 |     325      152          499 |     312      152          490"
+    "  600   232      3 |     328      155          499 |     312      152          490"
   )
   expect lines.has(
-    "  800   100      8 |     399      305          482 |     359      276          439"
+    "  800   100      8 |     406      311          483 |     359      276          439"
   )
   expect lines.has(
-    " 1000     0      8 |     440      440          440 |     384      384          384"
+    " 1000     0      8 |     439      439          439 |     384      384          384"
   )
 
   maps = lines.filter(line => line.starts_with("#") or line.starts_with("."))
   expect maps.size == 16
-  expect maps.sum(line => line[..32].count("#")) == 440
+  expect maps.sum(line => line[..32].count("#")) == 439
   expect maps.sum(line => line[35..].count("#")) == 384
   expect printed.ends_with(last_line) == (maps[15][31] == '#')
 }

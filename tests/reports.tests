@@ -32,7 +32,7 @@ fn Model.step(edit self) {
 // A node sends its slots in turn, so one more lap ends with the packet that it has just sent.
 fn last_sent(take sender: Node, degree: Degree) -> Packet {
   for _ in 1..sender.slots.size { _ = sender.send_copy(degree) }
-  sender.offer(degree)
+  sender.send_copy(degree)
 }
 
 fn Model.report(self, round: Round) -> Report {
