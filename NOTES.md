@@ -1,7 +1,7 @@
 # Notes
 
 ## Open questions
-- **May the README ask a program for trades in a random order, and a degree of 2 or more?** Rule 7 relies on both. Nodes with one slot can't steer a packet out of a fixed order of trades. And a node that measures late takes half of its slots even from the current round, which only mixing makes up for. To do without them, nodes would have to overwrite packets, which may hold dead sensors' readings.
+- **May the README ask a program for trades in a random order, and a degree of 2 or more?** Rule 7 relies on both. Nodes with one slot can't steer a packet out of a fixed order of trades, and a lone pair of them needs a random number of trades between sends. And a node that measures late takes half of its slots even from the current round, which only mixing makes up for. To do without them, nodes would have to overwrite packets, which may hold dead sensors' readings.
 
 ## Rules that must always hold
 1. Every decoded reading is exactly what its sensor measured.

@@ -50,7 +50,7 @@ fn main() {
 
 | Call | What it does |
 |-|-|
-| `node.offer(degree)`, `node.accept(packet)` | The two halves of a trade, with no other trade, send or measurement by that node between them. On a lossy radio, resend an offer until it arrives, since a one-way trade overwrites a packet |
+| `node.offer(degree)`, `node.accept(packet)` | The two halves of a trade, with no other trade, send or measurement by that node between them. On a lossy radio, resend the same frame until it arrives, and accept it only once. A one-way trade or a second `accept` overwrites a packet. Frames have no serial number, so your radio has to spot the repeats |
 | `node.send_copy(degree)` | Returns the next packet for the base |
 | `node.measure(round, reading)` | Takes a reading in a later round |
 | `Schedule.new(sensors).degree_after(heard)` | The degree to use once the base should have heard that many packets of this round |
@@ -63,9 +63,9 @@ A reading is any 64 bits, and there can be up to 65,536 sensors. A slot takes 32
 
 ## Getting every reading
 If a round lasts long enough, the base gets all of its readings, with any number of slots. Mixtures never stop changing, since a node takes its reading back out of one that returns to it, and now and then passes one on as it is. So the base goes on hearing new ones until it can peel them. This depends on four things:
-- **Nothing is destroyed or lost.** Both halves of each trade arrive, and the base keeps the round.
+- **Nothing is destroyed or lost.** Both halves of each trade are accepted exactly once, and the base keeps the round.
 - **Every sensor has a chain of neighbors to one that the base hears.** The nodes go on trading, and those near the base go on calling `send_copy`.
-- **The order of the trades is left to chance,** as it is when each node calls a random neighbor. With one slot, a fixed order can take a packet around the same circle for ever.
+- **The order of the trades is left to chance,** as it is when each node calls a random neighbor. With one slot, a fixed order can take a packet around the same circle for ever. Two nodes of one slot that only have each other have no such choice, and every second trade puts their packets back. So have them make a random number of trades between sends.
 - **The degree gets to at least 2,** as `Schedule.new(sensors)` has it do. Nodes may then measure at different moments. If the degree stays at 1, all of them have to measure before any trades again, since one that measures late can overwrite another's only packets.
 
 The simulation sees to the last two. There's no deadline, because packets wander at random. In a few runs with one slot and a radio range of 1, a grid of 512 sensors took under 2,300 ticks at 8 packets a tick, and a line of 200 that was heard at one end took up to 54,000.

@@ -117,6 +117,28 @@ test "a reading arrives though a neighbor that measured later overwrote its only
   expect_every_reading(base, round)
 }
 
+test "a pair with single slots delivers if it makes a random number of trades between sends" {
+  seed = each(1..50)
+  (sender, final_degree) = (each(0, 1), each(1, 2))
+  round = u32(seed)
+  var nodes = [node_in(0, sensor: 0, slots: 1), node_in(round, sensor: 1, slots: 1)]
+
+  // Only mixing allows a trade before both have measured.
+  if final_degree == 2 { nodes.edit_two(0, 1, (a, b) => a.trade(edit b, 1)) }
+  nodes[0].measure(round, reading_of(round, 0))
+
+  var base = Base.new(2), rng = random.new(seed)
+  schedule = Schedule.new(2, final_degree)
+  for tick in 0..patience {
+    if is_complete(base, round) { break }
+    degree = schedule.degree_after(tick)
+    for _ in 0..rng.between(1, 2) { nodes.edit_two(0, 1, (a, b) => a.trade(edit b, degree)) }
+    _ = base.receive(nodes[sender].send_copy(degree))
+  }
+
+  expect_every_reading(base, round)
+}
+
 // Each node calls a random neighbor in every tick, and one of them sends at fixed times.
 data Routine {
   neighbors: List<List<Int>>,
