@@ -25,3 +25,9 @@ test "the slowest fire crosses the largest grid" {
 
   expect slowest.arrival_at(Place { column: 65_535, row: 0 }) == (1 << 56) + 65_535 * 0xffff_ffff
 }
+
+test "a slow fire doesn't arrive a tick early" {
+  // The diagonal takes 318,281,039.0000000016 ticks.
+  slow = Fire { ..blaze, start_tick: 0, ticks_per_gap: 225_058_681 }
+  expect slow.arrival_at(Place { column: 11, row: 11 }) == 318_281_040
+}
