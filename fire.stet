@@ -14,10 +14,31 @@ pub data Fire {
 
 // Returns the first tick at which the place has burned, or none if the fire stops short of it.
 pub fn Fire.arrival_at(self, place: Place) -> Int? {
+  claim (result is not none) == @is_within_reach(place)
+  claim if result is some(tick) {
+    @has_had_time_for(place, tick) and not @has_had_time_for(place, tick - 1)
+  }
+
   across = Int(place.column) - @origin.column
   down = Int(place.row) - @origin.row
   distance = F64(across * across + down * down).sqrt()
   if distance > F64(@radius) { return none }
   delay = (distance * F64(@ticks_per_gap)).ceil().to_int() else panic("the delay is under 2^49")
   @start_tick + delay
+}
+
+// Claims are written in terms of these definitions, which compare squares and so are exact.
+
+spec fn Fire.is_within_reach(self, place: Place) -> Bool {
+  squared_distance(@origin, place) <= @radius * @radius
+}
+
+spec fn Fire.has_had_time_for(self, place: Place, tick: Int) -> Bool {
+  elapsed = tick - @start_tick
+  elapsed >= 0
+    and squared_distance(@origin, place) * @ticks_per_gap * @ticks_per_gap <= elapsed * elapsed
+}
+
+spec fn squared_distance(a: Place, b: Place) -> Int {
+  (a.column - b.column) * (a.column - b.column) + (a.row - b.row) * (a.row - b.row)
 }
