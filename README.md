@@ -87,12 +87,13 @@ Of a simulation, with any settings, rounds and deaths:
 - **Every reading that either base decodes is the one that you gave it,** and each living node has its latest reading and its set number of slots.
 - **The comparison is fair.** Wherever the growth code has a packet, in a slot or at the base, plain copying has the reading that the packet set out with, unmixed (copier.stet has the model behind this). The same sensors are dead for both. They stay dead, and never measure, trade or send.
 - **A report counts what it says.** Its `decoded` and `rescued` count the base's `decoded`, and its `recoverable` counts `decodable_with` of all that the living nodes hold.
+- **`Fire.arrival_at` is exact.** It gives the first tick by which the front has had time to get to a place within its radius, and none for any other place.
 
 The proofs assume the claims of Stet's own libraries. They don't say that any reading gets anywhere, so these are only tested:
 - That waiting gets every reading, and the growth code's lead, which are matters of chance and are tried with many seeds.
 - That damage changes a frame's checksum, which is tried with every error of one or two bits in a frame of each size.
 - The schedule, which packets are settled, and when a node skips a slot or leaves an offer as it is.
-- Which neighbors a simulated sensor calls, which sensors the base hears, and when a fire or `destroy` kills one.
+- Which neighbors a simulated sensor calls, which sensors the base hears, and that a sensor dies when the first fire arrives or `destroy` is called.
 - That `Schedule`, `Fire` and the simulation as a whole don't panic.
 
 The decoder, the reports and the fires are also tested against plain models. The simulation checks as it runs that it's given real sensors and a reading for each, and panics otherwise. A number that's outside its type's range, such as 0 slots, is caught in the caller, and panics there.

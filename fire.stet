@@ -21,10 +21,20 @@ pub fn Fire.arrival_at(self, place: Place) -> Int? {
 
   across = Int(place.column) - @origin.column
   down = Int(place.row) - @origin.row
-  distance = F64(across * across + down * down).sqrt()
-  if distance > F64(@radius) { return none }
-  delay = (distance * F64(@ticks_per_gap)).ceil().to_int() else panic("the delay is under 2^49")
-  @start_tick + delay
+  squared_gaps = i128(across * across + down * down)
+  if squared_gaps > i128(@radius) * @radius { return none }
+  @start_tick + root_rounded_up(squared_gaps * @ticks_per_gap * @ticks_per_gap)
+}
+
+// A float's root is close, but its rounding can put it on the wrong side of a whole number.
+fn root_rounded_up(square: i128) -> Int {
+  claim result >= 0 and square <= result * result
+  claim result == 0 or (result - 1) * (result - 1) < square
+
+  var root = F64(square).sqrt().to_int(low: 0) else panic("a square isn't negative")
+  while root > 0 and i128(root) * root > square { root -= 1 }
+  while i128(root) * root < square { root += 1 }
+  root
 }
 
 // Claims are written in terms of these definitions, which compare squares and so are exact.

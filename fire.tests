@@ -24,6 +24,8 @@ test "the slowest fire crosses the largest grid" {
   }
 
   expect slowest.arrival_at(Place { column: 65_535, row: 0 }) == (1 << 56) + 65_535 * 0xffff_ffff
+  expect slowest.arrival_at(Place { column: 65_535, row: 65_535 })
+    == (1 << 56) + 398_059_655_439_181
 }
 
 test "a slow fire doesn't arrive a tick early" {
