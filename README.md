@@ -27,9 +27,12 @@ fn main() {
       800   100      8 |     406      311          483 |     359      276          439
      1000     0      8 |     439      439          439 |     384      384          384
 
-The *degree* is how many readings a packet may mix. The base has the *decoded* readings, and the *rescued* ones among them are from dead sensors. It would have the *recoverable* ones if it also got all that the living nodes hold.
+The *degree* is how many readings a packet may mix. The base has the *decoded* readings, and the *rescued* ones among them are from dead sensors. It would have the *recoverable* ones if it also got all that the living nodes hold. After a fire it may never get some of those, since a simulated node doesn't send its own reading again when the copies burn.
 
-Over seeds 0 to 99 of this fire, the growth code always saved more: 439 readings on average, against 385. It has no lead until the base knows about half of a round, and it can trail while packets spread more slowly than the base listens. Nor does it help the first sensor to burn here, whose reading either strategy saves for about two seeds in three.
+Over seeds 0 to 99 of this fire, the growth code always saved more: 439 readings on average, against 385. But it doesn't always help:
+- It has no lead until the base knows about half of a round, so a shorter round gains nothing.
+- It can end up behind if packets spread more slowly than the base listens. In this fire, with a radio range of 1 and 8 packets a tick, it saved 356 against 370. With `final_degree: 2` it saved 371.
+- It doesn't help the first sensor to burn here, whose reading either strategy saves for about two seeds in three.
 
 ## Using the nodes and the base yourself
 ```stet
@@ -52,6 +55,7 @@ fn main() {
 |-|-|
 | `node.offer(degree)`, `node.accept(packet)` | The two halves of a trade, with no other trade, send or measurement by that node between them. On a lossy radio, resend the same frame until it arrives, and accept it only once. A one-way trade or a second `accept` overwrites a packet. Frames have no serial number, so your radio has to spot the repeats |
 | `node.send_copy(degree)` | Returns the next packet for the base |
+| `node.own_packet()` | Returns the node's reading, unmixed. If the base hears the node, send this in each round too, since after a fire `send_copy` may never get it there |
 | `node.measure(round, reading)` | Takes a reading in a later round |
 | `Schedule.new(sensors).degree_after(heard)` | The degree to use once the base should have heard that many packets of this round |
 | `Frame(packet).bytes()`, `Frame.parse(bytes)` | A packet as 18 to 32 bytes, with a CRC-32 |
@@ -59,7 +63,7 @@ fn main() {
 | `base.reading(round, sensor)`, `base.decoded(round)` | One reading, or the sensors whose readings are known |
 | `base.forget_before(round)` | Frees the earlier rounds |
 
-A reading is any 64 bits, and there can be up to 65,536 sensors. A slot takes 32 bytes and mixes at most 8 readings. Give each sensor its own id, and don't reuse a round's number after a restart. The checksum catches noise, but not forgery.
+A reading is any 64 bits, and there can be up to 65,536 sensors. A slot takes 32 bytes and mixes at most 8 readings. Give each sensor its own id, and don't reuse a round's number after a restart. The checksum catches noise, but not forgery. A round's first packet costs the base up to 20 bytes for each of its sensors, so drop any packet whose round can't have begun yet.
 
 ## Getting every reading
 If a round lasts long enough, the base gets all of its readings, with any number of slots. Mixtures never stop changing, since a node takes its reading back out of one that returns to it, and now and then passes one on as it is. So the base goes on hearing new ones until it can peel them. This depends on four things:
@@ -78,7 +82,7 @@ Of the nodes, the frames and the base:
 - **A node never exceeds its slots.** Measuring, trading and sending allocate nothing.
 - **The base leaves no mixture with just one unknown,** among all the packets that it has taken in the rounds that it keeps. It only refuses one with an unknown sensor or a forgotten round.
 - **A node never takes another sensor's reading out of a packet,** nor the reading that the packet set out with.
-- **The base's counts are right.** `decoded` lists each sensor that has a `reading`, once, and no others, and `receive` returns how many it added. `decodable_with` has those and all that can be peeled with the extra packets, and no sensor whose reading the packets leave in doubt.
+- **The base's counts are right.** `decoded` lists each sensor that has a `reading`, once, and no others, and `receive` returns how many it added. `decodable_with` has those and all that can be peeled with the extra packets, and no sensor whose reading the packets leave in doubt, unless they contradict each other.
 - **`forget_before` leaves the kept rounds whole,** with their readings and their unsolved mixtures.
 - **Every packet reads back from its frame,** and `Frame.parse` accepts no bytes that aren't some packet's frame.
 - **No call of a node, a frame or the base panics,** whatever packets or bytes it's given, as long as memory lasts. A node's `measure`, and the base's `receive` and `decodable_with`, always end.
