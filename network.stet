@@ -70,6 +70,7 @@ internal fn Network.measure(edit self, round: Round, readings: [Reading], alive:
 
   @measured = proof_only(@measured + [readings])
   for sensor, reading in readings {
+    // Every packet stays true, and just the living nodes so far have measured.
     invariant every at, member in @nodes { member.sensor == at and is_sound(member, @measured) }
     invariant every at, member in @nodes {
       if at < sensor and alive[at] {
