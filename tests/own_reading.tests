@@ -1,0 +1,82 @@
+// A simulated sensor's first packet to the base in each round is its own reading.
+
+import growthcode { Base, Plantation, Round, Settings, Simulation }
+import ../helpers { reading_of, readings_of }
+
+const seeds = 200
+const readme_plantation = Plantation { columns: 32, rows: 16, radio_range: 3 }
+
+// The base hears every sensor in every tick.
+const nine_in_range = Settings {
+  plantation: Plantation { columns: 3, rows: 3, radio_range: 1 },
+  base_packets_per_tick: 9,
+}
+
+fn start(settings: Settings) -> Simulation {
+  Simulation.new(settings, readings_of(0, settings.plantation.sensors()))
+}
+
+fn run(edit simulation: Simulation, ticks: Int) {
+  for _ in 0..ticks { simulation.step() }
+}
+
+// Both bases have these sensors' readings of the round, and no others.
+fn expect_decoded(simulation: Simulation, round: Round, sensors: [u16]) {
+  for base in [simulation.growth.base, simulation.copying.base] {
+    expect base.decoded(round).sorted() == sensors
+    for sensor in sensors {
+      expect base.reading(round, sensor) == reading_of(round, sensor)
+    }
+  }
+}
+
+test "a last survivor beside the base delivers its own reading" {
+  set_time_limit(120s)
+  var simulation =
+    start(Settings { plantation: readme_plantation, slots: each(1, 4), seed: each(0..seeds) })
+  run(edit simulation, 50)
+  for sensor in 1..512 { simulation.destroy(u16(sensor)) }
+  run(edit simulation, 2000)
+  expect simulation.growth.base.reading(0, 0) == reading_of(0, 0)
+  expect simulation.copying.base.reading(0, 0) == reading_of(0, 0)
+}
+
+test "a base that hears every sensor has a whole round after one tick" {
+  everyone = List.filled_by(9, sensor => u16(sensor))
+  var simulation = start(Settings { ..nine_in_range, seed: each(0..seeds) })
+  simulation.step()
+  expect_decoded(simulation, 0, everyone)
+
+  run(edit simulation, 99)
+  simulation.measure(readings_of(1, 9))
+  simulation.step()
+  expect_decoded(simulation, 1, everyone)
+}
+
+test "a sensor's own reading is the one packet that it sends in that tick" {
+  var simulation =
+    start(Settings { plantation: readme_plantation, base_range: 0, seed: each(0..seeds) })
+  simulation.step()
+  expect_decoded(simulation, 0, [0])
+}
+
+test "nothing is sent for a sensor that dies before it's drawn" {
+  var simulation = start(Settings { ..nine_in_range, seed: each(0..seeds) })
+  simulation.destroy(4)
+  simulation.step()
+  expect_decoded(simulation, 0, [0, 1, 2, 3, 5, 6, 7, 8])
+}
+
+test "a sensor's second packet comes from its slots" {
+  pair = Plantation { columns: 2, rows: 1, radio_range: 1 }
+  var simulation =
+    start(Settings { plantation: pair, slots: 1, base_range: 0, seed: each(0..seeds) })
+  simulation.step()
+  expect_decoded(simulation, 0, [0])
+
+  simulation.destroy(1)
+  simulation.step()
+  expect_decoded(simulation, 0, [0, 1])
+  report = simulation.report(0)
+  for tally in [report.growth, report.copying] { expect tally.decoded == 2 and tally.rescued == 1 }
+}
