@@ -23,6 +23,7 @@ pub type Network {
   claim every round: Round {
     every item in @base.heard(round) { item.round == round and is_true(item, @measured) }
   }
+  claim every method { keeps_readings(@base, old @base) }
 
 // How many of a round's readings one strategy has saved.
 pub data Tally {
@@ -103,6 +104,9 @@ internal fn Network.step(
   claim if degree == 1 and (old self).is_unmixed() { @is_unmixed() }
   claim never panics
 
+  // The base never hears from a sensor and is left without that sensor's latest reading.
+  claim every sensor in senders { has_reading_of(@base, @nodes[sensor]) }
+
   // Where the packets go doesn't depend on the degree.
   claim @traffic() == (old self).traffic().after_trades(trades).after_sends(senders)
 
@@ -131,7 +135,7 @@ internal fn Network.step(
   for at, sensor in senders {
     invariant traffic_of(@nodes, @delivered)
       == start.after_trades(trades).after_sends(senders[..at])
-    invariant has_heard(@base, @delivered)
+    invariant has_heard(@base, @delivered) and keeps_readings(@base, old @base)
     invariant if only_copies { hold_no_mixtures(@nodes) and heard_no_mixtures(@base) }
     invariant idle_nodes_stay(@nodes, old @nodes, trades, senders)
     invariant keep_their_own(@nodes, old @nodes)
@@ -249,6 +253,18 @@ spec fn traffic_of(nodes: [Node], delivered: [Label]) -> Traffic {
 spec fn has_heard(station: Base, delivered: [Label]) -> Bool {
   every round: Round {
     labels_of(station.heard(round)) == delivered.filter(label => label.round == round)
+  }
+}
+
+spec fn has_reading_of(station: Base, member: Node) -> Bool {
+  station.reading(member.round, member.sensor) is not none
+}
+
+spec fn keeps_readings(station: Base, earlier: Base) -> Bool {
+  every round: Round {
+    every sensor: SensorId {
+      earlier.reading(round, sensor) is none or station.reading(round, sensor) is not none
+    }
   }
 }
 
