@@ -3,7 +3,6 @@
 ## Open questions
 - **May the README ask a program for trades in a random order, and a degree of 2 or more?** Rule 7 relies on both. Nodes with one slot can't steer a packet out of a fixed order of trades, and a lone pair of them needs a random number of trades between sends. And a node that measures late takes half of its slots even from the current round, which only mixing makes up for. To do without them, nodes would have to overwrite packets, which may hold dead sensors' readings.
 - **Does rule 8 cover every plantation?** It's tested in the README's, and is false where packets spread slowly and the base hears many, as the README shows. The schedule goes by the packets that the base has heard. Pacing it by how fast they spread would need the nodes to know the plantation's shape.
-- **Should a node that the base hears send its own reading once in each round?** The simulated ones don't. So once its copies have burned, a living sensor beside the base may never get its reading there, most often under plain copying. After a sudden, early fire, such living sensors can be all of the growth code's lead. Sending it would take turns from dead sensors' packets.
 - **Should the base and the nodes refuse rounds that are far ahead?** They take any. Each costs the base memory that `forget_before` can't free without the current round, and `measure` keeps such packets in preference to real ones. A limit would have to allow for nodes whose clocks run ahead.
 
 ## Rules that must always hold
@@ -15,6 +14,7 @@
 6. The comparison is fair: plain copying gets the same slots, trades and fire as the growth code.
 7. In a connected plantation where nothing is destroyed or lost, waiting gets the base every reading of the current round. The README says what this asks of a program.
 8. The growth code keeps its lead in a fire. See the question above.
+9. Once a simulated sensor has sent the base a packet during a round, the base has that sensor's reading of that round, under both strategies.
 
 ## Other rules
 - A node's own reading is kept beside its slots, and doesn't use one.
@@ -28,5 +28,7 @@
 - Under either strategy, a node doesn't refill its slots with its reading when the copies that it sent out burn.
 - In plain copying, nodes swap single readings, and send them to the base, just as they do mixtures.
 - The base trusts any packet that names real sensors. If two disagree, the reading that it decoded first stays.
+- When a simulated sensor sends its own reading, that counts as one of the packets that the base hears in the tick. Its slots stay as they were, with the same one next in turn.
+- The simulated senders are drawn at random, whether or not they've sent before. If a sensor dies or its round ends before it's drawn, nothing is sent to make up for that.
 - The simulated radio loses nothing, and the simulated base never burns or forgets a round. A call to a dead neighbor wastes that sensor's turn.
 - A simulated plantation of just two sensors has one trade in a tick.

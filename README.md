@@ -15,19 +15,21 @@ fn main() {
   var simulation = Simulation.new(Settings { plantation, fires: [fire] }, readings)
   for _ in 0..1000 { simulation.step() }
   report = simulation.report(round: 0)
-  Console.print("{report.growth.decoded} against {report.copying.decoded}")  // 439 against 384
+  Console.print("{report.growth.decoded} against {report.copying.decoded}")  // 438 against 389
 }
 ```
 `measure` starts another round, and `destroy` kills one sensor. `stet run demo/main.stet` follows the same fire, and maps whose readings got out. Here are some of its rows:
 
                        |          growth code          |         plain copying
      tick alive degree | decoded  rescued  recoverable | decoded  rescued  recoverable
-      200   497      1 |     128        0          512 |     128        0          512
-      600   232      3 |     328      155          499 |     312      152          490
-      800   100      8 |     406      311          483 |     359      276          439
-     1000     0      8 |     439      439          439 |     384      384          384
+      200   497      1 |     132        0          512 |     132        0          512
+      600   232      3 |     327      150          499 |     315      151          491
+      800   100      8 |     405      308          481 |     362      275          440
+     1000     0      8 |     438      438          438 |     389      389          389
 
-The *degree* is how many readings a packet may mix. The base has the *decoded* readings, and the *rescued* ones among them are from dead sensors. It would have the *recoverable* ones if it also got all that the living nodes hold. After a fire it may never get some of those, since a simulated node doesn't send its own reading again when the copies burn.
+The *degree* is how many readings a packet may mix. The base has the *decoded* readings, and the *rescued* ones among them are from dead sensors. It would have the *recoverable* ones if it also got all that the living nodes hold.
+
+In each round, the first packet that a sensor sends the base is its own reading, unmixed, and the later ones come from its slots. A survivor beyond the base's range may still go unheard, since it doesn't send its reading out again when the copies burn. So the base may never get some recoverable readings. When a fire leaves survivors, `rescued` is the figure to compare, because a lead in `decoded` may be nothing but living sensors' readings.
 
 Over seeds 0 to 99 of this fire, the growth code always saved more: 439 readings on average, against 385. But it doesn't always help:
 - It has no lead until the base knows about half of a round, so a shorter round gains nothing.
@@ -89,11 +91,12 @@ Of the nodes, the frames and the base:
 
 Of a simulation, with any settings, rounds and deaths:
 - **Every reading that either base decodes is the one that you gave it,** and each living node has its latest reading and its set number of slots.
+- **Once a sensor has sent the base a packet during a round, both bases have its reading of that round,** and keep it.
 - **The comparison is fair.** Wherever the growth code has a packet, in a slot or at the base, plain copying has the reading that the packet set out with, unmixed (copier.stet has the model behind this). The same sensors are dead for both. They stay dead, and never measure, trade or send.
 - **A report counts what it says.** Its `decoded` and `rescued` count the base's `decoded`, and its `recoverable` counts `decodable_with` of all that the living nodes hold.
 - **`Fire.arrival_at` is exact.** It gives the first tick by which the front has had time to get to a place within its radius, and none for any other place.
 
-The proofs assume the claims of Stet's own libraries. They don't say that any reading gets anywhere, so these are only tested:
+The proofs assume the claims of Stet's own libraries. They don't say that any sensor gets to send, or that a reading gets to the base by way of other sensors, so these are only tested:
 - That waiting gets every reading, and the growth code's lead, which are matters of chance and are tried with many seeds.
 - That damage changes a frame's checksum, which is tried with every error of one or two bits in a frame of each size.
 - The schedule, which packets are settled, and when a node skips a slot or leaves an offer as it is.

@@ -15,7 +15,13 @@ pub spec fn label_of(packet: Packet) -> Label {
 
 pub spec fn labels_of(packets: [Packet]) -> [Label] { packets.map(packet => label_of(packet)) }
 
-pub spec data Copier { sensor: SensorId, slots: List<Label>, next_slot: Int, trades: u32 }
+pub spec data Copier {
+  sensor: SensorId,
+  round: Round,
+  slots: List<Label>,
+  next_slot: Int,
+  trades: u32,
+}
 
 pub spec fn Copier.offer(self) -> Label {
   @slots.get(@next_slot) else Label { round: 0, origin: @sensor }
@@ -37,7 +43,12 @@ pub spec fn Copier.after_accepting(self, label: Label) -> Copier {
 
 pub spec fn Copier.after_measuring(self, round: Round) -> Copier {
   fresh = Label { round, origin: @sensor }
-  Copier { ..self, slots: with_oldest_replaced(@slots, (@slots.size + 1) / 2, fresh), next_slot: 0 }
+  Copier {
+    ..self,
+    round,
+    slots: with_oldest_replaced(@slots, (@slots.size + 1) / 2, fresh),
+    next_slot: 0,
+  }
 }
 
 // Fills the first `count` slots, one at a time. What was in each moves to the place of the first of
@@ -67,14 +78,14 @@ pub spec fn first_oldest(slots: [Label], start: Int) -> Int {
 }
 
 // A whole network of copiers, by sensor, and all that they've sent to the base.
-pub spec data Traffic { copiers: List<Copier>, delivered: List<Label> }
+pub spec data Traffic { copiers: List<Copier>, has_sent_own: List<Bool>, delivered: List<Label> }
 
 pub spec fn Traffic.after_measuring(self, round: Round, alive: [Bool]) -> Traffic {
   copiers = @copiers.map(copier => {
     if alive.get(copier.sensor) == true { copier.after_measuring(round) } else { copier }
   })
 
-  Traffic { ..self, copiers }
+  Traffic { ..self, copiers, has_sent_own: @has_sent_own.map(_ => false) }
 }
 
 pub spec fn Traffic.after_trades(self, trades: [(SensorId, SensorId)]) -> Traffic {
@@ -96,9 +107,19 @@ pub spec fn Traffic.after_sends(self, senders: [SensorId]) -> Traffic {
   @after_sends(senders[..senders.size - 1]).after_send(sensor)
 }
 
+// A sensor's first packet in a round is its own reading, and leaves its slots and their turn alone.
 pub spec fn Traffic.after_send(self, sensor: SensorId) -> Traffic {
   sender = @copiers.get(sensor) else return self
+  if @has_sent_own.get(sensor) == false {
+    return Traffic {
+      ..self,
+      has_sent_own: @has_sent_own.with_item_at(sensor, true),
+      delivered: @delivered + [Label { round: sender.round, origin: sensor }],
+    }
+  }
+
   Traffic {
+    ..self,
     copiers: @copiers.with_item_at(sensor, sender.moved_on()),
     delivered: @delivered + [sender.offer()],
   }

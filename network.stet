@@ -1,6 +1,6 @@
 // The nodes and the base that one strategy has in a simulation.
 
-import ./base { Base, readings_are_exact }
+import ./base { Base, no_lone_unknown, readings_are_exact }
 import ./copier { Label, Traffic, label_of, labels_of }
 import ./node { Node, SlotCount }
 import ./packet { Degree, Packet, Reading, Round, SensorId }
@@ -11,6 +11,8 @@ pub type Network {
   pub readonly base: Base,
   // The readings that it has been given, by round and then by sensor.
   pub readonly measured: ProofOnly<List<List<Reading>>>,
+  // Whether each sensor has sent the base its latest reading.
+  has_sent_own: List<Bool>,
   // The label of each packet that has been sent to the base.
   delivered: ProofOnly<List<Label>> = proof_only([]),
 }
@@ -23,6 +25,8 @@ pub type Network {
   claim every round: Round {
     every item in @base.heard(round) { item.round == round and is_true(item, @measured) }
   }
+  // A sensor only has to send its reading once, since the base keeps it.
+  claim has_own_readings(@base, @nodes, @has_sent_own)
   claim every method { keeps_readings(@base, old @base) }
 
 // How many of a round's readings one strategy has saved.
@@ -48,6 +52,7 @@ internal fn Network.new(slots: SlotCount, readings: [Reading]) -> Network {
     ),
     base: Base.new(readings.size),
     measured: proof_only([readings]),
+    has_sent_own: List.filled(readings.size, false),
   }
 }
 
@@ -70,6 +75,7 @@ internal fn Network.measure(edit self, round: Round, readings: [Reading], alive:
   claim never panics
 
   @measured = proof_only(@measured + [readings])
+  @has_sent_own.fill(false)
   for sensor, reading in readings {
     // Every packet stays true, and just the living nodes so far have measured.
     invariant every at, member in @nodes { member.sensor == at and is_sound(member, @measured) }
@@ -90,7 +96,8 @@ internal fn Network.measure(edit self, round: Round, readings: [Reading], alive:
   }
 }
 
-// Makes the trades in order, and then has each sender send the base a packet.
+// Makes the trades in order, and then has each sender send the base a packet. A sensor's first in
+// each round is its own reading, since all the copies that it traded away may have burned.
 internal fn Network.step(
   edit self,
   trades: [(SensorId, SensorId)],
@@ -113,7 +120,7 @@ internal fn Network.step(
   spec start = @traffic()
   spec only_copies = degree == 1 and @is_unmixed()
   for at, (sensor, neighbor) in trades {
-    invariant traffic_of(@nodes, @delivered) == start.after_trades(trades[..at])
+    invariant traffic_of(@nodes, @has_sent_own, @delivered) == start.after_trades(trades[..at])
     invariant if only_copies { hold_no_mixtures(@nodes) }
     invariant idle_nodes_stay(@nodes, old @nodes, trades, senders)
     invariant keep_their_own(@nodes, old @nodes)
@@ -133,9 +140,11 @@ internal fn Network.step(
   }
 
   for at, sensor in senders {
-    invariant traffic_of(@nodes, @delivered)
+    invariant traffic_of(@nodes, @has_sent_own, @delivered)
       == start.after_trades(trades).after_sends(senders[..at])
     invariant has_heard(@base, @delivered) and keeps_readings(@base, old @base)
+    invariant has_own_readings(@base, @nodes, @has_sent_own)
+    invariant every earlier in senders[..at] { @has_sent_own[earlier] }
     invariant if only_copies { hold_no_mixtures(@nodes) and heard_no_mixtures(@base) }
     invariant idle_nodes_stay(@nodes, old @nodes, trades, senders)
     invariant keep_their_own(@nodes, old @nodes)
@@ -146,9 +155,22 @@ internal fn Network.step(
     }
 
     prove is_true(@nodes[sensor].remixed(degree), @measured)
-    sent = @nodes[sensor].send_copy(degree)
+    sent = if @has_sent_own[sensor] {
+      @nodes[sensor].send_copy(degree)
+    } else {
+      @nodes[sensor].own_packet()
+    }
+
+    prove is_true(sent, @measured)
     _ = @base.receive(sent) catch _ { panic(never_refused) }
     @delivered = proof_only(@delivered + [label_of(sent)])
+
+    // An unmixed reading has no other ingredient to wait for, so the base decodes it at once.
+    prove has_reading_of(@base, @nodes[sensor]) by {
+      if not @has_sent_own[sensor] { no_lone_unknown(@base, sent.round, sent, sensor) }
+    }
+
+    @has_sent_own[sensor] = true
   }
 }
 
@@ -244,10 +266,10 @@ internal spec fn idle_nodes_stay(
 }
 
 // Where each packet is, and which have been sent to the base, whatever has been mixed into them.
-internal spec fn Network.traffic(self) -> Traffic { traffic_of(@nodes, @delivered) }
+internal spec fn Network.traffic(self) -> Traffic { traffic_of(@nodes, @has_sent_own, @delivered) }
 
-spec fn traffic_of(nodes: [Node], delivered: [Label]) -> Traffic {
-  Traffic { copiers: nodes.map(member => member.as_copier()), delivered }
+spec fn traffic_of(nodes: [Node], has_sent_own: [Bool], delivered: [Label]) -> Traffic {
+  Traffic { copiers: nodes.map(member => member.as_copier()), has_sent_own, delivered }
 }
 
 spec fn has_heard(station: Base, delivered: [Label]) -> Bool {
@@ -258,6 +280,12 @@ spec fn has_heard(station: Base, delivered: [Label]) -> Bool {
 
 spec fn has_reading_of(station: Base, member: Node) -> Bool {
   station.reading(member.round, member.sensor) is not none
+}
+
+spec fn has_own_readings(station: Base, nodes: [Node], has_sent_own: [Bool]) -> Bool {
+  has_sent_own.size == nodes.size and every sensor, member in nodes {
+    not has_sent_own[sensor] or has_reading_of(station, member)
+  }
 }
 
 spec fn keeps_readings(station: Base, earlier: Base) -> Bool {

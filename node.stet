@@ -255,5 +255,11 @@ fn replace_oldest(edit slots: [Packet], count: Size, fresh: Packet) {
 
 // The node, without its readings and whatever has been mixed into its packets.
 internal spec fn Node.as_copier(self) -> Copier {
-  Copier { sensor: @sensor, slots: labels_of(@slots), next_slot: @next_slot, trades: @trades }
+  Copier {
+    sensor: @sensor,
+    round: @round,
+    slots: labels_of(@slots),
+    next_slot: @next_slot,
+    trades: @trades,
+  }
 }

@@ -142,6 +142,14 @@ pub fn Simulation.step(edit self) {
       and every sensor in heard { (old @alive).get(sensor) == true }
   }
 
+  // Both bases have this round's reading of each sensor that has just sent a packet.
+  claim every Network.step(_, _, heard, _) returned _ {
+    every sensor in heard {
+      @growth.base.reading(@round, sensor) is not none
+        and @copying.base.reading(@round, sensor) is not none
+    }
+  }
+
   degree = @degree()
   trades = @draw_trades()
   @near_base.retain(sensor => @alive[sensor])

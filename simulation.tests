@@ -97,7 +97,7 @@ test "each round starts again from single readings" {
   expect simulation.degree() == 1
 }
 
-// Over 4,000 seeds, the growth code had all 144 readings by then for 93%, and copying for one seed.
+// Over 4,000 seeds, the growth code had all 144 readings by then for 93%, and copying for none.
 // The limits are far enough from those rates to hold for nearly any 200 seeds.
 test "the growth code usually has every reading while copying is still missing some" {
   set_time_limit(120s)

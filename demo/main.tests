@@ -10,22 +10,22 @@ test "the demo prints the README's rows, and maps that agree with them" {
   printed = stdout.out.utf8_lossy()
   lines = printed.lines()
   expect lines.has(
-    "  200   497      1 |     128        0          512 |     128        0          512"
+    "  200   497      1 |     132        0          512 |     132        0          512"
   )
   expect lines.has(
-    "  600   232      3 |     328      155          499 |     312      152          490"
+    "  600   232      3 |     327      150          499 |     315      151          491"
   )
   expect lines.has(
-    "  800   100      8 |     406      311          483 |     359      276          439"
+    "  800   100      8 |     405      308          481 |     362      275          440"
   )
   expect lines.has(
-    " 1000     0      8 |     439      439          439 |     384      384          384"
+    " 1000     0      8 |     438      438          438 |     389      389          389"
   )
 
   maps = lines.filter(line => line.starts_with("#") or line.starts_with("."))
   expect maps.size == 16
-  expect maps.sum(line => line[..32].count("#")) == 439
-  expect maps.sum(line => line[35..].count("#")) == 384
+  expect maps.sum(line => line[..32].count("#")) == 438
+  expect maps.sum(line => line[35..].count("#")) == 389
   expect printed.ends_with(last_line) == (maps[15][31] == '#')
 }
 

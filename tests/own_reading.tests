@@ -80,3 +80,25 @@ test "a sensor's second packet comes from its slots" {
   report = simulation.report(0)
   for tally in [report.growth, report.copying] { expect tally.decoded == 2 and tally.rescued == 1 }
 }
+
+test "sending its own reading leaves a sensor's slots as they were, with the same one next" {
+  lone = Plantation { columns: 1, rows: 1, radio_range: 1 }
+  var simulation = start(Settings { plantation: lone })
+  for _ in 0..3 {
+    before = simulation.growth.nodes
+    simulation.step()
+    expect simulation.growth.nodes == before and simulation.copying.nodes == before
+
+    // The next packet does take a slot's turn.
+    simulation.step()
+    expect simulation.growth.nodes != before and simulation.copying.nodes != before
+    simulation.measure(readings_of(simulation.round + 1, 1))
+  }
+}
+
+test "nothing is sent for a round that ends before a sensor is drawn" {
+  var simulation = start(Settings { ..nine_in_range, slots: 1, seed: each(0..seeds) })
+  simulation.measure(readings_of(1, 9))
+  run(edit simulation, 10)
+  expect_decoded(simulation, 0, [])
+}

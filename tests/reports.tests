@@ -4,7 +4,7 @@ import growthcode {
   Degree, Fire, Network, Node, Packet, Place, Plantation, Report, Round, SensorId, Settings,
   Simulation, Tally,
 }
-import ../helpers { readings_of }
+import ../helpers { reading_of, readings_of }
 
 const plantation = Plantation { columns: 5, rows: 4, radio_range: 1 }
 
@@ -15,6 +15,7 @@ type Model {
   simulation: Simulation,
   growth_heard: List<Packet> = [],
   copying_heard: List<Packet> = [],
+  last_round_heard: Round? = none,
 }
 
 fn Model.new(settings: Settings) -> Model {
@@ -25,8 +26,16 @@ fn Model.step(edit self) {
   (is_heard, degree) = (@simulation.is_alive(0), @simulation.degree())
   @simulation.step()
   if not is_heard { return }
-  @growth_heard.push(last_sent(@simulation.growth.nodes[0], degree))
-  @copying_heard.push(last_sent(@simulation.copying.nodes[0], 1))
+  round = @simulation.round
+  if @last_round_heard == round {
+    @growth_heard.push(last_sent(@simulation.growth.nodes[0], degree))
+    @copying_heard.push(last_sent(@simulation.copying.nodes[0], 1))
+  } else {
+    own = Packet.single(round, 0, reading_of(round, 0))
+    @growth_heard.push(own)
+    @copying_heard.push(own)
+    @last_round_heard = round
+  }
 }
 
 // A node sends its slots in turn, so one more lap ends with the packet that it has just sent.
