@@ -1,5 +1,6 @@
 import random
-import ./packet { Packet, Reading, Round }
+import ./node { Node }
+import ./packet { Degree, Packet, Reading, Round }
 
 // What a sensor measures in the tests. It looks random, so that no XOR is right by accident.
 pub fn reading_of(round: Round, sensor: Int) -> Reading {
@@ -18,4 +19,10 @@ pub fn mixture(round: Round, sensors: [Int]) -> Packet {
 
 pub fn readings_of(round: Round, sensors: Size) -> List<Reading> {
   List.filled_by(sensors, sensor => reading_of(round, sensor))
+}
+
+// A node sends its slots in turn, so one more lap ends with the packet that it has just sent.
+pub fn last_sent(take sender: Node, degree: Degree) -> Packet {
+  for _ in 1..sender.slots.size { _ = sender.send_copy(degree) }
+  sender.send_copy(degree)
 }

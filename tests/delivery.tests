@@ -4,7 +4,7 @@ import growthcode {
   Base, Degree, Fire, Node, Place, Plantation, Round, Schedule, Settings, Simulation,
 }
 import random
-import ../helpers { reading_of, readings_of }
+import ../helpers { last_sent, reading_of, readings_of }
 
 const patience = 20_000  // In ticks.
 
@@ -33,6 +33,8 @@ fn expect_delivery(settings: Settings, earlier_rounds: [u8] = []) {
     simulation.measure(readings_of(simulation.round + 1, settings.plantation.sensors()))
   }
 
+  expect_delivery_from_slots(simulation)
+
   round = simulation.round
   for _ in 0..patience {
     if is_complete(simulation.growth.base, round) and is_complete(simulation.copying.base, round) {
@@ -44,6 +46,30 @@ fn expect_delivery(settings: Settings, earlier_rounds: [u8] = []) {
 
   expect_every_reading(simulation.growth.base, round)
   expect_every_reading(simulation.copying.base, round)
+}
+
+// A simulated base is sent its nearest sensors' own readings, which would hide packets that are
+// stuck, and a program needn't send those. So this listens beside it, to their slots alone.
+fn expect_delivery_from_slots(take simulation: Simulation) {
+  (settings, round) = (simulation.settings, simulation.round)
+  sensors = settings.plantation.sensors()
+  near_base = List.filled_by(sensors, sensor => u16(sensor)).filter(sensor => {
+    settings.plantation.place_of(sensor).is_within(settings.base_range, settings.base_place)
+  })
+
+  var growth = Base.new(sensors), copying = Base.new(sensors), rng = random.stream(settings.seed, 1)
+  for _ in 0..patience {
+    if is_complete(growth, round) and is_complete(copying, round) { break }
+    degree = simulation.degree()
+    simulation.step()
+    for sensor in rng.sample(near_base, settings.base_packets_per_tick) {
+      _ = growth.receive(last_sent(simulation.growth.nodes[sensor], degree))
+      _ = copying.receive(last_sent(simulation.copying.nodes[sensor], 1))
+    }
+  }
+
+  expect_every_reading(growth, round)
+  expect_every_reading(copying, round)
 }
 
 test "every reading arrives when the base hears all four sensors" {

@@ -1,10 +1,10 @@
 // Compares the reports with a plain model, which keeps every packet and uses no decoder.
 
 import growthcode {
-  Degree, Fire, Network, Node, Packet, Place, Plantation, Report, Round, SensorId, Settings,
-  Simulation, Tally,
+  Degree, Fire, Network, Packet, Place, Plantation, Report, Round, SensorId, Settings, Simulation,
+  Tally,
 }
-import ../helpers { reading_of, readings_of }
+import ../helpers { last_sent, reading_of, readings_of }
 
 const plantation = Plantation { columns: 5, rows: 4, radio_range: 1 }
 
@@ -36,12 +36,6 @@ fn Model.step(edit self) {
     @copying_heard.push(own)
     @last_round_heard = round
   }
-}
-
-// A node sends its slots in turn, so one more lap ends with the packet that it has just sent.
-fn last_sent(take sender: Node, degree: Degree) -> Packet {
-  for _ in 1..sender.slots.size { _ = sender.send_copy(degree) }
-  sender.send_copy(degree)
 }
 
 fn Model.report(self, round: Round) -> Report {
