@@ -15,6 +15,7 @@
 7. In a connected plantation where nothing is destroyed or lost, waiting gets the base every reading of the current round. The README says what this asks of a program.
 8. The growth code keeps its lead in a fire. See the question above.
 9. Once a simulated sensor has sent the base a packet during a round, the base has that sensor's reading of that round, under both strategies.
+10. A slot takes at most 32 bytes.
 
 ## Other rules
 - A node's own reading is kept beside its slots, and doesn't use one.

@@ -98,6 +98,7 @@ Of a simulation, with any settings, rounds and deaths:
 
 The proofs assume the claims of Stet's own libraries. They don't say that any sensor gets to send, or that a reading gets to the base by way of other sensors, so these are only tested:
 - That waiting gets every reading, and the growth code's lead, which are matters of chance and are tried with many seeds.
+- That a slot takes at most 32 bytes, which is measured by what `Node.new` allocates.
 - That damage changes a frame's checksum, which is tried with every error of one or two bits in a frame of each size.
 - The schedule, which packets are settled, and when a node skips a slot or leaves an offer as it is.
 - Which neighbors a simulated sensor calls, which sensors the base hears, and that a sensor dies when the first fire arrives or `destroy` is called.

@@ -1,6 +1,14 @@
 import random
+import sim
 import ./base { Base }
 import ./helpers { mixture, reading_of }
+
+// Only `new` allocates, so this counts anything that a node keeps for each slot.
+test "a slot takes at most 32 bytes" {
+  slots = each(1..=1000)
+  allocated = sim.bytes_allocated(() => { _ = Node.new(1, slots, 0, 10) })
+  expect 0 < allocated <= 32 * slots
+}
 
 test "neighbors swap the packets that have waited longest" {
   var ash = Node.new(1, 2, 0, 10), box = Node.new(2, 2, 0, 20), gum = Node.new(3, 2, 0, 30)
