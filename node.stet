@@ -42,7 +42,9 @@ pub fn Node.new(sensor: SensorId, slots: SlotCount, round: Round, reading: Readi
   claim result.slots.size == slots and result.slots.all(held => held == result.own_packet())
 
   own = Packet.single(round, sensor, reading)
-  Node { reading, round, sensor, slots: List.filled(slots, own), next_slot: 0 }
+
+  // `List.filled` would take room for two where there's one slot.
+  Node { reading, round, sensor, slots: List.filled_by(slots, _ => own), next_slot: 0 }
 }
 
 // Returns the node's latest reading, unmixed.
