@@ -3,7 +3,6 @@
 ## Open questions
 - **May the README ask a program for trades in a random order, and a degree of 2 or more?** Rule 7 relies on both. Nodes with one slot can't steer a packet out of a fixed order of trades, and a lone pair of them needs a random number of trades between sends. And a node that measures late takes half of its slots even from the current round, which only mixing makes up for. To do without them, nodes would have to overwrite packets, which may hold dead sensors' readings.
 - **Does rule 8 cover every plantation?** It's tested in the README's, and is false where packets spread slowly and the base hears many, as the README shows. The schedule goes by the packets that the base has heard. Pacing it by how fast they spread would need the nodes to know the plantation's shape.
-- **Should the base and the nodes refuse rounds that are far ahead?** They take any. Each costs the base memory that `forget_before` can't free without the current round, and `measure` keeps such packets in preference to real ones. A limit would have to allow for nodes whose clocks run ahead.
 
 ## Rules that must always hold
 1. Every decoded reading is exactly what its sensor measured.

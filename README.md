@@ -65,7 +65,11 @@ fn main() {
 | `base.reading(round, sensor)`, `base.decoded(round)` | One reading, or the sensors whose readings are known |
 | `base.forget_before(round)` | Frees the earlier rounds |
 
-A reading is any 64 bits, and there can be up to 65,536 sensors. A slot takes 32 bytes and mixes at most 8 readings. Give each sensor its own id, and don't reuse a round's number after a restart. The checksum catches noise, but not forgery. A round's first packet costs the base up to 20 bytes for each of its sensors, so drop any packet whose round can't have begun yet.
+A reading is any 64 bits, and there can be up to 65,536 sensors. A slot takes 32 bytes and mixes at most 8 readings. Give each sensor its own id, and don't reuse a round's number after a restart. The checksum catches noise, but not forgery.
+
+**Check a packet's round before a node accepts it, and before the base receives it.** They take any round, since only your program knows the time. Drop any packet whose round can't have begun yet. `trade` leaves no room for that, so use `offer` and `accept` if a neighbor's rounds could be wrong. Without the check:
+- **Nodes lose slots.** `measure` replaces the oldest rounds first, so packets from far ahead outlast the real ones, and pile up. Among 25 nodes of four slots, one whose round numbers ran a million ahead came to fill over a quarter of the slots.
+- **The base loses memory.** A round's first packet costs it up to 20 bytes for each of its sensors, and `forget_before` can't free a round that's ahead without forgetting the current one too.
 
 ## Getting every reading
 If a round lasts long enough, the base gets all of its readings, with any number of slots. Mixtures never stop changing, since a node takes its reading back out of one that returns to it, and now and then passes one on as it is. So the base goes on hearing new ones until it can peel them. This depends on four things:

@@ -74,6 +74,31 @@ test "readings stay exact over a bad radio, between nodes whose rounds are out o
   }
 }
 
+// Among 25 nodes of four slots, sensor 0's round numbers run a million ahead. Returns how many of
+// the others' slots its packets end up in.
+fn slots_lost(checks_rounds: Bool, seed: Int) -> Int {
+  var rng = random.new(seed)
+  leads = List.filled_by(25, id => if id == 0 { u32(1_000_000) } else { 0 })
+  var nodes = List.filled_by(25, id => Node.new(u16(id), 4, leads[id], 7))
+  for round in u32(1)..=50 {
+    for id, lead in leads { nodes[id].measure(round + lead, 7) }
+    for turn in 0..500 {
+      (id, other) = (turn % 25, (turn + rng.between(1, 24)) % 25)
+      for (to, offer) in [(other, nodes[id].offer(2)), (id, nodes[other].offer(2))] {
+        if not checks_rounds or offer.round <= round + leads[to] { nodes[to].accept(offer) }
+      }
+    }
+  }
+
+  nodes[1..].sum(node => node.slots.count(held => held.round > node.round))
+}
+
+test "packets whose rounds are far ahead pile up in the slots, unless the program drops them" {
+  seeds = List.filled_by(20, seed => seed)
+  expect seeds.sum(seed => slots_lost(checks_rounds: false, seed: seed)) > 25 * seeds.size
+  expect seeds.all(seed => slots_lost(checks_rounds: true, seed: seed) == 0)
+}
+
 type Side = Int where 1 <= it <= 6
 
 test "a simulation runs with any ranges, places and fires" (
