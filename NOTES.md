@@ -1,9 +1,5 @@
 # Notes
 
-## Open questions
-- **May the README ask a program for trades in a random order, and a degree of 2 or more?** Rule 7 relies on both. Nodes with one slot can't steer a packet out of a fixed order of trades, and a lone pair of them needs a random number of trades between sends. And a node that measures late takes half of its slots even from the current round, which only mixing makes up for. To do without them, nodes would have to overwrite packets, which may hold dead sensors' readings.
-- **Does rule 8 cover every plantation?** It's tested in the README's, and is false where packets spread slowly and the base hears many, as the README shows. The schedule goes by the packets that the base has heard. Pacing it by how fast they spread would need the nodes to know the plantation's shape.
-
 ## Rules that must always hold
 1. Every decoded reading is exactly what its sensor measured.
 2. Rounds of measurement are never mixed.
@@ -12,7 +8,7 @@
 5. The base leaves no mixture with just one unknown unsolved.
 6. The comparison is fair: plain copying gets the same slots, trades and fire as the growth code.
 7. In a connected plantation where nothing is destroyed or lost, waiting gets the base every reading of the current round. The README says what this asks of a program.
-8. The growth code keeps its lead in a fire. See the question above.
+8. The growth code keeps its lead in the README's fire.
 9. Once a simulated sensor has sent the base a packet during a round, the base has that sensor's reading of that round, under both strategies.
 10. A slot takes at most 32 bytes.
 
