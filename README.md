@@ -78,7 +78,7 @@ If a round lasts long enough, the base gets all of its readings, with any number
 - **The order of the trades is left to chance,** as it is when each node calls a random neighbor. With one slot, a fixed order can take a packet around the same circle for ever. Two nodes of one slot that only have each other have no such choice, and every second trade puts their packets back. So have them make a random number of trades between sends.
 - **The degree gets to at least 2,** as `Schedule.new(sensors)` has it do. Nodes may then measure at different moments. If the degree stays at 1, all of them have to measure before any trades again, since one that measures late can overwrite another's only packets.
 
-The simulation sees to the last two. There's no deadline, because packets wander at random. In a few runs with one slot and a radio range of 1, a grid of 512 sensors took under 2,300 ticks at 8 packets a tick, and a line of 200 that was heard at one end took up to 54,000.
+The simulation sees to the last two. There's no deadline, because packets wander at random. In ten runs of the growth code with one slot and a radio range of 1, a grid of 512 sensors took under 2,300 ticks at 8 packets a tick, and a line of 200 that was heard at one end took up to 58,000.
 
 ## What's proved
 Of the nodes, the frames and the base:
