@@ -1,20 +1,27 @@
 # Notes
 
+## Open questions
+- Should a simulated sensor's first packet in a round, its own reading, make its urgent copies of that reading ordinary? Today it doesn't, because that packet isn't urgent and leaves the slots as they were. So the base may spend a later packet on a reading that it already has.
+
 ## Rules that must always hold
 1. Every decoded reading is exactly what its sensor measured.
 2. Rounds of measurement are never mixed.
 3. A living node always keeps its own reading.
 4. A node never exceeds its slots.
 5. The base leaves no mixture with just one unknown unsolved.
-6. The comparison is fair: plain copying gets the same slots, trades and fire as the growth code.
-7. In a connected plantation where nothing is destroyed or lost, waiting gets the base every reading of the current round. The README says what this asks of a program.
+6. The comparison is fair: plain copying gets the same slots, trades, alarms and fire as the growth code.
+7. In a connected plantation where nothing is destroyed or lost, waiting gets the base every reading of the current round. With false alarms, that's once they stop being raised, and if the degree gets to 2. The README says what this asks of a program.
 8. The growth code keeps its lead in the README's fire.
 9. Once a simulated sensor has sent the base a packet during a round, the base has that sensor's reading of that round, under both strategies.
 10. A slot takes at most 32 bytes.
+11. An urgent packet is always one unmixed reading. It stays urgent through trades and frames until its holder sends that reading to the base.
+12. An alarm or a new reading never overwrites an urgent packet while sparing an ordinary one.
+13. If no alarm is raised, every answer is what it was before there were alarms, for every seed.
 
 ## Other rules
-- A node's own reading is kept beside its slots, and doesn't use one.
-- A new reading takes half of its node's slots, rounded up, starting with the oldest rounds.
+- A node's own reading is kept beside its slots, and doesn't use one. That packet is never urgent.
+- The copies that a new reading or an alarm makes go in the first slots, and the turns start again from there.
+- An alarm that's lowered and raised again makes its copies afresh, even if the earlier ones are still in the slots.
 - A fifth of the packets of each degree are settled and don't grow, so that a base that's behind the schedule can catch up. The paper's protocol doesn't do this.
 - A node mixes into a settled packet anyway if the last 16 that it accepted of its round, apart from those that set out from it, were all settled single readings.
 - A node takes its reading out of a mixture that it offers, unless that's the mixture's first ingredient. The paper's protocol doesn't do this either.
@@ -26,5 +33,6 @@
 - The base trusts any packet that names real sensors. If two disagree, the reading that it decoded first stays.
 - When a simulated sensor sends its own reading, that counts as one of the packets that the base hears in the tick. Its slots stay as they were, with the same one next in turn.
 - The simulated senders are drawn at random, whether or not they've sent before. If a sensor dies or its round ends before it's drawn, nothing is sent to make up for that.
+- A fire's warning comes once, so an alarm that a program lowers after it stays lowered. A sensor that burns at tick 0 gets no alarm, and its last reading is that of round 0.
 - The simulated radio loses nothing, and the simulated base never burns or forgets a round. A call to a dead neighbor wastes that sensor's turn.
 - A simulated plantation of just two sensors has one trade in a tick.
