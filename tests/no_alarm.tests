@@ -1,0 +1,38 @@
+// If no alarm is raised, every answer is what it was before there were alarms.
+
+import crc
+import growthcode { Fire, Frame, Place, Plantation, Settings, Simulation }
+import ../helpers { readings_of }
+
+// Adds every slot's frame, the next offers and what the bases have decoded to a checksum.
+fn add_state(edit checksum: u32, simulation: Simulation) {
+  var bytes = List<u8>()
+  for network in [simulation.growth, simulation.copying] {
+    for node in network.nodes {
+      for packet in node.slots + [node.offer(8)] { bytes.extend(Frame(packet).bytes()) }
+    }
+
+    for round in u32(0)..=simulation.round {
+      for sensor in network.base.decoded(round) { bytes.put_le16(sensor) }
+    }
+  }
+
+  checksum = crc.crc32(checksum, bytes)
+}
+
+test "without an alarm, every packet goes where it did before there were alarms" {
+  plantation = Plantation { columns: 5, rows: 4, radio_range: 1 }
+  fire = Fire { origin: Place { column: 4, row: 3 }, start_tick: 30, ticks_per_gap: 20, radius: 4 }
+  var checksum: u32 = 0
+  for seed in 0..50 {
+    settings = Settings { plantation, fires: [fire], slots: 1 + seed % 5, base_range: 1, seed }
+    var simulation = Simulation.new(settings, readings_of(0, 20))
+    for tick in 1..=120 {
+      simulation.step()
+      if tick % (10 + seed) == 0 { simulation.measure(readings_of(simulation.round + 1, 20)) }
+      add_state(edit checksum, simulation)
+    }
+  }
+
+  expect checksum == 566_144_910
+}
