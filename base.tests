@@ -1,5 +1,5 @@
 import random
-import ./helpers { mixture, reading_of }
+import ./helpers { mixture, reading_of, urgent }
 
 test "it says how many readings each packet led to" {
   var base = Base.new(3)
@@ -9,6 +9,13 @@ test "it says how many readings each packet led to" {
   expect base.receive(mixture(1, [1])) == 0
   expect base.decoded(1) == [1, 0] and base.reading(1, 0) == reading_of(1, 0)
   expect base.reading(1, each(2, 3, 65_535)) is none
+}
+
+test "an urgent packet is decoded like any single reading" {
+  var base = Base.new(2)
+  _ = base.receive(mixture(1, [0, 1]))
+  expect base.receive(urgent(1, 1)) == 2
+  for sensor in 0..2 { expect base.reading(1, u16(sensor)) == reading_of(1, sensor) }
 }
 
 test "a reading from one round doesn't solve another round's mixture" {

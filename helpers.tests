@@ -17,6 +17,8 @@ pub fn mixture(round: Round, sensors: [Int]) -> Packet {
   packet
 }
 
+pub fn urgent(round: Round, sensor: Int) -> Packet { mixture(round, [sensor]).with_urgency(true) }
+
 pub fn readings_of(round: Round, sensors: Size) -> List<Reading> {
   List.filled_by(sensors, sensor => reading_of(round, sensor))
 }

@@ -25,7 +25,11 @@ pub type Packet {
   ids: [SensorId; max_degree],
   pub readonly round: Round,
   pub readonly degree: u8,
+  // An urgent packet is from a node whose alarm was raised. Nodes pass it on first.
+  pub readonly is_urgent: Bool = false,
 } where 1 <= degree <= max_degree
+  // An urgent packet is always one unmixed reading.
+  claim not @is_urgent or @degree == 1
   // The spare ids repeat the first, so that `has` can compare all eight at once.
   claim every i in Int(@degree)..max_degree { @ids[i] == @ids[0] }
   // No sensor is mixed in twice, which would cancel its reading.
@@ -38,8 +42,16 @@ pub Packet is Equal
 // Returns a packet that holds one reading, unmixed.
 pub fn Packet.single(round: Round, sensor: SensorId, reading: Reading) -> Packet {
   claim result.round == round and result.ingredients() == [sensor] and result.payload == reading
+  claim not result.is_urgent
 
   Packet { payload: reading, ids: [sensor; max_degree], round, degree: 1 }
+}
+
+// Returns the same single reading, as an urgent or an ordinary packet.
+internal fn Packet.with_urgency(self, is_urgent: Bool) -> Packet {
+  proved require @degree == 1
+
+  Packet { ..self, is_urgent }
 }
 
 // Returns the sensors whose readings are in the packet, in the order that they were mixed in.
@@ -66,10 +78,12 @@ pub fn Packet.is_settled(self) -> Bool {
 }
 
 // Mixes in one more reading. Returns false, and changes nothing, if the reading is from another
-// round or is in the packet already, or if the packet is full.
+// round or is in the packet already, or if the packet is full or urgent.
 pub fn Packet.mix_in(edit self, round: Round, sensor: SensorId, reading: Reading) -> Bool {
-  claim result == (round == old @round and not (old self).has(sensor) and old @degree < max_degree)
-  claim @round == old @round
+  spec has_room = old @degree < max_degree and not old @is_urgent
+
+  claim result == (round == old @round and not (old self).has(sensor) and has_room)
+  claim @round == old @round and @is_urgent == old @is_urgent
   claim if result {
     @ingredients() == (old self).ingredients() + [sensor] and @payload == (old @payload) ^ reading
   } else {
@@ -82,7 +96,7 @@ pub fn Packet.mix_in(edit self, round: Round, sensor: SensorId, reading: Reading
     }
   }
 
-  if round != @round or @degree == max_degree or @has(sensor) { return false }
+  if round != @round or @degree == max_degree or @is_urgent or @has(sensor) { return false }
   @ids[@degree] = sensor
   @degree += 1
   @payload ^= reading
@@ -95,7 +109,7 @@ internal fn Packet.take_out(edit self, round: Round, sensor: SensorId, reading: 
   spec before = (old self).ingredients()
 
   claim result == (round == old @round and (old self).has(sensor) and old @degree > 1)
-  claim @round == old @round
+  claim @round == old @round and @is_urgent == old @is_urgent
   claim if result {
     before.find(sensor) is some(at)
       and @ingredients() == before[..at] + before[at + 1..]

@@ -1,4 +1,4 @@
-import ./helpers { mixture, reading_of }
+import ./helpers { mixture, reading_of, urgent }
 
 test "a mixture is the XOR of its ingredients" {
   var packet = Packet.single(7, 3, 0b1100)
@@ -12,6 +12,12 @@ test "a reading from another round, or from the same sensor, isn't mixed in" {
   expect not packet.mix_in(each(6, 8), 4, 200)
   expect not packet.mix_in(7, 3, 100)
   expect packet == Packet.single(7, 3, 100)
+}
+
+test "nothing can be mixed into an urgent packet, or taken out of it" {
+  var packet = urgent(7, 3)
+  expect not packet.mix_in(7, 4, 200) and not packet.take_out(7, 3, reading_of(7, 3))
+  expect packet.is_urgent and packet == urgent(7, 3) and packet != mixture(7, [3])
 }
 
 test "a packet takes eight ingredients and no more" {
