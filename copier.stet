@@ -4,13 +4,21 @@
 // so mixing can't win a strategy more slots, turns or trades.
 
 import ./node { skips_a_slot }
-import ./packet { Packet, Round, SensorId }
+import ./packet { Packet, Reading, Round, SensorId }
 
 // The reading that a packet set out with, which is all that plain copying would have in it.
-pub data Label { round: Round, origin: SensorId }
+pub data Label {
+  round: Round,
+  origin: SensorId,
+  // None for an ordinary packet, whose payload depends on what has been mixed in.
+  urgent_reading: Reading? = none,
+}
+
+pub spec fn Label.is_urgent(self) -> Bool { @urgent_reading is not none }
 
 pub spec fn label_of(packet: Packet) -> Label {
-  Label { round: packet.round, origin: packet.ingredients()[0] }
+  urgent_reading = if packet.is_urgent { some(packet.payload) } else { none }
+  Label { round: packet.round, origin: packet.ingredients()[0], urgent_reading }
 }
 
 pub spec fn labels_of(packets: [Packet]) -> [Label] { packets.map(packet => label_of(packet)) }
@@ -18,6 +26,8 @@ pub spec fn labels_of(packets: [Packet]) -> [Label] { packets.map(packet => labe
 pub spec data Copier {
   sensor: SensorId,
   round: Round,
+  reading: Reading,
+  is_alarm_raised: Bool,
   slots: List<Label>,
   next_slot: Int,
   trades: u32,
@@ -41,48 +51,68 @@ pub spec fn Copier.after_accepting(self, label: Label) -> Copier {
   }
 }
 
-pub spec fn Copier.after_measuring(self, round: Round) -> Copier {
-  fresh = Label { round, origin: @sensor }
-  Copier {
-    ..self,
-    round,
-    slots: with_oldest_replaced(@slots, (@slots.size + 1) / 2, fresh),
-    next_slot: 0,
-  }
+pub spec fn Copier.after_measuring(self, round: Round, reading: Reading) -> Copier {
+  Copier { ..self, round, reading }.with_own_copies()
 }
 
-// Fills the first `count` slots, one at a time. What was in each moves to the place of the first of
-// the oldest packets that are left.
-pub spec fn with_oldest_replaced(slots: [Label], count: Int, fresh: Label) -> [Label] {
+pub spec fn Copier.with_alarm(self, is_raised: Bool) -> Copier {
+  next = Copier { ..self, is_alarm_raised: is_raised }
+  if is_raised and not @is_alarm_raised { next.with_own_copies() } else { next }
+}
+
+spec fn Copier.with_own_copies(self) -> Copier {
+  urgent_reading = if @is_alarm_raised { some(@reading) } else { none }
+  fresh = Label { round: @round, origin: @sensor, urgent_reading }
+  Copier { ..self, slots: with_lowest_replaced(@slots, (@slots.size + 1) / 2, fresh), next_slot: 0 }
+}
+
+// Fills the first `count` slots, one at a time. What was in each moves to the place of the next
+// packet to be overwritten.
+pub spec fn with_lowest_replaced(slots: [Label], count: Int, fresh: Label) -> [Label] {
   claim result.size == slots.size
 
   if not (1 <= count <= slots.size) { return slots }
-  earlier = with_oldest_replaced(slots, count - 1, fresh)
+  earlier = with_lowest_replaced(slots, count - 1, fresh)
   earlier
-    .with_item_at(first_oldest(earlier, count - 1), earlier[count - 1])
+    .with_item_at(first_lowest(earlier, count - 1), earlier[count - 1])
     .with_item_at(count - 1, fresh)
 }
 
-// The position of the first of the oldest packets in `slots[start..]`.
-pub spec fn first_oldest(slots: [Label], start: Int) -> Int {
+// Ordinary packets are overwritten before urgent ones, and within each kind the oldest rounds
+// first.
+pub spec fn goes_before(a: Label, b: Label) -> Bool {
+  if a.is_urgent() == b.is_urgent() { a.round < b.round } else { b.is_urgent() }
+}
+
+// The position of the first packet in `slots[start..]` that none there goes before.
+pub spec fn first_lowest(slots: [Label], start: Int) -> Int {
   require 0 <= start < slots.size
 
   claim start <= result < slots.size
-  claim every at in start..slots.size { slots[result].round <= slots[at].round }
-  claim every at in start..result { slots[result].round < slots[at].round }
+  claim every at in start..slots.size { not goes_before(slots[at], slots[result]) }
+  claim every at in start..result { goes_before(slots[result], slots[at]) }
   decreases slots.size - start
 
   if start == slots.size - 1 { return start }
-  later = first_oldest(slots, start + 1)
-  if slots[later].round < slots[start].round { later } else { start }
+  later = first_lowest(slots, start + 1)
+  if goes_before(slots[later], slots[start]) { later } else { start }
 }
 
 // A whole network of copiers, by sensor, and all that they've sent to the base.
 pub spec data Traffic { copiers: List<Copier>, has_sent_own: List<Bool>, delivered: List<Label> }
 
-pub spec fn Traffic.after_measuring(self, round: Round, alive: [Bool]) -> Traffic {
+pub spec fn Traffic.after_measuring(
+  self,
+  round: Round,
+  readings: [Reading],
+  alive: [Bool],
+) -> Traffic {
   copiers = @copiers.map(copier => {
-    if alive.get(copier.sensor) == true { copier.after_measuring(round) } else { copier }
+    if alive.get(copier.sensor) == true and readings.get(copier.sensor) is some(reading) {
+      copier.after_measuring(round, reading)
+    } else {
+      copier
+    }
   })
 
   Traffic { ..self, copiers, has_sent_own: @has_sent_own.map(_ => false) }

@@ -70,7 +70,7 @@ internal fn Network.measure(edit self, round: Round, readings: [Reading], alive:
     }
   }
 
-  claim @traffic() == (old self).traffic().after_measuring(round, alive)
+  claim @traffic() == (old self).traffic().after_measuring(round, readings, alive)
   claim if (old self).is_unmixed() { @is_unmixed() }
   claim never panics
 
@@ -88,7 +88,9 @@ internal fn Network.measure(edit self, round: Round, readings: [Reading], alive:
     }
 
     invariant every at in 0..sensor {
-      not alive[at] or @nodes[at].as_copier() == (old @nodes)[at].as_copier().after_measuring(round)
+      not alive[at]
+        or @nodes[at].as_copier()
+          == (old @nodes)[at].as_copier().after_measuring(round, readings[at])
     }
 
     if not alive[sensor] { continue }

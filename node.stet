@@ -3,7 +3,7 @@
 must not panic
 
 import ./chance { scramble }
-import ./copier { Copier, first_oldest, label_of, labels_of, with_oldest_replaced }
+import ./copier { Copier, first_lowest, goes_before, label_of, labels_of, with_lowest_replaced }
 import ./packet { Degree, Packet, Reading, Round, SensorId }
 
 pub type SlotCount = Size where it >= 1
@@ -23,11 +23,13 @@ pub type Node {
   trades: u32 = 0,  // This wraps around.
   // How many in a row of other sensors' packets of this round have been settled single readings.
   settled_run: u8 = 0,
+  pub readonly is_alarm_raised: Bool = false,
 } where next_slot < slots.size
   // A node never exceeds its slots.
   claim every method { @slots.size == old @slots.size }
   // A node keeps its own reading, until it takes another in a later round.
   claim every method except [measure] { @own_packet() == (old self).own_packet() }
+  claim every method except [raise_alarm, lower_alarm] { @is_alarm_raised == old @is_alarm_raised }
 
 // The node has already taken a reading in this round or a later one.
 pub data StaleRound { latest: Round }
@@ -40,6 +42,7 @@ StaleRound is Shown {
 pub fn Node.new(sensor: SensorId, slots: SlotCount, round: Round, reading: Reading) -> Node {
   claim result.sensor == sensor and result.round == round and result.reading == reading
   claim result.slots.size == slots and result.slots.all(held => held == result.own_packet())
+  claim not result.is_alarm_raised
 
   own = Packet.single(round, sensor, reading)
 
@@ -47,7 +50,7 @@ pub fn Node.new(sensor: SensorId, slots: SlotCount, round: Round, reading: Readi
   Node { reading, round, sensor, slots: List.filled_by(slots, _ => own), next_slot: 0 }
 }
 
-// Returns the node's latest reading, unmixed.
+// Returns the node's latest reading, unmixed. It's an ordinary packet, even during an alarm.
 pub fn Node.own_packet(self) -> Packet {
   claim result.round == @round and result.ingredients() == [@sensor] and result.payload == @reading
   claim never allocates
@@ -181,23 +184,23 @@ pub fn Node.trade(edit self, edit neighbor: Node, degree: Degree) {
   neighbor.accept(sent)
 }
 
-// Takes a reading in a later round, and copies it to half of the slots, rounded up, starting with
-// the oldest rounds. The rest go on being traded, since they may have a dead sensor's last reading.
+// Takes a reading in a later round, and copies it to half of the slots, rounded up. The copies are
+// urgent if the alarm is raised. The other packets go on being traded, since they may have a dead
+// sensor's last reading.
 pub fn Node.measure(edit self, round: Round, reading: Reading) fails StaleRound {
   // Two readings from one sensor in one round would spoil every mixture that had either.
   claim fails == (round <= old @round)
   claim if fails { identical(self, old self) } else { @round == round and @reading == reading }
   claim @sensor == old @sensor
-  claim every held in @slots { held == @own_packet() or (old @slots).has(held) }
+  claim every held in @slots { held == @own_copy() or (old @slots).has(held) }
 
   // The new reading gets half of the slots, and is the next to be offered.
   claim if succeeds {
-    @next_slot == 0
-      and every at in 0..@slots.size { 2 * at >= @slots.size or @slots[at] == @own_packet() }
+    @next_slot == 0 and is_half_overwritten(@slots, old @slots, @own_copy())
   }
 
   claim if succeeds {
-    @as_copier() == (old self).as_copier().after_measuring(round)
+    @as_copier() == (old self).as_copier().after_measuring(round, reading)
   }
 
   claim never allocates
@@ -207,46 +210,91 @@ pub fn Node.measure(edit self, round: Round, reading: Reading) fails StaleRound 
   @round = round
   @reading = reading
   @settled_run = 0
-  replace_oldest(edit @slots, slots_for_new_reading(@slots.size), @own_packet())
-  @next_slot = 0  // The new reading is nowhere else yet, so its copies leave first.
+  @copy_reading_to_slots()
+}
+
+// Puts urgent copies of the node's reading in half of its slots, rounded up, unless the alarm is
+// raised already.
+pub fn Node.raise_alarm(edit self) {
+  claim @is_alarm_raised
+  claim if old @is_alarm_raised {
+    identical(self, old self)
+  } else {
+    is_half_overwritten(@slots, old @slots, @own_copy())
+  }
+
+  claim every held in @slots { held == @own_copy() or (old @slots).has(held) }
+  claim @as_copier() == (old self).as_copier().with_alarm(true)
+  claim never allocates
+  claim terminates
+
+  if @is_alarm_raised { return }
+  @is_alarm_raised = true
+  @copy_reading_to_slots()
+}
+
+// Later readings are ordinary again. The urgent packets that the node holds stay urgent.
+pub fn Node.lower_alarm(edit self) {
+  claim identical(self, Node { ..old self, is_alarm_raised: false })
+  claim never allocates
+
+  @is_alarm_raised = false
+}
+
+// Returns the node's reading as it goes into the slots.
+fn Node.own_copy(self) -> Packet {
+  claim result.round == @round and result.ingredients() == [@sensor] and result.payload == @reading
+  claim result.is_urgent == @is_alarm_raised
+
+  @own_packet().with_urgency(@is_alarm_raised)
+}
+
+fn Node.copy_reading_to_slots(edit self) {
+  replace_lowest(edit @slots, slots_for_new_reading(@slots.size), @own_copy())
+  @next_slot = 0  // These copies are nowhere else yet, so they leave first.
 }
 
 internal fn slots_for_new_reading(slots: SlotCount) -> SlotCount { slots.ceil_div(2) }
 
-// Drops the `count` oldest packets, and puts that many copies of a new one at the front. It makes a
-// pass for each round that it drops packets from, which is seldom more than two.
-fn replace_oldest(edit slots: [Packet], count: Size, fresh: Packet) {
+// The packets of the lowest rank are overwritten first. An urgent one outranks any ordinary one.
+fn rank_of(packet: Packet) -> Int {
+  Int(packet.round) + if packet.is_urgent { 1 << 32 } else { 0 }
+}
+
+// Drops the `count` packets of the lowest rank, and puts that many copies of a new one at the
+// front. It makes a pass for each rank that it drops packets of, which is seldom more than two.
+fn replace_lowest(edit slots: [Packet], count: Size, fresh: Packet) {
   proved require count <= slots.size
   claim every held in slots { held == fresh or (old slots).has(held) }
   claim every at in 0..count { slots[at] == fresh }
-  claim labels_of(slots) == with_oldest_replaced(labels_of(old slots), count, label_of(fresh))
+  claim labels_of(slots) == with_lowest_replaced(labels_of(old slots), count, label_of(fresh))
   claim never panics
   claim terminates
 
   var done = 0
   while done < count {
     invariant done <= count
-      and labels_of(slots) == with_oldest_replaced(labels_of(old slots), done, label_of(fresh))
+      and labels_of(slots) == with_lowest_replaced(labels_of(old slots), done, label_of(fresh))
     decreases count - done
 
     spec started = done
-    oldest = slots[done..].min_by(held => held.round)?.round else panic("count is at most the size")
+    lowest = rank_of(slots[done..].min_by(rank_of) else panic("count is at most the size"))
     for at in done..slots.size {
-      // A pass replaces at least one packet, since the oldest is still ahead until it does.
+      // A pass replaces at least one packet, since the lowest is still ahead until it does.
       invariant done > started
-        or (done == started and any ahead in at..slots.size { slots[ahead].round == oldest })
+        or (done == started and any ahead in at..slots.size { rank_of(slots[ahead]) == lowest })
       invariant done <= at and every i in 0..done { slots[i] == fresh }
 
-      // Each packet that it replaces is the first of the oldest, as in the model.
+      // Each packet that it replaces is the first of the lowest, as in the model.
       invariant done == count or every i in done..slots.size {
-        slots[i].round > oldest or (i >= at and slots[i].round == oldest)
+        rank_of(slots[i]) > lowest or (i >= at and rank_of(slots[i]) == lowest)
       }
 
       invariant done <= count
-        and labels_of(slots) == with_oldest_replaced(labels_of(old slots), done, label_of(fresh))
+        and labels_of(slots) == with_lowest_replaced(labels_of(old slots), done, label_of(fresh))
 
-      if done < count and slots[at].round == oldest {
-        prove first_oldest(labels_of(slots), done) == at
+      if done < count and rank_of(slots[at]) == lowest {
+        prove first_lowest(labels_of(slots), done) == at
         slots[at] = slots[done]
         slots[done] = fresh
         done += 1
@@ -255,11 +303,28 @@ fn replace_oldest(edit slots: [Packet], count: Size, fresh: Packet) {
   }
 }
 
-// The node, without its readings and whatever has been mixed into its packets.
+// Whether the first half of the slots, rounded up, are copies of a new packet, and each packet that
+// was overwritten had to go no later than all that were spared.
+spec fn is_half_overwritten(slots: [Packet], earlier: [Packet], fresh: Packet) -> Bool {
+  half = (slots.size + 1) / 2
+  (every at in 0..half { slots[at] == fresh }) and spares_the_best(slots[half..], earlier)
+}
+
+spec fn spares_the_best(spared: [Packet], earlier: [Packet]) -> Bool {
+  every packet: Packet {
+    if spared.count_of(packet) < earlier.count_of(packet) {
+      every held in spared { not goes_before(label_of(held), label_of(packet)) }
+    }
+  }
+}
+
+// The node, without whatever has been mixed into its packets.
 internal spec fn Node.as_copier(self) -> Copier {
   Copier {
     sensor: @sensor,
     round: @round,
+    reading: @reading,
+    is_alarm_raised: @is_alarm_raised,
     slots: labels_of(@slots),
     next_slot: @next_slot,
     trades: @trades,

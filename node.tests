@@ -1,7 +1,7 @@
 import random
 import sim
 import ./base { Base }
-import ./helpers { mixture, reading_of }
+import ./helpers { mixture, reading_of, urgent }
 
 // Only `new` allocates, so this counts anything that a node keeps for each slot.
 test "a slot takes at most 32 bytes" {
@@ -124,4 +124,42 @@ test "the base still decodes everything if mixtures grew long before it began to
   }
 
   expect station.decoded(0).size == 100
+}
+
+// Each slot's payload, with a "!" if it's urgent, in sorted order.
+fn Node.holdings(self) -> Text {
+  @slots.map(held => "{held.payload}{if held.is_urgent { "!" } else { "" }}").sorted().join(" ")
+}
+
+test "an alarm makes urgent copies of the reading, and of each new one until it's lowered" {
+  var node = Node.new(0, 4, 1, 612)
+  expect not node.is_alarm_raised
+  for _ in 0..2 {
+    node.raise_alarm()
+    expect node.is_alarm_raised and node.holdings() == "612 612 612! 612!"
+  }
+
+  node.measure(2, 655)
+  expect node.holdings() == "612! 612! 655! 655!" and node.own_packet() == Packet.single(2, 0, 655)
+  node.lower_alarm()
+  expect not node.is_alarm_raised and node.holdings() == "612! 612! 655! 655!"
+  node.measure(3, 300)
+  expect node.holdings() == "300 300 655! 655!"
+}
+
+test "an alarm that's lowered and raised again makes its copies afresh" {
+  var node = Node.new(0, 3, 1, 612)
+  node.raise_alarm()
+  expect node.holdings() == "612 612! 612!"
+  node.lower_alarm()
+  node.raise_alarm()
+  expect node.holdings() == "612! 612! 612!"
+}
+
+test "an urgent packet of the first round outlasts an ordinary one of the last" {
+  var node = Node.new(1, 2, 3, 10)
+  node.accept(mixture(u32.max_value(), [2]))
+  node.accept(urgent(0, 2))
+  if each(true, false) { node.measure(4, 11) } else { node.raise_alarm() }
+  expect node.slots[1] == urgent(0, 2)
 }
