@@ -37,17 +37,36 @@ pub spec fn Copier.offer(self) -> Label {
   @slots.get(@next_slot) else Label { round: 0, origin: @sensor }
 }
 
-pub spec fn Copier.moved_on(self) -> Copier {
+spec fn Copier.moved_on(self) -> Copier {
   Copier { ..self, next_slot: if @next_slot + 1 < @slots.size { @next_slot + 1 } else { 0 } }
+}
+
+spec fn Copier.with_urgent_first(self) -> Copier {
+  Copier { ..self, next_slot: first_urgent(@slots, @next_slot) }
+}
+
+// The position of the first urgent packet, counting from `turn`, or `turn` if there's none.
+pub spec fn first_urgent(slots: [Label], turn: Int) -> Int {
+  if not (0 <= turn < slots.size) { return turn }
+  if slots[turn..].find_where(label => label.is_urgent()) is some(ahead) { return turn + ahead }
+  slots.find_where(label => label.is_urgent()) else turn
+}
+
+// Every copy of the packet that it has sent to the base is now ordinary.
+pub spec fn Copier.after_sending(self) -> Copier {
+  sent = @offer()
+  ordinary = Label { ..sent, urgent_reading: none }
+  slots = @slots.map(label => if label == sent { ordinary } else { label })
+  Copier { ..self, slots }.moved_on().with_urgent_first()
 }
 
 pub spec fn Copier.after_accepting(self, label: Label) -> Copier {
   if not (0 <= @next_slot < @slots.size <= Size.max_items()) { return self }
   next = Copier { ..self, slots: @slots.with_item_at(@next_slot, label), trades: @trades +% 1 }
   if skips_a_slot(@sensor, next.trades, @slots.size) {
-    next.moved_on().moved_on()
+    next.moved_on().moved_on().with_urgent_first()
   } else {
-    next.moved_on()
+    next.moved_on().with_urgent_first()
   }
 }
 
@@ -63,7 +82,8 @@ pub spec fn Copier.with_alarm(self, is_raised: Bool) -> Copier {
 spec fn Copier.with_own_copies(self) -> Copier {
   urgent_reading = if @is_alarm_raised { some(@reading) } else { none }
   fresh = Label { round: @round, origin: @sensor, urgent_reading }
-  Copier { ..self, slots: with_lowest_replaced(@slots, (@slots.size + 1) / 2, fresh), next_slot: 0 }
+  slots = with_lowest_replaced(@slots, (@slots.size + 1) / 2, fresh)
+  Copier { ..self, slots, next_slot: 0 }.with_urgent_first()
 }
 
 // Fills the first `count` slots, one at a time. What was in each moves to the place of the next
@@ -150,7 +170,7 @@ pub spec fn Traffic.after_send(self, sensor: SensorId) -> Traffic {
 
   Traffic {
     ..self,
-    copiers: @copiers.with_item_at(sensor, sender.moved_on()),
+    copiers: @copiers.with_item_at(sensor, sender.after_sending()),
     delivered: @delivered + [sender.offer()],
   }
 }

@@ -3,7 +3,9 @@
 must not panic
 
 import ./chance { scramble }
-import ./copier { Copier, first_lowest, goes_before, label_of, labels_of, with_lowest_replaced }
+import ./copier {
+  Copier, first_lowest, first_urgent, goes_before, label_of, labels_of, with_lowest_replaced,
+}
 import ./packet { Degree, Packet, Reading, Round, SensorId }
 
 pub type SlotCount = Size where it >= 1
@@ -13,7 +15,7 @@ pub type SlotCount = Size where it >= 1
 const long_settled_run: u8 = 16
 
 // Holds its sensor's latest reading, and beside that a fixed number of packets to trade. The slots
-// take turns to be on offer. Only `new` allocates.
+// take turns to be on offer, but urgent packets go first. Only `new` allocates.
 pub type Node {
   pub readonly reading: Reading,
   pub readonly round: Round,
@@ -25,6 +27,8 @@ pub type Node {
   settled_run: u8 = 0,
   pub readonly is_alarm_raised: Bool = false,
 } where next_slot < slots.size
+  // An ordinary packet is only next if the node holds no urgent one.
+  claim @slots[@next_slot].is_urgent or every held in @slots { not held.is_urgent }
   // A node never exceeds its slots.
   claim every method { @slots.size == old @slots.size }
   // A node keeps its own reading, until it takes another in a later round.
@@ -59,13 +63,14 @@ pub fn Node.own_packet(self) -> Packet {
 }
 
 // Returns the packet to trade next, usually with the node's reading mixed in or taken back out. A
-// degree of 1 is plain copying.
+// degree of 1 is plain copying. If the node holds urgent packets, it offers one of those as it is.
 pub fn Node.offer(self, degree: Degree) -> Packet {
   spec held = @slots[@next_slot]
 
   claim result == if @skips_remixing() { held } else { @remixed(degree) }
   claim result.round == held.round and label_of(result) == @as_copier().offer()
   claim every other: SensorId { other == @sensor or result.has(other) == held.has(other) }
+  claim puts_urgent_first(result, @slots)
   claim never allocates
 
   if @skips_remixing() { @slots[@next_slot] } else { @remixed(degree) }
@@ -76,8 +81,8 @@ pub fn Node.offer(self, degree: Degree) -> Packet {
 // other bits than `skips_a_slot` does, so that the two don't keep in step.
 fn Node.skips_remixing(self) -> Bool { (luck_of(@sensor, @trades) >> 4) % 16 == 0 }
 
-// Returns the packet in the next slot. If it has fewer than `degree` ingredients and isn't settled,
-// the node's reading is mixed in where it can be.
+// Returns the packet in the next slot. If it has fewer than `degree` ingredients and is neither
+// settled nor urgent, the node's reading is mixed in where it can be.
 //
 // If the node added its reading on an earlier visit, it now takes it out. So mixtures keep
 // changing, and can't freeze into a set that the base is unable to peel.
@@ -86,7 +91,7 @@ internal fn Node.remixed(self, degree: Degree) -> Packet {
   spec may_grow = held.degree < degree and (not held.is_settled() or @is_shut_out())
 
   claim result.round == held.round and label_of(result) == @as_copier().offer()
-  claim if held.round == @round and may_grow and not held.has(@sensor) {
+  claim if held.round == @round and may_grow and not held.is_urgent and not held.has(@sensor) {
     result.ingredients() == held.ingredients() + [@sensor]
       and result.payload == held.payload ^ @reading
   } else if held.round == @round and held.ingredients().find(@sensor) is some(at) and at > 0 {
@@ -131,10 +136,14 @@ pub fn Node.accept(edit self, packet: Packet) {
   claim @as_copier() == (old self).as_copier().after_accepting(label_of(packet))
   claim never allocates
 
+  // A node with no urgent packets needn't search its slots for one.
+  may_hold_urgent = packet.is_urgent or @slots[@next_slot].is_urgent
   @slots[@next_slot] = packet
   @trades = @trades +% 1
-  @move_on()
-  if skips_a_slot(@sensor, @trades, @slots.size) { @move_on() }
+  var turn = slot_after(@next_slot, @slots.size)
+  if skips_a_slot(@sensor, @trades, @slots.size) { turn = slot_after(turn, @slots.size) }
+  @next_slot = if may_hold_urgent { next_to_leave(@slots, turn) } else { turn }
+
   if packet.round != @round or packet.origin() == @sensor { return }
   if packet.degree > 1 or not packet.is_settled() {
     @settled_run = 0
@@ -154,18 +163,48 @@ fn luck_of(sensor: SensorId, trades: u32) -> u64 { scramble((u64(sensor) << 32) 
 // Returns a packet to send to the base, which gives nothing back. The node keeps what it holds and
 // moves on to its next slot, so that even one with no neighbors left sends all of them in turn. It
 // never skips remixing, since such a node would go on skipping for ever.
+//
+// If the packet is urgent, the node's copies of it become ordinary, so a lossy radio has to resend
+// it until the base has it.
 pub fn Node.send_copy(edit self, degree: Degree) -> Packet {
-  claim result == (old self).remixed(degree) and @slots == old @slots
-  claim @as_copier() == (old self).as_copier().moved_on()
+  claim result == (old self).remixed(degree) and puts_urgent_first(result, old @slots)
+  claim every at, held in old @slots {
+    @slots[at] == if held.is_urgent and held == result { held.with_urgency(false) } else { held }
+  }
+
+  claim @as_copier() == (old self).as_copier().after_sending()
   claim never allocates
 
   packet = @remixed(degree)
-  @move_on()
+  @next_slot = slot_after(@next_slot, @slots.size)
+  if packet.is_urgent {
+    make_ordinary(edit @slots, packet)
+    @next_slot = next_to_leave(@slots, @next_slot)
+  }
+
   packet
 }
 
-fn Node.move_on(edit self) {
-  @next_slot = if @next_slot + 1 < @slots.size { @next_slot + 1 } else { 0 }
+fn make_ordinary(edit slots: [Packet], sent: Packet) {
+  proved require sent.is_urgent
+
+  for edit held in slots {
+    if held == sent { held = sent.with_urgency(false) }
+  }
+}
+
+fn slot_after(slot: Size, slots: Size) -> Size {
+  if slot + 1 < slots { slot + 1 } else { 0 }
+}
+
+// Returns the first slot with an urgent packet, counting from the one whose turn it is. If there's
+// none, it returns that one.
+fn next_to_leave(slots: [Packet], turn: Size) -> Size {
+  proved require turn < slots.size
+  claim result < slots.size and result == first_urgent(labels_of(slots), turn)
+
+  if slots[turn..].find_where(held => held.is_urgent) is some(ahead) { return turn + ahead }
+  slots[..turn].find_where(held => held.is_urgent) else turn
 }
 
 // Swaps offers with a neighbor.
@@ -194,9 +233,10 @@ pub fn Node.measure(edit self, round: Round, reading: Reading) fails StaleRound 
   claim @sensor == old @sensor
   claim every held in @slots { held == @own_copy() or (old @slots).has(held) }
 
-  // The new reading gets half of the slots, and is the next to be offered.
+  // The new reading gets half of the slots. Only an urgent packet can be offered before it.
   claim if succeeds {
-    @next_slot == 0 and is_half_overwritten(@slots, old @slots, @own_copy())
+    is_half_overwritten(@slots, old @slots, @own_copy())
+      and (@next_slot == 0 or (@slots[@next_slot].is_urgent and not @is_alarm_raised))
   }
 
   claim if succeeds {
@@ -220,7 +260,7 @@ pub fn Node.raise_alarm(edit self) {
   claim if old @is_alarm_raised {
     identical(self, old self)
   } else {
-    is_half_overwritten(@slots, old @slots, @own_copy())
+    @next_slot == 0 and is_half_overwritten(@slots, old @slots, @own_copy())
   }
 
   claim every held in @slots { held == @own_copy() or (old @slots).has(held) }
@@ -251,7 +291,9 @@ fn Node.own_copy(self) -> Packet {
 
 fn Node.copy_reading_to_slots(edit self) {
   replace_lowest(edit @slots, slots_for_new_reading(@slots.size), @own_copy())
-  @next_slot = 0  // These copies are nowhere else yet, so they leave first.
+
+  // These copies are nowhere else yet, so the turns start again with them.
+  @next_slot = next_to_leave(@slots, 0)
 }
 
 internal fn slots_for_new_reading(slots: SlotCount) -> SlotCount { slots.ceil_div(2) }
@@ -300,6 +342,15 @@ fn replace_lowest(edit slots: [Packet], count: Size, fresh: Packet) {
         done += 1
       }
     }
+  }
+}
+
+// Whether the packet that's leaving is one of the urgent ones in the slots, or else there are none.
+spec fn puts_urgent_first(leaving: Packet, slots: [Packet]) -> Bool {
+  if leaving.is_urgent {
+    slots.has(leaving)
+  } else {
+    every held in slots { not held.is_urgent }
   }
 }
 

@@ -163,3 +163,88 @@ test "an urgent packet of the first round outlasts an ordinary one of the last" 
   if each(true, false) { node.measure(4, 11) } else { node.raise_alarm() }
   expect node.slots[1] == urgent(0, 2)
 }
+
+test "an urgent packet outlasts its holder's readings, until it has been sent to the base" {
+  var ridge = Node.new(0, 1, 1, 612), gully = Node.new(1, 4, 1, 287)
+  ridge.raise_alarm()
+  ridge.trade(edit gully, 8)
+  for round in u32(2)..=9 { gully.measure(round, 287) }
+  last = Packet.single(1, 0, 612).with_urgency(true)
+  expect gully.offer(8) == last
+  expect gully.send_copy(8) == last
+  expect gully.holdings() == "287 287 287 612"
+  gully.measure(10, 287)
+  expect gully.holdings() == "287 287 287 287"
+}
+
+test "sending an urgent packet makes all of its copies ordinary, and no other packet" {
+  sent = urgent(1, 2)
+  forged = Packet.single(1, 2, sent.payload ^ 1).with_urgency(true)
+  var node = Node {
+    ..Node.new(9, 5, 1, 10),
+    slots: [sent, urgent(0, 2), urgent(1, 3), sent, forged],
+  }
+
+  expect node.send_copy(8) == sent
+  expect node.slots == [mixture(1, [2]), urgent(0, 2), urgent(1, 3), mixture(1, [2]), forged]
+}
+
+// The plain version of a node's slots, which looks for an urgent packet each time that one leaves.
+data PlainSlots { packets: List<Packet>, turn: Int = 0 }
+
+fn PlainSlots.leaving(self) -> Int {
+  in_turn = List.filled_by(@packets.size, i => (@turn + i) % @packets.size)
+  in_turn.first_where(at => @packets[at].is_urgent) else in_turn[0]
+}
+
+// Checks what an alarm or a new reading has left in the slots. Their order is up to the node.
+fn PlainSlots.follow_overwriting(edit self, node: Node) {
+  half = (@packets.size + 1) / 2
+  fresh = node.own_packet().with_urgency(node.is_alarm_raised)
+  expect node.slots[..half].all(held => held == fresh)
+  expect kinds_and_rounds(node.slots[half..]) == kinds_and_rounds(@packets)[half..]
+  self = PlainSlots { packets: node.slots }
+}
+
+fn kinds_and_rounds(packets: [Packet]) -> List<(Bool, Round)> {
+  packets.map(packet => (packet.is_urgent, packet.round)).sorted()
+}
+
+test "the slots match the plain version through any alarms, readings, trades and sends" (
+  seed: u32,
+) {
+  var rng = random.new(seed)
+  var node = Node.new(0, rng.between(1, 9), 0, 10)
+  var plain = PlainSlots { packets: node.slots }
+  for _ in 0..200 {
+    at = plain.leaving()
+    leaving = plain.packets[at]
+    expect node.slots == plain.packets and node.offer(1) == leaving
+    match rng.below(16) {
+      0 => {
+        node.measure(node.round + 1, rng.next())
+        plain.follow_overwriting(node)
+      }
+      1 => {
+        was_raised = node.is_alarm_raised
+        node.raise_alarm()
+        if not was_raised { plain.follow_overwriting(node) }
+      }
+      2 => node.lower_alarm()
+      3..=5 => {
+        expect node.send_copy(1) == leaving
+        for edit held in plain.packets {
+          if held == leaving { held = held.with_urgency(false) }
+        }
+
+        plain.turn = at + 1
+      }
+      else => {
+        packet = mixture(u32(rng.below(12)), [rng.between(1, 2)]).with_urgency(rng.chance(0.6))
+        node.accept(packet)
+        plain.packets[at] = packet
+        plain.turn = at + 1 + Int(skips_a_slot(0, node.trades, node.slots.size))
+      }
+    }
+  }
+}

@@ -11,6 +11,8 @@ import ./packet { Degree, Packet, Reading, Round, SensorCount, SensorId }
 pub type Event =
   | join(sensor: SensorId, slots: SlotCount, round: Round, reading: Reading)
   | measure(node: Size, round: Round, reading: Reading)
+  | raise_alarm(node: Size)
+  | lower_alarm(node: Size)
   | trade(node: Size, neighbor: Size, degree: Degree)
   | send_offer(node: Size, degree: Degree)
   | send_copy(node: Size, degree: Degree)
@@ -46,6 +48,8 @@ pub fn run(sensors: SensorCount, watched: Round, measured: [Reading], events: [E
         nodes[at].measure(round, reading) catch _ { continue }
         prove is_sound(nodes[at], watched, measured)
       }
+      :raise_alarm(at) => nodes[at].raise_alarm()
+      :lower_alarm(at) => nodes[at].lower_alarm()
       :trade(at, neighbor, degree) => {
         if max(at, neighbor) >= nodes.size { continue }
         proof offer_is_true(nodes[at], degree, watched, measured)

@@ -16,3 +16,19 @@ test "a run gets a reading out through a neighbor's mixture" {
   station = run(sensors: 2, watched: 1, measured: [612, 287], events: events)
   expect station.decoded(1) == [1, 0] and station.reading(1, 0) == 612
 }
+
+test "a run gets a reading out as an urgent packet, which its neighbor doesn't mix into" {
+  events: List<Event> = [
+    :join(0, 1, 1, 0),
+    :join(1, 1, 1, 0),
+    :raise_alarm(0),
+    :lower_alarm(0),
+    :send_offer(0, 2),
+    :reach_node(0, 1),
+    :send_copy(1, 2),
+    :reach_base(1),
+  ]
+
+  station = run(sensors: 2, watched: 1, measured: [612, 287], events: events)
+  expect station.decoded(1) == [0] and station.reading(1, 0) == 612
+}
