@@ -138,6 +138,11 @@ pub spec fn Traffic.after_measuring(
   Traffic { ..self, copiers, has_sent_own: @has_sent_own.map(_ => false) }
 }
 
+pub spec fn Traffic.with_alarm(self, sensor: SensorId, is_raised: Bool) -> Traffic {
+  copier = @copiers.get(sensor) else return self
+  Traffic { ..self, copiers: @copiers.with_item_at(sensor, copier.with_alarm(is_raised)) }
+}
+
 pub spec fn Traffic.after_trades(self, trades: [(SensorId, SensorId)]) -> Traffic {
   (sensor, neighbor) = trades.last() else return self
   @after_trades(trades[..trades.size - 1]).after_trade(sensor, neighbor)

@@ -98,6 +98,18 @@ internal fn Network.measure(edit self, round: Round, readings: [Reading], alive:
   }
 }
 
+internal fn Network.set_alarm(edit self, sensor: SensorId, is_raised: Bool) {
+  proved require sensor < @nodes.size
+  claim @nodes[sensor].is_alarm_raised == is_raised
+  claim @measured == old @measured and keep_their_own(@nodes, old @nodes)
+  claim every at, member in @nodes { at == sensor or identical(member, (old @nodes)[at]) }
+  claim @traffic() == (old self).traffic().with_alarm(sensor, is_raised)
+  claim if (old self).is_unmixed() { @is_unmixed() }
+  claim never panics
+
+  if is_raised { @nodes[sensor].raise_alarm() } else { @nodes[sensor].lower_alarm() }
+}
+
 // Makes the trades in order, and then has each sender send the base a packet. A sensor's first in
 // each round is its own reading, since all the copies that it traded away may have burned.
 internal fn Network.step(

@@ -120,6 +120,30 @@ pub fn Simulation.destroy(edit self, sensor: SensorId) {
   @alive[sensor] = false
 }
 
+// Raises a sensor's alarm under both strategies, unless it's dead.
+pub fn Simulation.raise_alarm(edit self, sensor: SensorId) {
+  require sensor < @alive.size
+
+  claim if @alive[sensor] { @growth.nodes[sensor].is_alarm_raised }
+
+  @set_alarm(sensor, is_raised: true)
+}
+
+// Lowers a sensor's alarm under both strategies, unless it's dead.
+pub fn Simulation.lower_alarm(edit self, sensor: SensorId) {
+  require sensor < @alive.size
+
+  claim if @alive[sensor] { not @growth.nodes[sensor].is_alarm_raised }
+
+  @set_alarm(sensor, is_raised: false)
+}
+
+fn Simulation.set_alarm(edit self, sensor: SensorId, is_raised: Bool) {
+  if not @alive[sensor] { return }
+  @growth.set_alarm(sensor, is_raised)
+  @copying.set_alarm(sensor, is_raised)
+}
+
 // Starts the next round, with a reading for each sensor. Those of dead sensors aren't used.
 pub fn Simulation.measure(edit self, readings: [Reading]) {
   require readings.size == @settings.plantation.sensors()
@@ -215,12 +239,14 @@ spec fn can_trade(pair: (SensorId, SensorId), alive: [Bool]) -> Bool {
 }
 
 // Wherever the growth code has a packet, plain copying has the reading that the packet set out
-// with.
+// with. The same packets are urgent, and the same alarms are raised.
 pub proof fn slots_match(simulation: Simulation, sensor: SensorId) {
   require sensor < simulation.settings.plantation.sensors()
 
   claim labels_of(simulation.copying.nodes[sensor].slots)
     == labels_of(simulation.growth.nodes[sensor].slots)
+  claim simulation.copying.nodes[sensor].is_alarm_raised
+    == simulation.growth.nodes[sensor].is_alarm_raised
 }
 
 // The same goes for what the two bases have heard.

@@ -14,13 +14,15 @@ const small = Plantation { columns: 4, rows: 3, radio_range: 1 }
 const medium = Plantation { columns: 12, rows: 12, radio_range: 3 }
 
 type Few = Int where 1 <= it <= 5
-type Event = wait(Few) | measure | destroy(u8)
+type Event = wait(Few) | measure | destroy(u8) | raise_alarm(u8) | lower_alarm(u8)
 
 fn Simulation.apply(edit self, event: Event) {
   match event {
     :wait(ticks) => @run(4 * ticks)
     :measure => @measure(readings_of(@round + 1, @alive.size))
     :destroy(pick) => @destroy(u16(Int(pick) % @alive.size))
+    :raise_alarm(pick) => @raise_alarm(u16(Int(pick) % @alive.size))
+    :lower_alarm(pick) => @lower_alarm(u16(Int(pick) % @alive.size))
   }
 }
 
@@ -55,7 +57,7 @@ test "both strategies see the same trades, and copying never mixes" (
     for slot, plain in copier.slots {
       mixed = simulation.growth.nodes[sensor].slots[slot]
       expect plain.ingredients() == mixed.ingredients()[..1] and plain.round == mixed.round
-      expect mixed.degree <= 3
+      expect mixed.degree <= 3 and plain.is_urgent == mixed.is_urgent
     }
   }
 }
