@@ -15,6 +15,8 @@ import ./schedule { Schedule }
 pub data Settings {
   plantation: Plantation,
   fires: List<Fire> = [],
+  // A sensor's alarm is raised this many ticks before the first fire reaches it. With 0, it isn't.
+  warning_ticks: Size = 0,
   slots: SlotCount = 4,
   final_degree: Degree = max_degree,
   base_place: Place = Place { column: 0, row: 0 },
@@ -39,6 +41,8 @@ pub type Simulation {
   near_base: List<SensorId>,
   // The sensors that the fires have yet to reach, with the soonest last.
   burns: List<Burn>,
+  // The burns that have a warning still to come, in the same order.
+  unwarned: List<Burn>,
   // How many packets the base hears in a tick while every sensor is alive.
   planned_packets_per_tick: Size,
   round_start: Size = 0,
@@ -79,6 +83,7 @@ pub fn Simulation.new(settings: Settings, readings: [Reading]) -> Simulation {
     plantation.place_of(sensor).is_within(settings.base_range, settings.base_place)
   })
 
+  burns = plan_burns(settings, everyone)
   var simulation = Simulation {
     settings,
     growth: network,
@@ -86,12 +91,14 @@ pub fn Simulation.new(settings: Settings, readings: [Reading]) -> Simulation {
     alive: List.filled(plantation.sensors(), true),
     near_base,
     planned_packets_per_tick: min(Int(settings.base_packets_per_tick), near_base.size),
-    burns: plan_burns(settings, everyone),
+    unwarned: if settings.warning_ticks > 0 { burns } else { [] },
+    burns,
     schedule: Schedule.new(plantation.sensors(), settings.final_degree),
     rng: random.new(settings.seed),
   }
 
   simulation.spread_fires()
+  simulation.give_warnings()
   simulation
 }
 
@@ -158,7 +165,8 @@ pub fn Simulation.measure(edit self, readings: [Reading]) {
 }
 
 // Runs one tick. Each living sensor calls a random neighbor, and trades a packet with it if it's
-// alive. Then some of the sensors near the base each send it a packet, and the fires spread.
+// alive. Then some of the sensors near the base each send it a packet, the fires spread, and the
+// alarms that are due are raised.
 pub fn Simulation.step(edit self) {
   // Only the living trade and send.
   claim before Network.step(_, pairs, heard, _) {
@@ -182,6 +190,7 @@ pub fn Simulation.step(edit self) {
   @copying.step(trades, senders, 1)
   @tick += 1
   @spread_fires()
+  @give_warnings()
 }
 
 // Returns the degree that the growth code's nodes are mixing up to. They go by the clock alone.
@@ -231,6 +240,13 @@ fn Simulation.spread_fires(edit self) {
   while @burns.last() is some(burn) and burn.tick <= @tick {
     @alive[burn.sensor] = false
     _ = @burns.pop()
+  }
+}
+
+fn Simulation.give_warnings(edit self) {
+  while @unwarned.last() is some(burn) and burn.tick - @settings.warning_ticks <= @tick {
+    @raise_alarm(burn.sensor)
+    _ = @unwarned.pop()
   }
 }
 

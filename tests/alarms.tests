@@ -1,6 +1,6 @@
 // Alarms in a simulation, whether a program raises them or a fire's warning does.
 
-import growthcode { Plantation, Settings, Simulation }
+import growthcode { Fire, Place, Plantation, Settings, Simulation }
 import ../helpers { readings_of }
 
 const small = Plantation { columns: 4, rows: 3, radio_range: 1 }
@@ -58,4 +58,61 @@ test "sending its own reading leaves a sensor's urgent copies of it in the slots
   expect_alarm(simulation, 0, is_raised: true, urgent_packets: 2)
   simulation.step()
   expect_alarm(simulation, 0, is_raised: true, urgent_packets: 0)
+}
+
+fn lone_sensor_in_a_fire(start_tick: Size, warning_ticks: Size) -> Simulation {
+  fire = Fire { origin: Place { column: 0, row: 0 }, start_tick, ticks_per_gap: 1, radius: 1 }
+  start(Settings { plantation: lone, fires: [fire], warning_ticks, base_packets_per_tick: 0 })
+}
+
+test "a warning of 3 raises the alarm 3 ticks before the fire, and only once" {
+  var simulation = lone_sensor_in_a_fire(start_tick: 10, warning_ticks: 3)
+  for _ in 0..6 { simulation.step() }
+  expect_alarm(simulation, 0, is_raised: false, urgent_packets: 0)
+  simulation.step()
+  expect_alarm(simulation, 0, is_raised: true, urgent_packets: 2)
+
+  simulation.lower_alarm(0)
+  for _ in 0..5 { simulation.step() }
+  expect_alarm(simulation, 0, is_raised: false, urgent_packets: 2)
+}
+
+test "a warning that's already due raises the alarm at the start, if the sensor is alive" {
+  warning_ticks = each(10, 50, 1 << 56)
+  expect_alarm(lone_sensor_in_a_fire(10, warning_ticks), 0, is_raised: true, urgent_packets: 2)
+  expect_alarm(lone_sensor_in_a_fire(0, warning_ticks), 0, is_raised: false, urgent_packets: 0)
+}
+
+type Few = Int where 0 <= it <= 4
+data SmallFire { column: Few, row: Few, start_tick: Few, ticks_per_gap: Few, radius: Few }
+
+test "a warning does just what raising each alarm by hand would" (
+  drawn: List<SmallFire>,
+  destroyed: Few,
+  seed: Int,
+) {
+  warning_ticks = each(0, 1, 5)
+  fires = drawn.map(it => Fire {
+    origin: Place { column: u16(it.column), row: u16(it.row) },
+    start_tick: 3 * it.start_tick,
+    ticks_per_gap: u32(it.ticks_per_gap),
+    radius: u32(it.radius),
+  })
+
+  var warned = start(Settings { plantation: small, fires, warning_ticks, seed })
+  var by_hand = start(Settings { plantation: small, fires, seed })
+  for tick in 0..30 {
+    for sensor in u16(0)..12 {
+      arrivals = fires.filter_map(fire => fire.arrival_at(small.place_of(sensor)))
+      first = arrivals.min() else continue
+      if warning_ticks > 0 and tick == max(first - warning_ticks, 0) { by_hand.raise_alarm(sensor) }
+    }
+
+    expect warned.growth.nodes == by_hand.growth.nodes
+    expect warned.copying.nodes == by_hand.copying.nodes
+    warned.destroy(u16(destroyed))
+    by_hand.destroy(u16(destroyed))
+    warned.step()
+    by_hand.step()
+  }
 }

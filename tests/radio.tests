@@ -110,9 +110,19 @@ test "a simulation runs with any ranges, places and fires" (
   base_place: Place,
   base_packets_per_tick: u16,
   fires: List<Fire>,
+  warning_ticks: Size,
 ) {
   plantation = Plantation { columns, rows, radio_range }
-  settings = Settings { plantation, fires, slots, base_place, base_range, base_packets_per_tick }
+  settings = Settings {
+    plantation,
+    fires,
+    warning_ticks: each(0, warning_ticks),
+    slots,
+    base_place,
+    base_range,
+    base_packets_per_tick,
+  }
+
   var simulation = Simulation.new(settings, List.filled(plantation.sensors(), u64(7)))
   for _ in 0..10 { simulation.step() }
   report = simulation.report(0)
