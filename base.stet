@@ -18,6 +18,9 @@ pub type Base {
   claim every method { @sensors == old @sensors }
   claim every method except [forget_before] { @first_kept_round == old @first_kept_round }
 
+// What a sensor measured, and when.
+pub data Measurement { round: Round, reading: Reading }
+
 // Why the base didn't take a packet.
 pub type Refusal = unknown_sensor(SensorId) | forgotten_round(Round)
 
@@ -89,6 +92,22 @@ fn Base.check(self, packet: Packet) fails Refusal {
 pub fn Base.reading(self, round: Round, sensor: SensorId) -> Reading? {
   decoder = try @rounds.get(round)
   try decoder.known.readings.get(sensor)
+}
+
+// Returns a sensor's decoded reading from the latest kept round that has one.
+pub fn Base.newest_reading(self, sensor: SensorId) -> Measurement? {
+  claim if result is some(newest) { @reading(newest.round, sensor) == newest.reading }
+  claim every round: Round {
+    @reading(round, sensor) is none or (result is some(newest) and round <= newest.round)
+  }
+
+  var found: Measurement? = none
+  for round, _ in @rounds {
+    if found is some(later) and later.round > round { continue }
+    if @reading(round, sensor) is some(reading) { found = Measurement { round, reading } }
+  }
+
+  found
 }
 
 // Returns the sensors whose readings from a round are known, in the order that they were decoded.

@@ -84,3 +84,23 @@ test "what more packets would yield is what receiving them does" (seed: u32) {
     _ = base.receive(packet)
   }
 }
+
+test "a sensor's newest reading isn't displaced by an older one, and goes when it's forgotten" {
+  var base = Base.new(2)
+  _ = base.receive(Packet.single(1, 0, 612).with_urgency(true))
+  expect base.newest_reading(0) == Measurement { round: 1, reading: 612 }
+  expect base.newest_reading(each(1, 2, 65_535)) is none
+  _ = base.receive(Packet.single(0, 0, 500))
+  expect base.newest_reading(0) == Measurement { round: 1, reading: 612 }
+  base.forget_before(2)
+  expect base.newest_reading(0) is none
+}
+
+test "a sensor's newest reading is the newest that's decoded, in whatever order they came" {
+  var base = Base.new(2)
+  for round in each([u32(0), 3, 5], [5, 3, 0], [3, 5, 0]) { _ = base.receive(mixture(round, [0])) }
+  _ = base.receive(mixture(9, [0, 1]))
+  expect base.newest_reading(0) == Measurement { round: 5, reading: reading_of(5, 0) }
+  _ = base.receive(mixture(9, [1]))
+  expect base.newest_reading(0) == Measurement { round: 9, reading: reading_of(9, 0) }
+}

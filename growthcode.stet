@@ -23,6 +23,7 @@ pub type Base = base.Base
 pub type Degree = packet.Degree
 pub type Fire = fire.Fire
 pub type Frame = frame.Frame
+pub type Measurement = base.Measurement
 pub type Network = network.Network
 pub type Node = node.Node
 pub type Packet = packet.Packet
