@@ -23,6 +23,8 @@ pub type Base = base.Base
 pub type Degree = packet.Degree
 pub type Fire = fire.Fire
 pub type Frame = frame.Frame
+pub type LastReadings = network.LastReadings
+pub type LastReadingsReport = simulation.LastReadingsReport
 pub type Measurement = base.Measurement
 pub type Network = network.Network
 pub type Node = node.Node

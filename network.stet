@@ -39,6 +39,15 @@ pub data Tally {
   recoverable: Size,
 }
 
+// The dead sensors, by what one strategy has made of the last reading that each took. Each list is
+// in order of sensor.
+pub data LastReadings {
+  decoded: List<SensorId>,
+  // These aren't decoded, but would be if the base also got all that the living nodes hold.
+  recoverable: List<SensorId>,
+  lost: List<SensorId>,
+}
+
 // Starts round 0, with a node for each reading.
 internal fn Network.new(slots: SlotCount, readings: [Reading]) -> Network {
   claim result.measured == [readings]
@@ -201,6 +210,43 @@ internal fn Network.tally(self, round: Round, alive: [Bool]) -> Tally {
     rescued: decoded.count(sensor => not alive[sensor]),
     recoverable: recoverable.size,
   }
+}
+
+internal fn Network.last_readings(self, alive: [Bool]) -> LastReadings {
+  proved require alive.size == @nodes.size
+
+  var decoded = List<SensorId>(), missing = List<SensorId>()
+  for at, member in @nodes {
+    if alive[at] { continue }
+    if @base.reading(member.round, member.sensor) is none {
+      missing.push(member.sensor)
+    } else {
+      decoded.push(member.sensor)
+    }
+  }
+
+  saved = @recoverable_in(Set.of(missing.map(sensor => @nodes[sensor].round)), alive)
+  LastReadings {
+    decoded,
+    recoverable: missing.filter(sensor => saved.has(sensor)),
+    lost: missing.filter(sensor => not saved.has(sensor)),
+  }
+}
+
+// Returns the sensors whose latest readings are from one of these rounds, and are recoverable.
+fn Network.recoverable_in(self, rounds: Set<Round>, alive: [Bool]) -> Set<SensorId> {
+  proved require alive.size == @nodes.size
+
+  // Sensors may have died in thousands of rounds, so each round is given just its own packets.
+  by_round = @surviving(alive).group_by(held => held.round)
+  var found = Set<SensorId>()
+  for round in rounds {
+    packets = by_round.get(round) else []
+    sensors = @base.decodable_with(round, packets) catch _ { panic(never_refused) }
+    found.extend(sensors.filter(sensor => @nodes[sensor].round == round))
+  }
+
+  found
 }
 
 // Returns all that the living nodes hold.

@@ -6,7 +6,7 @@
 import random
 import ./copier { labels_of }
 import ./fire { Fire }
-import ./network { Network, Tally }
+import ./network { LastReadings, Network, Tally }
 import ./node { SlotCount, slots_for_new_reading }
 import ./packet { Degree, Reading, Round, SensorId, max_degree }
 import ./plantation { Place, Plantation }
@@ -29,6 +29,9 @@ pub data Settings {
 
 // How one round stands at one moment.
 pub data Report { tick: Size, alive: Size, growth: Tally, copying: Tally }
+
+// How the dead sensors' last readings stand at one moment, whatever rounds they're from.
+pub data LastReadingsReport { growth: LastReadings, copying: LastReadings }
 
 pub type Simulation {
   pub readonly settings: Settings,
@@ -214,6 +217,15 @@ pub fn Simulation.report(self, round: Round) -> Report {
     alive: @alive.count(is_alive => is_alive),
     growth: @growth.tally(round, @alive),
     copying: @copying.tally(round, @alive),
+  }
+}
+
+// A dead sensor's last reading is that of the latest round in which it measured. This reads every
+// living node, and changes nothing.
+pub fn Simulation.last_readings(self) -> LastReadingsReport {
+  LastReadingsReport {
+    growth: @growth.last_readings(@alive),
+    copying: @copying.last_readings(@alive),
   }
 }
 

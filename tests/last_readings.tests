@@ -1,0 +1,80 @@
+// What becomes of the last reading that each dead sensor took.
+
+import growthcode { Fire, LastReadings, Measurement, Place, Plantation, Settings, Simulation }
+import ../helpers { reading_of, readings_of }
+
+fn start(settings: Settings) -> Simulation {
+  Simulation.new(settings, readings_of(0, settings.plantation.sensors()))
+}
+
+fn measure(edit simulation: Simulation) {
+  simulation.measure(readings_of(simulation.round + 1, simulation.settings.plantation.sensors()))
+}
+
+fn expect_of_both(simulation: Simulation, expected: LastReadings) {
+  last = simulation.last_readings()
+  expect last.growth == expected and last.copying == expected
+}
+
+test "a dead sensor's earlier reading doesn't count as its last" {
+  plantation = Plantation { columns: 3, rows: 3, radio_range: 1 }
+  var simulation = start(Settings { plantation, base_packets_per_tick: 9, seed: each(0..200) })
+  simulation.step()
+  expect_of_both(simulation, LastReadings { decoded: [], recoverable: [], lost: [] })
+  simulation.destroy(0)
+  measure(edit simulation)
+  simulation.destroy(1)
+  simulation.step()
+  simulation.destroy(2)
+
+  expect_of_both(simulation, LastReadings { decoded: [0, 2], recoverable: [], lost: [1] })
+  for base in [simulation.growth.base, simulation.copying.base] {
+    for sensor, round in [u32(0), 0, 1] {
+      newest = Measurement { round, reading: reading_of(round, sensor) }
+      expect base.newest_reading(u16(sensor)) == newest
+    }
+  }
+}
+
+test "a neighbor's new readings overwrite a last reading, unless it's urgent" {
+  has_alarm = each(false, true)
+  plantation = Plantation { columns: 2, rows: 1, radio_range: 1 }
+  var simulation = start(Settings { plantation, base_packets_per_tick: 0, seed: each(0..200) })
+  if has_alarm { simulation.raise_alarm(1) }
+  simulation.step()
+  simulation.destroy(1)
+  recoverable = LastReadings { decoded: [], recoverable: [1], lost: [] }
+  expect_of_both(simulation, recoverable)
+
+  for _ in 0..2 { measure(edit simulation) }
+  lost = LastReadings { decoded: [], recoverable: [], lost: [1] }
+  expect_of_both(simulation, if has_alarm { recoverable } else { lost })
+}
+
+// Burns the README's plantation while it measures every 60 ticks. Returns how many last readings
+// the growth code and plain copying decode in all, over seeds 0 to 9.
+fn decoded_in_ten_fires(warning_ticks: Size, base_packets_per_tick: u16) -> [Int; 2] {
+  plantation = Plantation { columns: 32, rows: 16, radio_range: 3 }
+  origin = Place { column: 31, row: 15 }
+  fires: List<Fire> = [Fire { origin, start_tick: 2100, ticks_per_gap: 26, radius: 40 }]
+  reports = List.filled_by(10, seed => {
+    var simulation =
+      start(Settings { plantation, fires, warning_ticks, base_packets_per_tick, seed })
+    for tick in 1..=3000 {
+      simulation.step()
+      if tick % 60 == 0 { measure(edit simulation) }
+    }
+
+    expect simulation.report(0).alive == 0
+    simulation.last_readings()
+  })
+
+  [reports.sum(last => last.growth.decoded.size), reports.sum(last => last.copying.decoded.size)]
+}
+
+test "a warning saves more than twice as many last readings" {
+  set_time_limit(120s)
+  (packets_per_tick, unwarned, warned) = each((u16(1), 709, 1950), (u16(8), 2074, 4500))
+  expect decoded_in_ten_fires(0, packets_per_tick) == [unwarned, unwarned]
+  for total in decoded_in_ten_fires(26, packets_per_tick) { expect total >= warned }
+}
