@@ -25,19 +25,46 @@ fn expect_every_reading(base: Base, round: Round) {
   }
 }
 
-// Runs each earlier round for its number of ticks, and then waits for all of the next one.
-fn expect_delivery(settings: Settings, earlier_rounds: [u8] = []) {
+// An alarm with no fire behind it. One that's lowered at once can be raised again.
+data FalseAlarm { pick: u8, moment: u8, is_lowered: Bool = false }
+type FalseAlarms = List<FalseAlarm> where 1 <= it.size <= 20
+
+// Runs a test both with these alarms and with none.
+fn with_and_without(alarms: [FalseAlarm]) -> [FalseAlarm] { alarms[..each(0, alarms.size)] }
+
+fn raise_due(alarms: [FalseAlarm], moment: Int, edit nodes: [Node]) {
+  for alarm in alarms {
+    if alarm.moment != moment { continue }
+    edit node = nodes[Int(alarm.pick) % nodes.size]
+    node.raise_alarm()
+    if alarm.is_lowered { node.lower_alarm() }
+  }
+}
+
+// Runs each earlier round for its number of ticks, and then waits for all of the next one. The
+// alarms come during that one, and since they overwrite packets, plain copying may miss readings.
+fn expect_delivery(settings: Settings, earlier_rounds: [u8] = [], alarms: [FalseAlarm] = []) {
   var simulation = run(settings, 0)
   for ticks in earlier_rounds {
     for _ in 0..ticks { simulation.step() }
     simulation.measure(readings_of(simulation.round + 1, settings.plantation.sensors()))
   }
 
-  expect_delivery_from_slots(simulation)
+  round_start = simulation.tick
+  for alarm in alarms.sorted_by(alarm => alarm.moment) {
+    while simulation.tick < round_start + alarm.moment { simulation.step() }
+    sensor = u16(Int(alarm.pick) % settings.plantation.sensors())
+    simulation.raise_alarm(sensor)
+    if alarm.is_lowered { simulation.lower_alarm(sensor) }
+  }
+
+  only_growth = not alarms.is_empty()
+  expect_delivery_from_slots(simulation, only_growth)
 
   round = simulation.round
   for _ in 0..patience {
-    if is_complete(simulation.growth.base, round) and is_complete(simulation.copying.base, round) {
+    if is_complete(simulation.growth.base, round)
+        and (only_growth or is_complete(simulation.copying.base, round)) {
       break
     }
 
@@ -45,12 +72,12 @@ fn expect_delivery(settings: Settings, earlier_rounds: [u8] = []) {
   }
 
   expect_every_reading(simulation.growth.base, round)
-  expect_every_reading(simulation.copying.base, round)
+  if not only_growth { expect_every_reading(simulation.copying.base, round) }
 }
 
 // A simulated base is sent its nearest sensors' own readings, which would hide packets that are
 // stuck, and a program needn't send those. So this listens beside it, to their slots alone.
-fn expect_delivery_from_slots(take simulation: Simulation) {
+fn expect_delivery_from_slots(take simulation: Simulation, only_growth: Bool) {
   (settings, round) = (simulation.settings, simulation.round)
   sensors = settings.plantation.sensors()
   near_base = List.filled_by(sensors, sensor => u16(sensor)).filter(sensor => {
@@ -59,7 +86,7 @@ fn expect_delivery_from_slots(take simulation: Simulation) {
 
   var growth = Base.new(sensors), copying = Base.new(sensors), rng = random.stream(settings.seed, 1)
   for _ in 0..patience {
-    if is_complete(growth, round) and is_complete(copying, round) { break }
+    if is_complete(growth, round) and (only_growth or is_complete(copying, round)) { break }
     degree = simulation.degree()
     simulation.step()
     for sensor in rng.sample(near_base, settings.base_packets_per_tick) {
@@ -69,7 +96,7 @@ fn expect_delivery_from_slots(take simulation: Simulation) {
   }
 
   expect_every_reading(growth, round)
-  expect_every_reading(copying, round)
+  if not only_growth { expect_every_reading(copying, round) }
 }
 
 test "every reading arrives when the base hears all four sensors" {
@@ -101,6 +128,42 @@ test "every reading of a later round arrives" {
 test "every reading arrives from two sensors that can only call each other" {
   settings = Settings { plantation: grid(2, 1), slots: each(1..10), base_range: 0 }
   expect_delivery(settings, earlier_rounds: List.filled(each(0..3), u8(5)))
+}
+
+test "after false alarms overwrite others' only packets, just mixing gets every reading" {
+  set_time_limit(120s)
+  var copying_missed = 0
+  for seed in 0..200 {
+    var simulation = run(Settings { plantation: grid(4, 3), slots: 1, base_range: 0, seed }, 5)
+    for sensor in u16(6)..=11 { simulation.raise_alarm(sensor) }
+    for _ in 0..10_000 { simulation.step() }
+    expect_every_reading(simulation.growth.base, 0)
+    copying_missed += Int(not is_complete(simulation.copying.base, 0))
+  }
+
+  expect copying_missed >= 190
+}
+
+test "every reading of a later round arrives while alarms stay raised" {
+  settings = Settings {
+    plantation: grid(4, 3),
+    slots: each(1, 2, 4),
+    base_range: 0,
+    seed: each(0..30),
+  }
+
+  var simulation = run(settings, 0)
+  for sensor in each(u16(0), 6)..12 { simulation.raise_alarm(sensor) }
+  for round in u32(1)..=3 {
+    for _ in 0..5 { simulation.step() }
+    simulation.measure(readings_of(round, 12))
+  }
+
+  while simulation.tick < patience and not is_complete(simulation.growth.base, 3) {
+    simulation.step()
+  }
+
+  expect_every_reading(simulation.growth.base, 3)
 }
 
 fn node_in(round: Round, sensor: Int, slots: Int) -> Node {
@@ -175,6 +238,8 @@ data Routine {
   first_send: Int = 0,
   ticks_per_send: Int,
   final_degree: Degree = 8,
+  // Their moments are counted in trades too.
+  alarms: List<FalseAlarm> = [],
 }
 
 fn expect_routine_delivery(routine: Routine, round: Round, seed: Int) {
@@ -190,6 +255,7 @@ fn expect_routine_delivery(routine: Routine, round: Round, seed: Int) {
         if trades == tick * sensors + caller { nodes[at].measure(round, reading_of(round, at)) }
       }
 
+      raise_due(routine.alarms, tick * sensors + caller, edit nodes)
       called = neighbors[rng.below(neighbors.size)]
       nodes.edit_two(caller, called, (a, b) => a.trade(edit b, degree))
     }
@@ -227,6 +293,25 @@ test "every reading of a line of three arrives when the base listens in every ot
   expect_routine_delivery(line, round: u32(seed), seed: seed)
 }
 
+test "every reading arrives after one sensor's alarms have overwritten all the other packets" {
+  line = Routine {
+    neighbors: [[1], [0, 2], [1]],
+    slots: List.filled(3, each(1, 2)),
+    measures_after: [0, 0, 0],
+    first_send: 70,
+    ticks_per_send: 2,
+    final_degree: each(2, 8),
+    alarms: List.filled_by(200, moment => FalseAlarm {
+      pick: 2,
+      moment: u8(moment),
+      is_lowered: true,
+    }),
+  }
+
+  seed = each(1..50)  // In some of these rounds, the packets that are left are settled.
+  expect_routine_delivery(line, round: u32(seed), seed: seed)
+}
+
 type Few = Int where 1 <= it <= 5
 type EarlierRounds = List<u8> where it.size <= 3
 
@@ -240,6 +325,7 @@ test "every reading arrives in any connected plantation" (
   base_range: Size,
   base_packets_per_tick: Few,
   earlier_rounds: EarlierRounds,
+  alarms: FalseAlarms,
   seed: Int,
 ) {
   plantation = Plantation { columns, rows, radio_range }
@@ -254,6 +340,7 @@ test "every reading arrives in any connected plantation" (
   }
 
   expect_delivery(settings, earlier_rounds)
+  if final_degree >= 2 { expect_delivery(settings, earlier_rounds, alarms) }
 }
 
 // `link` picks a neighbor among the earlier members, so that all have a chain to the first.
@@ -264,14 +351,17 @@ test "every reading arrives in any network that's driven as the README says" (
   members: Members,
   old_round: u16,
   base_starts_at: u8,
+  drawn_alarms: FalseAlarms,
   seed: Int,
 ) {
+  alarms = with_and_without(drawn_alarms)
   round = u32(old_round) + 1
   schedule = Schedule.new(members.size, final_degree: each(2, 3, 8))
   var nodes = List.filled_by(members.size, at => node_in(old_round, at, members[at].slots))
   var base = Base.new(members.size), rng = random.new(seed)
   for tick in 0..patience {
     if is_complete(base, round) { break }
+    raise_due(alarms, tick, edit nodes)
     for at, member in members {
       if tick == member.measures_at { nodes[at].measure(round, reading_of(round, at)) }
       if rng.chance(0.5) { continue }
@@ -300,6 +390,7 @@ test "every reading arrives in any small network that keeps to a routine" (
   first_send: u8,
   ticks_per_send: Few,
   old_round: u16,
+  alarms: FalseAlarms,
   seed: Int,
 ) {
   var neighbors = List.filled(members.size, List<Int>())
@@ -326,6 +417,7 @@ test "every reading arrives in any small network that keeps to a routine" (
     first_send,
     ticks_per_send,
     final_degree: each(2, 3, 8),
+    alarms: with_and_without(alarms),
   }
 
   expect_routine_delivery(routine, round: u32(old_round) + 1, seed: seed)
