@@ -426,9 +426,12 @@ test "every reading arrives in any small network that keeps to a routine" (
 const far_corner = Place { column: 31, row: 15 }
 
 // Burns the README's plantation once for each seed.
-fn runs_of(fire: Fire, ticks: Int, seeds: Size) -> List<Simulation> {
+fn runs_of(fire: Fire, ticks: Int, seeds: Size, warning_ticks: Size = 0) -> List<Simulation> {
   plantation = Plantation { columns: 32, rows: 16, radio_range: 3 }
-  List.filled_by(seeds, seed => run(Settings { plantation, fires: [fire], seed }, ticks))
+  List.filled_by(
+    seeds,
+    seed => run(Settings { plantation, fires: [fire], warning_ticks, seed }, ticks),
+  )
 }
 
 test "the growth code keeps its lead in the README's fire" {
@@ -443,6 +446,18 @@ test "the growth code keeps its lead in the README's fire" {
   // The first sensor to burn is also the farthest from the base. Over 2,000 seeds, 63% saved it.
   expect runs.count(simulation => simulation.growth.base.reading(0, 511) == reading_of(0, 511))
     >= 45
+}
+
+// The averages are 436 against 427, since a warning mostly helps plain copying.
+test "the growth code keeps a smaller lead in the README's fire when there's a warning" {
+  set_time_limit(120s)
+  fire = Fire { origin: far_corner, start_tick: 100, ticks_per_gap: 26, radius: 40 }
+  runs = runs_of(fire, ticks: 1000, seeds: 100, warning_ticks: 26)
+  reports = runs.map(simulation => simulation.report(0))
+  expect reports.sum(report => report.growth.decoded) >= 433 * reports.size
+  expect reports.sum(report => report.copying.decoded) >= 424 * reports.size
+  expect reports.sum(report => report.growth.decoded - report.copying.decoded) >= 7 * reports.size
+  expect reports.count(report => report.growth.decoded > report.copying.decoded) >= 95
 }
 
 test "dead sensors' readings stay with the survivors until the base has them" {

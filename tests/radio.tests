@@ -35,7 +35,7 @@ fn send(packet: Packet, tries: Int, edit rng: random.Rng) -> Packet? {
 
 test "readings stay exact over a bad radio, between nodes whose rounds are out of step" {
   var rng = random.new(each(0..10))
-  tries = each(1, 20)
+  (tries, has_alarms) = (each(1, 20), each(false, true))
   (sensors, round_ticks) = (30, 300)
   measured = List.filled_by(3, _ => List.filled_by(sensors, _ => rng.next()))
   schedule = Schedule.new(sensors)
@@ -47,6 +47,8 @@ test "readings stay exact over a bad radio, between nodes whose rounds are out o
       clock = max(tick - 3 * id, 0)
       round = u32(clock / round_ticks)
       if round > nodes[id].round { nodes[id].measure(round, measured[round][id]) }
+      if has_alarms and tick % 200 == 5 * id { nodes[id].raise_alarm() }
+      if has_alarms and tick % 200 == 5 * id + 40 { nodes[id].lower_alarm() }
       degree = schedule.degree_after(clock % round_ticks / 2)
       if id == tick % sensors
           and send(nodes[id].send_copy(degree), tries, edit rng) is some(packet) {
@@ -72,6 +74,18 @@ test "readings stay exact over a bad radio, between nodes whose rounds are out o
   for packet in heard {
     expect packet.ingredients().count(sensor => base.reading(packet.round, sensor) is none) != 1
   }
+}
+
+test "an urgent packet crosses a bad radio, and its sender won't send it as urgent again" {
+  var rng = random.new(each(0..20))
+  var ridge = Node.new(0, 1, 1, 612), gully = Node.new(1, 4, 1, 287), base = Base.new(2)
+  ridge.raise_alarm()
+  gully.accept(send(ridge.offer(8), 50, edit rng) else panic("fifty tries are plenty"))
+
+  packet = gully.send_copy(8)
+  expect packet.is_urgent and not gully.slots.any(held => held.is_urgent)
+  _ = base.receive(send(packet, 50, edit rng) else panic("fifty tries are plenty"))
+  expect base.newest_reading(0)?.reading == 612
 }
 
 // Among 25 nodes of four slots, sensor 0's round numbers run a million ahead. Returns how many of
