@@ -103,6 +103,12 @@ pub fn Base.newest_reading(self, sensor: SensorId) -> Measurement? {
 
   var found: Measurement? = none
   for round, _ in @rounds {
+    invariant every seen: Round {
+      _rest.has(seen)
+        or @reading(seen, sensor) is none
+        or (found is some(newest) and seen <= newest.round)
+    }
+
     if found is some(later) and later.round > round { continue }
     if @reading(round, sensor) is some(reading) { found = Measurement { round, reading } }
   }

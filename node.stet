@@ -309,6 +309,7 @@ fn replace_lowest(edit slots: [Packet], count: Size, fresh: Packet) {
   proved require count <= slots.size
   claim every held in slots { held == fresh or (old slots).has(held) }
   claim every at in 0..count { slots[at] == fresh }
+  claim spares_the_best(slots[count..], old slots)
   claim labels_of(slots) == with_lowest_replaced(labels_of(old slots), count, label_of(fresh))
   claim never panics
   claim terminates
@@ -317,6 +318,7 @@ fn replace_lowest(edit slots: [Packet], count: Size, fresh: Packet) {
   while done < count {
     invariant done <= count
       and labels_of(slots) == with_lowest_replaced(labels_of(old slots), done, label_of(fresh))
+    invariant spares_the_best(slots[done..], old slots)
     decreases count - done
 
     spec started = done
@@ -334,12 +336,16 @@ fn replace_lowest(edit slots: [Packet], count: Size, fresh: Packet) {
 
       invariant done <= count
         and labels_of(slots) == with_lowest_replaced(labels_of(old slots), done, label_of(fresh))
+      invariant spares_the_best(slots[done..], old slots)
 
       if done < count and rank_of(slots[at]) == lowest {
         prove first_lowest(labels_of(slots), done) == at
+        proof still_spares_the_best(slots[done..], old slots, at - done)
+        spec spared = slots[done..].with_item_at(at - done, slots[done])[1..]
         slots[at] = slots[done]
         slots[done] = fresh
         done += 1
+        prove slots[done..] == spared
       }
     }
   }
@@ -365,7 +371,27 @@ spec fn spares_the_best(spared: [Packet], earlier: [Packet]) -> Bool {
   every packet: Packet {
     if spared.count_of(packet) < earlier.count_of(packet) {
       every held in spared { not goes_before(label_of(held), label_of(packet)) }
+    } else {
+      spared.count_of(packet) == earlier.count_of(packet)
     }
+  }
+}
+
+// One of the lowest packets is dropped, and the first takes its place.
+proof fn still_spares_the_best(spared: [Packet], earlier: [Packet], at: Int) {
+  require 0 <= at < spared.size and spares_the_best(spared, earlier)
+  require every held in spared { not goes_before(label_of(held), label_of(spared[at])) }
+
+  claim spares_the_best(spared.with_item_at(at, spared[0])[1..], earlier)
+
+  moved = spared.with_item_at(at, spared[0])
+  prove moved == [spared[0]] + moved[1..]
+  prove every held in moved[1..] { spared.has(held) }
+  prove every packet: Packet {
+    moved[1..].count_of(packet) == spared.count_of(packet) - Int(packet == spared[at])
+  } by {
+    count_of_with(spared, at, spared[0], packet)
+    count_of_concat([spared[0]], moved[1..], packet)
   }
 }
 

@@ -223,6 +223,9 @@ pub fn Simulation.report(self, round: Round) -> Report {
 // A dead sensor's last reading is that of the latest round in which it measured. This reads every
 // living node, and changes nothing.
 pub fn Simulation.last_readings(self) -> LastReadingsReport {
+  claim @growth.has_dead_listed_by(result.growth, @alive)
+  claim @copying.has_dead_listed_by(result.copying, @alive)
+
   LastReadingsReport {
     growth: @growth.last_readings(@alive),
     copying: @copying.last_readings(@alive),
