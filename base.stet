@@ -138,6 +138,7 @@ pub fn Base.decodable_with(self, round: Round, packets: [Packet]) -> List<Sensor
     @decoded(round).is_prefix_of(result)
       and result.all_distinct(sensor => sensor)
       and result.size <= @sensors
+      and every sensor in result { sensor < @sensors }
   }
 
   // It leaves out no sensor that could be peeled from one of the packets.

@@ -267,6 +267,7 @@ fn Network.recoverable_in(self, rounds: Set<Round>, alive: [Bool]) -> Set<Sensor
 
     packets = by_round.get(round) else []
     prove packets == @surviving(alive).filter(held => held.round == round)
+    prove every item in packets { @base.would_take(item) }
     sensors = @base.decodable_with(round, packets) catch _ { panic(never_refused) }
     found.extend(sensors.filter(sensor => @nodes[sensor].round == round))
   }
@@ -280,6 +281,8 @@ fn Network.surviving(self, alive: [Bool]) -> List<Packet> {
   claim every item: Packet {
     result.has(item) == any sensor, holder in @nodes { alive[sensor] and holds(holder, item) }
   }
+
+  claim every item in result { @base.would_take(item) }
 
   var surviving = List<Packet>()
   for sensor, holder in @nodes {
@@ -335,12 +338,9 @@ spec fn is_in_order(sensors: [SensorId], limit: Int) -> Bool {
 
 // Whether the base would have the node's latest reading, if it got all that survives of that round.
 spec fn Network.could_recover(self, member: Node, alive: [Bool]) -> Bool {
-  alive.size == @nodes.size
-    and @base.decodable_with(
-      member.round,
-      @surviving(alive).filter(held => held.round == member.round),
-    ) returns sensors
-    and sensors.has(member.sensor)
+  if alive.size != @nodes.size { return false }
+  packets = @surviving(alive).filter(held => held.round == member.round)
+  @base.decodable_with(member.round, packets) returns sensors and sensors.has(member.sensor)
 }
 
 spec fn holds(holder: Node, item: Packet) -> Bool {
