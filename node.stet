@@ -336,16 +336,16 @@ fn replace_lowest(edit slots: [Packet], count: Size, fresh: Packet) {
 
       invariant done <= count
         and labels_of(slots) == with_lowest_replaced(labels_of(old slots), done, label_of(fresh))
+
+      // Nothing that it has replaced should have outlasted a packet that's left.
       invariant spares_the_best(slots[done..], old slots)
 
       if done < count and rank_of(slots[at]) == lowest {
         prove first_lowest(labels_of(slots), done) == at
         proof still_spares_the_best(slots[done..], old slots, at - done)
-        spec spared = slots[done..].with_item_at(at - done, slots[done])[1..]
         slots[at] = slots[done]
         slots[done] = fresh
         done += 1
-        prove slots[done..] == spared
       }
     }
   }
@@ -383,16 +383,6 @@ proof fn still_spares_the_best(spared: [Packet], earlier: [Packet], at: Int) {
   require every held in spared { not goes_before(label_of(held), label_of(spared[at])) }
 
   claim spares_the_best(spared.with_item_at(at, spared[0])[1..], earlier)
-
-  moved = spared.with_item_at(at, spared[0])
-  prove moved == [spared[0]] + moved[1..]
-  prove every held in moved[1..] { spared.has(held) }
-  prove every packet: Packet {
-    moved[1..].count_of(packet) == spared.count_of(packet) - Int(packet == spared[at])
-  } by {
-    count_of_with(spared, at, spared[0], packet)
-    count_of_concat([spared[0]], moved[1..], packet)
-  }
 }
 
 // The node, without whatever has been mixed into its packets.
