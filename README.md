@@ -36,6 +36,44 @@ Over seeds 0 to 99 of this fire, the growth code always saved more: 439 readings
 - It can end up behind if packets spread more slowly than the base listens. In this fire, with a radio range of 1 and 8 packets a tick, it saved 356 against 370. With `final_degree: 2` it saved 371.
 - It doesn't help the first sensor to burn here, whose reading either strategy saves for about two seeds in three.
 
+## Alarms and last readings
+Real sensors measure all day, and the reading that matters is the last before burning. Newer rounds soon overwrite it, so a sensor that feels heat can raise an *alarm*, which puts *urgent* copies of its reading in half of its slots, rounded up. Its new readings are urgent too until the alarm is lowered. Every node passes urgent packets on first, overwrites them last and mixes nothing into them. Once it has sent one to the base, its copies of that one become ordinary.
+```stet
+import local/growthcode { Fire, Place, Plantation, Settings, Simulation }
+
+fn main() {
+  plantation = Plantation { columns: 32, rows: 16, radio_range: 3 }
+  origin = Place { column: 31, row: 15 }
+  fire = Fire { origin, start_tick: 2100, ticks_per_gap: 26, radius: 40 }
+  readings = List.filled_by(plantation.sensors(), sensor => u64(280 + sensor))
+  for warning_ticks in [0, 26] {
+    var simulation = Simulation.new(Settings { plantation, fires: [fire], warning_ticks }, readings)
+    for tick in 1..=3000 {
+      simulation.step()
+      if tick % 60 == 0 { simulation.measure(readings) }
+    }
+
+    last = simulation.last_readings()
+    Console.print("{last.growth.decoded.size} against {last.copying.decoded.size}")
+  }
+}
+```
+This prints `66 against 66`, and then `201 against 201`. Each sensor's alarm is raised `warning_ticks` before the first fire reaches it, or at the start if that moment has passed. The default, 0, means no warning. `simulation.raise_alarm(sensor)` and `lower_alarm(sensor)` do it by hand, for both strategies, and do nothing to a dead sensor.
+
+A dead sensor's *last reading* is that of the latest round in which it measured. `last_readings` lists the dead sensors in order, by whether that reading is `decoded`, not decoded but `recoverable`, or `lost`. These are the average numbers decoded, of 512:
+
+| The run | Warning | Growth code | Plain copying |
+|-|-:|-:|-:|
+| This example, seeds 0 to 9 | none | 70.9 | 70.9 |
+| | 26 | 210.1 | 210.1 |
+| The same, if the base hears 8 packets a tick | none | 207.4 | 207.4 |
+| | 26 | 465.2 | 465.2 |
+| The first example, which is one long round, seeds 0 to 99 | none | 438.6 | 385.4 |
+| | 3 | 427.8 | 404.9 |
+| | 26 | 436.3 | 427.1 |
+
+**Alarms help plain copying too, and leave the growth code little or no lead.** With a round every 60 ticks, the two save the same number, so all of the gain is the alarms'. In one long round, a warning of 26 cuts the lead from 53 readings to 9, and copying was ahead for one seed of the hundred. There the growth code itself saves slightly fewer than with no warning.
+
 ## Using the nodes and the base yourself
 ```stet
 import local/growthcode { Base, Frame, Node }
@@ -55,60 +93,70 @@ fn main() {
 
 | Call | What it does |
 |-|-|
-| `node.offer(degree)`, `node.accept(packet)` | The two halves of a trade, with no other trade, send or measurement by that node between them. On a lossy radio, resend the same frame until it arrives, and accept it only once. A one-way trade or a second `accept` overwrites a packet. Frames have no serial number, so your radio has to spot the repeats |
-| `node.send_copy(degree)` | Returns the next packet for the base |
+| `node.offer(degree)`, `node.accept(packet)` | The two halves of a trade, with no other trade, send, measurement or raising of the alarm by that node between them. On a lossy radio, resend the same frame until it arrives, and accept it only once. A one-way trade or a second `accept` overwrites a packet. Frames have no serial number, so your radio has to spot the repeats |
+| `node.send_copy(degree)` | Returns the next packet for the base, which is an urgent one if the node holds any |
 | `node.own_packet()` | Returns the node's reading, unmixed. If the base hears the node, send this in each round too, since after a fire `send_copy` may never get it there |
 | `node.measure(round, reading)` | Takes a reading in a later round |
+| `node.raise_alarm()`, `node.lower_alarm()`, `node.is_alarm_raised` | Raising a raised alarm does nothing, and lowering one changes no packet. `packet.is_urgent` tells the two kinds apart |
 | `Schedule.new(sensors).degree_after(heard)` | The degree to use once the base should have heard that many packets of this round |
-| `Frame(packet).bytes()`, `Frame.parse(bytes)` | A packet as 18 to 32 bytes, with a CRC-32 |
+| `Frame(packet).bytes()`, `Frame.parse(bytes)` | A packet as 18 to 32 bytes, with a CRC-32. An urgent one takes 19 |
 | `base.receive(packet)` | Decodes all that follows from a packet, and returns how many readings were new |
 | `base.reading(round, sensor)`, `base.decoded(round)` | One reading, or the sensors whose readings are known |
+| `base.newest_reading(sensor)` | The sensor's newest decoded `reading` and its `round`, among the kept rounds, or none |
 | `base.forget_before(round)` | Frees the earlier rounds |
 
 A reading is any 64 bits, and there can be up to 65,536 sensors. A slot takes 32 bytes and mixes at most 8 readings. Give each sensor its own id, and don't reuse a round's number after a restart. The checksum catches noise, but not forgery.
 
+**On a lossy radio, resend an urgent packet until the base acknowledges it.** `send_copy` makes the node's copies ordinary as soon as it returns the packet, so the node won't hurry that reading again, and its next reading may overwrite it. For the same reason, only call `send_copy` on a node that the base can hear. Repeats do the base no harm.
+
 **Check a packet's round before a node accepts it, and before the base receives it.** They take any round, since only your program knows the time. Drop any packet whose round can't have begun yet. `trade` leaves no room for that, so use `offer` and `accept` if a neighbor's rounds could be wrong. Without the check:
-- **Nodes lose slots.** `measure` replaces the oldest rounds first, so packets from far ahead outlast the real ones, and pile up. Among 25 nodes of four slots, one whose round numbers ran a million ahead came to fill over a quarter of the slots.
-- **The base loses memory.** A round's first packet costs it up to 20 bytes for each of its sensors, and `forget_before` can't free a round that's ahead without forgetting the current one too.
+- **Nodes lose slots.** `measure` replaces the oldest rounds of each kind first, so packets from far ahead outlast the real ones, and pile up. Among 25 nodes of four slots, one whose round numbers ran a million ahead came to fill over a quarter of the slots.
+- **The base loses memory.** A round's first packet costs it up to 20 bytes for each of its sensors, and `forget_before` can't free a round that's ahead without forgetting the current one too. Such a round also stays its sensor's `newest_reading`.
 
 ## Getting every reading
-If a round lasts long enough, the base gets all of its readings, with any number of slots. Mixtures never stop changing, since a node takes its reading back out of one that returns to it, and now and then passes one on as it is. So the base goes on hearing new ones until it can peel them. This depends on four things:
+If a round lasts long enough, the base gets all of its readings, with any number of slots. That's so after false alarms too, once no more are being raised, whether or not they're lowered. Mixtures never stop changing, since a node takes its reading back out of one that returns to it, and now and then passes one on as it is. So the base goes on hearing new ones until it can peel them. This depends on four things:
 - **Nothing is destroyed or lost.** Both halves of each trade are accepted exactly once, and the base keeps the round.
 - **Every sensor has a chain of neighbors to one that the base hears.** The nodes go on trading, and those near the base go on calling `send_copy`.
-- **The order of the trades is left to chance,** as it is when each node calls a random neighbor. With one slot, a fixed order can take a packet around the same circle for ever. Two nodes of one slot that only have each other have no such choice, and every second trade puts their packets back. So have them make a random number of trades between sends.
-- **The degree gets to at least 2,** as `Schedule.new(sensors)` has it do. Nodes may then measure at different moments. If the degree stays at 1, all of them have to measure before any trades again, since one that measures late can overwrite another's only packets.
+- **The order of the trades is left to chance,** as it is when each node calls a random neighbor. With one slot, a fixed order can take a packet around the same circle for ever, and with any number it can do so to an urgent packet. Two nodes of one slot that only have each other have no such choice, and every second trade puts their packets back. So have them make a random number of trades between sends.
+- **The degree gets to at least 2,** as `Schedule.new(sensors)` has it do. Nodes may then measure at different moments. If the degree stays at 1, all of them have to measure before any trades again, since one that measures late can overwrite another's only packets. An alarm can overwrite them too, so after one, waiting may miss a reading if the degree stays at 1, as it does in plain copying.
 
-The simulation sees to the last two. There's no deadline, because packets wander at random. In ten runs of the growth code with one slot and a radio range of 1, a grid of 512 sensors took under 2,300 ticks at 8 packets a tick, and a line of 200 that was heard at one end took up to 58,000.
+The simulation sees to the last two, except after an alarm in plain copying or with `final_degree: 1`. There's no deadline, because packets wander at random. In ten runs of the growth code with one slot and a radio range of 1, a grid of 512 sensors took under 2,300 ticks at 8 packets a tick, and a line of 200 that was heard at one end took up to 58,000.
 
 ## What's proved
 Of the nodes, the frames and the base:
-- **Every decoded reading is exactly what its sensor measured in that round,** however nodes measure and trade, and however their frames are lost, delayed or repeated (proved.stet). This assumes one reading for each sensor and round, and that no damaged or forged frame has a good checksum.
+- **Every decoded reading is exactly what its sensor measured in that round,** however nodes measure, trade and raise alarms, and however their frames are lost, delayed or repeated (proved.stet). This assumes one reading for each sensor and round, and that no damaged or forged frame has a good checksum.
 - **Rounds are never mixed.** A node only mixes its reading into a packet of the same round, and a packet changes no reading of another round at the base.
 - **A node keeps its own reading** until it takes one in a later round. The new one also goes in half of its slots, rounded up.
-- **A node never exceeds its slots.** Measuring, trading and sending allocate nothing.
+- **A node never exceeds its slots.** Measuring, alarms, trading and sending allocate nothing.
 - **The base leaves no mixture with just one unknown,** among all the packets that it has taken in the rounds that it keeps. It only refuses one with an unknown sensor or a forgotten round.
 - **A node never takes another sensor's reading out of a packet,** nor the reading that the packet set out with.
+- **An urgent packet is always one unmixed reading,** and a node that holds any offers or sends one of them, unchanged, before any ordinary packet in its slots. Trades, frames and lowering an alarm leave it urgent. Sending it to the base makes just the sender's copies of it ordinary.
+- **Raising an alarm puts urgent copies of the reading in half of the slots,** rounded up, unless it was raised already. A new reading's copies are urgent just if the alarm is raised.
+- **An alarm or a new reading never overwrites an urgent packet while sparing an ordinary one,** nor a packet while sparing an older one of its kind.
+- **`newest_reading` is the sensor's decoded reading of the latest kept round that has one,** and none only if no round does.
 - **The base's counts are right.** `decoded` lists each sensor that has a `reading`, once, and no others, and `receive` returns how many it added. `decodable_with` has those and all that can be peeled with the extra packets, and no sensor whose reading the packets leave in doubt, unless they contradict each other.
 - **`forget_before` leaves the kept rounds whole,** with their readings and their unsolved mixtures.
 - **Every packet reads back from its frame,** and `Frame.parse` accepts no bytes that aren't some packet's frame.
-- **No call of a node, a frame or the base panics,** whatever packets or bytes it's given, as long as memory lasts. A node's `measure`, and the base's `receive` and `decodable_with`, always end.
+- **No call of a node, a frame or the base panics,** whatever packets or bytes it's given, as long as memory lasts. A node's `measure` and `raise_alarm`, and the base's `receive` and `decodable_with`, always end.
 
-Of a simulation, with any settings, rounds and deaths:
+Of a simulation, with any settings, rounds, alarms and deaths:
 - **Every reading that either base decodes is the one that you gave it,** and each living node has its latest reading and its set number of slots.
 - **Once a sensor has sent the base a packet during a round, both bases have its reading of that round,** and keep it.
-- **The comparison is fair.** Wherever the growth code has a packet, in a slot or at the base, plain copying has the reading that the packet set out with, unmixed (copier.stet has the model behind this). The same sensors are dead for both. They stay dead, and never measure, trade or send.
+- **The comparison is fair.** Wherever the growth code has a packet, in a slot or at the base, plain copying has the reading that the packet set out with, unmixed (copier.stet has the model behind this). The same packets are urgent, the same alarms are raised and the same sensors are dead for both. The dead stay dead, their alarms never change, and they never measure, trade or send.
 - **A report counts what it says.** Its `decoded` and `rescued` count the base's `decoded`, and its `recoverable` counts `decodable_with` of all that the living nodes hold.
+- **`last_readings` has each dead sensor in just one list,** in order, and no living one. It's `decoded` if the base has its node's latest reading, else `recoverable` if that's in `decodable_with` of what the living nodes hold of that round, and else `lost`.
 - **`Fire.arrival_at` is exact.** It gives the first tick by which the front has had time to get to a place within its radius, and none for any other place.
 
 The proofs assume the claims of Stet's own libraries. They don't say that any sensor gets to send, or that a reading gets to the base by way of other sensors, so these are only tested:
-- That waiting gets every reading, and the growth code's lead, which are matters of chance and are tried with many seeds.
+- That waiting gets every reading, and the growth code's lead, which are matters of chance and are tried with many seeds, with alarms and without.
+- That with no alarm every packet goes where it did before there were alarms, which is tried with 50 seeds.
 - That a slot takes at most 32 bytes, which is measured by what `Node.new` allocates.
 - That damage changes a frame's checksum, which is tried with every error of one or two bits in a frame of each size.
 - The schedule, which packets are settled, and when a node skips a slot or leaves an offer as it is.
-- Which neighbors a simulated sensor calls, which sensors the base hears, and that a sensor dies when the first fire arrives or `destroy` is called.
+- Which neighbors a simulated sensor calls, which sensors the base hears, when a warning raises an alarm, and that a sensor dies when the first fire arrives or `destroy` is called.
 - That `Schedule`, `Fire` and the simulation as a whole don't panic.
 
-The decoder, the reports and the fires are also tested against plain models. The simulation checks as it runs that it's given real sensors and a reading for each, and panics otherwise. A number that's outside its type's range, such as 0 slots, is caught in the caller, and panics there.
+The decoder, a node's slots, the reports, the last readings and the fires are also tested against plain models. The simulation checks as it runs that it's given real sensors and a reading for each, and panics otherwise. A number that's outside its type's range, such as 0 slots, is caught in the caller, and panics there.
 
 ## Speed
-`stet build bench/main.stet -o tmp/bench && tmp/bench` times 65,536 sensors. On one core of a shared x86-64 machine, the base took 30 to 110 ns a packet, or 0.5 to 1.2 µs if the largest mixtures came first. A tick of both strategies took 6 to 10 ms and a report about 30 ms, all in under 50 MB.
+`stet build bench/main.stet -o tmp/bench && tmp/bench` times 65,536 sensors. On one core of a shared x86-64 machine, the base took 30 to 110 ns a packet, or 0.5 to 1.2 µs if the largest mixtures came first. A tick of both strategies took 6 to 10 ms and a report about 30 ms, all in under 50 MB. In a separate run of as many sensors, which burned over 250 rounds, `last_readings` took about 50 ms. `newest_reading` looks at each kept round, and a node that holds an urgent packet may look through all of its slots at each trade or send.
