@@ -1,7 +1,7 @@
 # Notes
 
 ## Open questions
-- Should a simulated sensor's first packet in a round, its own reading, make its urgent copies of that reading ordinary? Today it doesn't, because that packet isn't urgent and leaves the slots as they were. So the base may spend a later packet on a reading that it already has.
+- What should happen if a sensor is replaced in a round in which the old one has already traded or sent? The ticket gives the new one a reading for that round, but one id would then have two, and the base would peel wrong readings from mixtures, even for other sensors. That breaks rule 1, so today it's refused until the next round is measured, unless the two readings are equal. It's refused even if every copy of the old reading has since been lost, which depends on the strategy, and which no crew could know. The new sensor could instead relay at once, and take its first reading in the next round.
 
 ## Rules that must always hold
 1. Every decoded reading is exactly what its sensor measured.
@@ -9,7 +9,7 @@
 3. A living node always keeps its own reading.
 4. A node never exceeds its slots.
 5. The base leaves no mixture with just one unknown unsolved.
-6. The comparison is fair: plain copying gets the same slots, trades, alarms and fire as the growth code.
+6. The comparison is fair: plain copying gets the same slots, trades, alarms, replacements and fire as the growth code.
 7. In a connected plantation where nothing is destroyed or lost, waiting gets the base every reading of the current round. With false alarms, that's once they stop being raised, and if the degree gets to 2. The README says what this asks of a program.
 8. The growth code keeps its lead in the README's fire.
 9. Once a simulated sensor has sent the base a packet during a round, the base has that sensor's reading of that round, under both strategies.
@@ -17,6 +17,7 @@
 11. An urgent packet is always one unmixed reading. It stays urgent through trades and frames until its holder sends that reading to the base.
 12. An alarm or a new reading never overwrites an urgent packet while sparing an ordinary one.
 13. If no alarm is raised, every answer is what it was before there were alarms, for every seed.
+14. If no sensor is replaced, every answer is what it was before there were replacements, for every seed.
 
 ## Other rules
 - A node's own reading is kept beside its slots, and doesn't use one. That packet is never urgent.
@@ -31,8 +32,11 @@
 - Under either strategy, a node doesn't refill its slots with its reading when the copies that it sent out burn.
 - In plain copying, nodes swap single readings, and send them to the base, just as they do mixtures.
 - The base trusts any packet that names real sensors. If two disagree, the reading that it decoded first stays.
-- When a simulated sensor sends its own reading, that counts as one of the packets that the base hears in the tick. Its slots stay as they were, with the same one next in turn.
+- When a simulated sensor sends its own reading, that counts as one of the packets that the base hears in the tick. Its slots stay as they were, with the same one next in turn, so its urgent copies stay urgent.
 - The simulated senders are drawn at random, whether or not they've sent before. If a sensor dies or its round ends before it's drawn, nothing is sent to make up for that.
 - A fire's warning comes once, so an alarm that a program lowers after it stays lowered. A sensor that burns at tick 0 gets no alarm, and its last reading is that of round 0.
+- A new sensor's first packet to the base is its own reading, even if the old one sent the same in that round.
+- A fire that reaches a place at the tick that has just been run has already arrived, and spares a sensor that's put there afterward.
+- A replaced sensor's readings no longer count as rescued, in any round, unless the new one dies too. Only the new one's last reading is then listed.
 - The simulated radio loses nothing, and the simulated base never burns or forgets a round. A call to a dead neighbor wastes that sensor's turn.
 - A simulated plantation of just two sensors has one trade in a tick.
