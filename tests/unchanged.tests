@@ -1,4 +1,4 @@
-// If no alarm is raised, every answer is what it was before there were alarms.
+// A run that uses no alarms, or no replacements, gives the answers that it did before they existed.
 
 import crc
 import growthcode { Fire, Frame, Place, Plantation, Settings, Simulation }
@@ -35,4 +35,41 @@ test "without an alarm, every packet goes where it did before there were alarms"
   }
 
   expect checksum == 566_144_910
+}
+
+test "without a replacement, every answer is what it was before there were replacements" {
+  plantation = Plantation { columns: 5, rows: 4, radio_range: 1 }
+
+  // These overlap, and each is the first to reach some sensors.
+  fires: List<Fire> = [
+    Fire { origin: Place { column: 4, row: 3 }, start_tick: 30, ticks_per_gap: 20, radius: 4 },
+    Fire { origin: Place { column: 1, row: 3 }, start_tick: 50, ticks_per_gap: 5, radius: 2 },
+  ]
+
+  var checksum: u32 = 0
+  for seed in 0..50 {
+    settings = Settings {
+      plantation,
+      fires,
+      warning_ticks: 15 * (seed % 4),
+      slots: 1 + seed % 5,
+      base_range: 2,
+      base_packets_per_tick: u16(1 + seed % 3),
+      seed,
+    }
+
+    var simulation = Simulation.new(settings, readings_of(0, 20))
+    for tick in 1..=120 {
+      simulation.step()
+      simulation.lower_alarm(u16(tick % 20))
+      if tick % 25 == 0 { simulation.destroy(u16((tick + seed) % 20)) }
+      if tick % (10 + seed) == 0 { simulation.measure(readings_of(simulation.round + 1, 20)) }
+      add_state(edit checksum, simulation)
+    }
+
+    reports = "{simulation.report(0)} {simulation.last_readings()}"
+    checksum = crc.crc32(checksum, reports)
+  }
+
+  expect checksum == 2_712_706_726
 }
