@@ -5,7 +5,8 @@ import ./copier { Label, Traffic, label_of, labels_of }
 import ./node { Node, SlotCount }
 import ./packet { Degree, Packet, Reading, Round, SensorId }
 
-// One strategy's nodes, by sensor, and its base. A dead sensor's node stays as it was when it died.
+// One strategy's nodes, by sensor, and its base. A dead sensor's node stays as it was when it died,
+// until it's replaced.
 pub type Network {
   pub readonly nodes: List<Node>,
   pub readonly base: Base,
@@ -117,6 +118,12 @@ internal fn Network.set_alarm(edit self, sensor: SensorId, is_raised: Bool) {
   claim never panics
 
   if is_raised { @nodes[sensor].raise_alarm() } else { @nodes[sensor].lower_alarm() }
+}
+
+// Puts a new node in a sensor's place, with a reading of the latest round.
+internal fn Network.replace(edit self, sensor: SensorId, round: Round, reading: Reading) {
+  @nodes[sensor] = Node.new(sensor, @nodes[sensor].slots.size, round, reading)
+  @has_sent_own[sensor] = false
 }
 
 // Makes the trades in order, and then has each sender send the base a packet. A sensor's first in

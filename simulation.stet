@@ -40,7 +40,9 @@ pub type Simulation {
   pub readonly growth: Network,
   pub readonly copying: Network,
   alive: List<Bool>,
-  // The living sensors that the base can hear.
+  // Whether each sensor, or one that it replaced, has traded or sent in this round.
+  has_shared: List<Bool>,
+  // The sensors that the base can hear while they're alive.
   near_base: List<SensorId>,
   // The sensors that the fires have yet to reach, with the soonest last.
   burns: List<Burn>,
@@ -60,8 +62,8 @@ pub type Simulation {
   claim @copying.is_up_to_date(@alive, @round, @settings.slots)
   // The comparison is fair: the strategies differ only in that plain copying never mixes.
   claim @growth.traffic() == @copying.traffic() and @copying.is_unmixed()
-  // A dead sensor stays dead, and under both strategies its node never changes again.
-  claim every pub method {
+  // Until it's replaced, a dead sensor stays dead, and neither strategy changes its node.
+  claim every pub method except [replace] {
     identical(@settings, old @settings) and every sensor, was_alive in old @alive {
       was_alive
         or (not @alive[sensor]
@@ -69,7 +71,7 @@ pub type Simulation {
           and identical(@copying.nodes[sensor], (old @copying).nodes[sensor]))
     }
   }
-  claim every pub method except [measure] { @growth.measured == old @growth.measured }
+  claim every pub method except [measure, replace] { @growth.measured == old @growth.measured }
 
 data Burn { tick: Int, sensor: SensorId }
 
@@ -92,6 +94,7 @@ pub fn Simulation.new(settings: Settings, readings: [Reading]) -> Simulation {
     growth: network,
     copying: network,
     alive: List.filled(plantation.sensors(), true),
+    has_shared: List.filled(plantation.sensors(), false),
     near_base,
     planned_packets_per_tick: min(Int(settings.base_packets_per_tick), near_base.size),
     unwarned: if settings.warning_ticks > 0 { burns } else { [] },
@@ -123,11 +126,30 @@ pub fn Simulation.is_alive(self, sensor: SensorId) -> Bool {
   @alive[sensor]
 }
 
-// From now on this sensor measures, trades and sends nothing, and what it holds is lost.
+// Until it's replaced, this sensor measures, trades and sends nothing, and what it holds is lost.
 pub fn Simulation.destroy(edit self, sensor: SensorId) {
   require sensor < @alive.size
 
   @alive[sensor] = false
+}
+
+// Puts a new sensor in a dead one's place under both strategies, with this reading of the current
+// round. Returns false, and changes nothing, if the sensor is alive, or if the old one has shared a
+// different reading in this round. In that case, `measure` first.
+pub fn Simulation.replace(edit self, sensor: SensorId, reading: Reading) -> Bool {
+  require sensor < @alive.size
+
+  if @alive[sensor] or @has_shared_another(sensor, reading) { return false }
+  @alive[sensor] = true
+  @growth.replace(sensor, @round, reading)
+  @copying.replace(sensor, @round, reading)
+  true
+}
+
+// A packet names a reading by its sensor and round alone. If two had the same name, the base would
+// peel one out of a mixture that held the other, and get a third that nobody measured.
+fn Simulation.has_shared_another(self, sensor: SensorId, reading: Reading) -> Bool {
+  @has_shared[sensor] and @growth.nodes[sensor].reading != reading
 }
 
 // Raises a sensor's alarm under both strategies, unless it's dead.
@@ -163,6 +185,7 @@ pub fn Simulation.measure(edit self, readings: [Reading]) {
 
   @round += 1
   @round_start = @tick
+  @has_shared.fill(false)
   @growth.measure(@round, readings, @alive)
   @copying.measure(@round, readings, @alive)
 }
@@ -187,8 +210,9 @@ pub fn Simulation.step(edit self) {
 
   degree = @degree()
   trades = @draw_trades()
-  @near_base.retain(sensor => @alive[sensor])
-  senders = @rng.sample(@near_base, @settings.base_packets_per_tick)
+  in_range = @near_base.filter(sensor => @alive[sensor])
+  senders = @rng.sample(in_range, @settings.base_packets_per_tick)
+  mark_as_shared(edit @has_shared, trades, senders)
   @growth.step(trades, senders, degree)
   @copying.step(trades, senders, 1)
   @tick += 1
@@ -246,6 +270,15 @@ fn Simulation.draw_trades(edit self) -> List<(SensorId, SensorId)> {
   // Two sensors can only call each other, and the second trade could undo the first in every tick.
   if @alive.size == 2 { trades.truncate(1) }
   trades
+}
+
+fn mark_as_shared(edit has_shared: [Bool], trades: [(SensorId, SensorId)], senders: [SensorId]) {
+  for (sensor, neighbor) in trades {
+    has_shared[sensor] = true
+    has_shared[neighbor] = true
+  }
+
+  for sensor in senders { has_shared[sensor] = true }
 }
 
 fn Simulation.spread_fires(edit self) {

@@ -1,0 +1,186 @@
+// Putting a new sensor in a dead one's place.
+
+import growthcode {
+  LastReadings, Measurement, Node, Packet, Plantation, Reading, Round, Settings, Simulation,
+}
+
+const seeds = 200
+
+// Sensor s reads 100 + s in round 0, 200 + s in round 1, and so on.
+fn readings_in(round: Round, plantation: Plantation) -> List<Reading> {
+  List.filled_by(plantation.sensors(), sensor => u64(100 * (Int(round) + 1) + sensor))
+}
+
+fn start(settings: Settings) -> Simulation {
+  Simulation.new(settings, readings_in(0, settings.plantation))
+}
+
+fn measure(edit simulation: Simulation) {
+  simulation.measure(readings_in(simulation.round + 1, simulation.settings.plantation))
+}
+
+fn run(edit simulation: Simulation, ticks: Int) {
+  for _ in 0..ticks { simulation.step() }
+}
+
+fn grid(columns: Int, rows: Int) -> Plantation { Plantation { columns, rows, radio_range: 1 } }
+
+fn expect_at_both_bases(simulation: Simulation, round: Round, readings: [Reading?]) {
+  for base in [simulation.growth.base, simulation.copying.base] {
+    for sensor, reading in readings { expect base.reading(round, u16(sensor)) == reading }
+  }
+}
+
+fn expect_last_readings(simulation: Simulation, expected: LastReadings) {
+  last = simulation.last_readings()
+  expect last.growth == expected and last.copying == expected
+}
+
+// The two are alike now, and stay so into the next round.
+fn expect_same_run(take actual: Simulation, take expected: Simulation) {
+  for tick in 0..10 {
+    expect actual.growth.nodes == expected.growth.nodes
+    expect actual.copying.nodes == expected.copying.nodes
+    expect actual.last_readings() == expected.last_readings()
+    for round in u32(0)..=actual.round { expect actual.report(round) == expected.report(round) }
+    actual.step()
+    expected.step()
+    if tick == 5 {
+      measure(edit actual)
+      measure(edit expected)
+    }
+  }
+}
+
+// The base hears every sensor in every tick. Sensor 4 died in round 0, with its alarm raised.
+fn nine_with_a_dead_center() -> Simulation {
+  var simulation =
+    start(Settings { plantation: grid(3, 3), base_packets_per_tick: 9, seed: each(0..seeds) })
+  simulation.step()
+  simulation.raise_alarm(4)
+  simulation.destroy(4)
+  measure(edit simulation)
+  simulation.step()
+  simulation
+}
+
+test "a new sensor starts afresh, and is heard like any other" {
+  var simulation = nine_with_a_dead_center()
+  expect simulation.replace(4, 777)
+  expect simulation.is_alive(4)
+  for node in [simulation.growth.nodes[4], simulation.copying.nodes[4]] {
+    expect not node.is_alarm_raised and node.slots == List.filled(4, Packet.single(1, 4, 777))
+    expect node == Node.new(4, 4, 1, 777)
+  }
+
+  simulation.step()
+  for base in [simulation.growth.base, simulation.copying.base] {
+    expect base.reading(1, 4) == 777 and base.reading(0, 4) == 104
+  }
+
+  measure(edit simulation)
+  simulation.step()
+  for base in [simulation.growth.base, simulation.copying.base] {
+    expect base.newest_reading(4) == Measurement { round: 2, reading: 304 }
+  }
+}
+
+fn expect_first_round(simulation: Simulation, alive: Int, decoded: Int, rescued: Int) {
+  report = simulation.report(0)
+  expect report.alive == alive
+  for tally in [report.growth, report.copying] {
+    expect tally.decoded == decoded and tally.rescued == rescued
+  }
+}
+
+test "reports count a new sensor as living until it dies too" {
+  var simulation = nine_with_a_dead_center()
+  expect_first_round(simulation, alive: 8, decoded: 9, rescued: 1)
+  expect_last_readings(simulation, LastReadings { decoded: [4], recoverable: [], lost: [] })
+
+  expect simulation.replace(4, 777)
+  expect_first_round(simulation, alive: 9, decoded: 9, rescued: 0)
+  expect_last_readings(simulation, LastReadings { decoded: [], recoverable: [], lost: [] })
+
+  simulation.destroy(4)
+  expect_last_readings(simulation, LastReadings { decoded: [], recoverable: [], lost: [4] })
+}
+
+test "replacing a living sensor is refused, and changes nothing" {
+  var untouched = nine_with_a_dead_center()
+  var tried = copy untouched
+  expect not tried.replace(3, each(777, 203))
+  expect_same_run(tried, untouched)
+
+  expect tried.replace(4, 777) and untouched.replace(4, 777)
+  expect_same_run(tried, untouched)
+}
+
+test "a new sensor reconnects those that were cut off" {
+  var simulation = start(Settings { plantation: grid(3, 1), base_range: 0, seed: each(0..seeds) })
+  simulation.destroy(1)
+  measure(edit simulation)
+  run(edit simulation, 100)
+  expect_at_both_bases(simulation, 1, [200, none, none])
+
+  expect simulation.replace(1, 777)
+  run(edit simulation, 5000)
+  expect_at_both_bases(simulation, 1, [200, 777, 202])
+  expect_at_both_bases(simulation, 0, [100, none, 102])
+}
+
+test "a sensor that has traded or sent can't be given another reading in that round" {
+  // The lone sensor only sends. Of the pair, one only calls, and the other is only called.
+  (columns, base_packets_per_tick, sensor) = each((1, 1, 0), (2, 0, 0), (2, 0, 1))
+  var simulation = start(Settings {
+    plantation: grid(columns, 1),
+    base_packets_per_tick: u16(base_packets_per_tick),
+  })
+
+  simulation.step()
+  simulation.destroy(u16(sensor))
+  run(edit simulation, each(0, 5))
+  before = copy simulation
+  expect not simulation.replace(u16(sensor), 777)
+  expect_same_run(simulation, before)
+
+  measure(edit simulation)
+  expect simulation.replace(u16(sensor), 777)
+}
+
+test "a sensor that kept its reading to itself can be replaced in the same round" {
+  var simulation = start(Settings { plantation: grid(3, 1), base_range: 0, seed: each(0..20) })
+  for reading in [u64(555), 777] {
+    simulation.destroy(1)
+    run(edit simulation, 10)
+    expect simulation.replace(1, reading)
+  }
+
+  run(edit simulation, 5000)
+  expect_at_both_bases(simulation, 0, [100, 777, 102])
+}
+
+test "a new sensor may repeat the reading that the old one shared, which stays the only one" {
+  var simulation = start(Settings { plantation: grid(1, 1) })
+  simulation.step()
+  simulation.destroy(0)
+  expect simulation.replace(0, 100)
+  simulation.destroy(0)
+  expect not simulation.replace(0, 777)
+
+  // Its first packet is its own reading, so no slot takes a turn.
+  expect simulation.replace(0, 100)
+  simulation.step()
+  expect simulation.growth.nodes[0] == Node.new(0, 4, 0, 100)
+}
+
+test "the base draws its senders as before once its dead neighbors are replaced" {
+  untouched = start(Settings { plantation: grid(3, 3), base_range: 1, seed: each(0..20) })
+  var replaced = copy untouched
+  for sensor in [u16(3), 0] {
+    replaced.destroy(sensor)
+    expect replaced.replace(sensor, 100 + u64(sensor))
+  }
+
+  expect_same_run(replaced, untouched)
+}
