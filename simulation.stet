@@ -15,7 +15,7 @@ import ./schedule { Schedule }
 pub data Settings {
   plantation: Plantation,
   fires: List<Fire> = [],
-  // A sensor's alarm is raised this many ticks before the first fire reaches it. With 0, it isn't.
+  // A sensor's alarm is raised this many ticks before a fire burns it. With 0, it isn't.
   warning_ticks: Size = 0,
   slots: SlotCount = 4,
   final_degree: Degree = max_degree,
@@ -44,7 +44,7 @@ pub type Simulation {
   has_shared: List<Bool>,
   // The sensors that the base can hear while they're alive.
   near_base: List<SensorId>,
-  // The sensors that the fires have yet to reach, with the soonest last.
+  // The sensors that a fire is still to burn, with the soonest last. Ties are in order of sensor.
   burns: List<Burn>,
   // The burns that have a warning still to come, in the same order.
   unwarned: List<Burn>,
@@ -109,15 +109,23 @@ pub fn Simulation.new(settings: Settings, readings: [Reading]) -> Simulation {
 }
 
 fn plan_burns(settings: Settings, sensors: [SensorId]) -> List<Burn> {
-  var burns = List<Burn>()
-  for sensor in sensors {
-    place = settings.plantation.place_of(sensor)
-    arrivals = settings.fires.filter_map(blaze => blaze.arrival_at(place))
-    if arrivals.min() is some(tick) { burns.push(Burn { tick, sensor }) }
-  }
-
+  var burns = sensors.filter_map(sensor => first_burn(settings, sensor, from_tick: 0))
   burns.sort_by_int(burn => -burn.tick)
   burns
+}
+
+// Returns when a fire first reaches the sensor, leaving out those that arrive before this tick.
+fn first_burn(settings: Settings, sensor: SensorId, from_tick: Int) -> Burn? {
+  place = settings.plantation.place_of(sensor)
+  var arrivals = settings.fires.filter_map(blaze => blaze.arrival_at(place))
+  arrivals.retain(tick => tick >= from_tick)
+  Burn { tick: try arrivals.min(), sensor }
+}
+
+// The burn is in the list already if the old sensor was destroyed while it waited for the same one.
+fn add_burn(edit burns: List<Burn>, burn: Burn) {
+  at = burns.partition_point(other => (-other.tick, other.sensor) < (-burn.tick, burn.sensor))
+  if burns.get(at) != burn { burns.insert(at, burn) }
 }
 
 pub fn Simulation.is_alive(self, sensor: SensorId) -> Bool {
@@ -134,7 +142,9 @@ pub fn Simulation.destroy(edit self, sensor: SensorId) {
 }
 
 // Puts a new sensor in a dead one's place under both strategies, with this reading of the current
-// round. Returns false, and changes nothing, if the sensor is alive, or if the old one has shared a
+// round. The next fire to arrive burns it, after the usual warning.
+//
+// Returns false, and changes nothing, if the sensor is alive, or if the old one has shared a
 // different reading in this round. In that case, `measure` first.
 pub fn Simulation.replace(edit self, sensor: SensorId, reading: Reading) -> Bool {
   require sensor < @alive.size
@@ -143,6 +153,12 @@ pub fn Simulation.replace(edit self, sensor: SensorId, reading: Reading) -> Bool
   @alive[sensor] = true
   @growth.replace(sensor, @round, reading)
   @copying.replace(sensor, @round, reading)
+  if first_burn(@settings, sensor, from_tick: @tick + 1) is some(burn) {
+    add_burn(edit @burns, burn)
+    if @settings.warning_ticks > 0 { add_burn(edit @unwarned, burn) }
+    @give_warnings()
+  }
+
   true
 }
 

@@ -1,8 +1,10 @@
 // Putting a new sensor in a dead one's place.
 
 import growthcode {
-  LastReadings, Measurement, Node, Packet, Plantation, Reading, Round, Settings, Simulation,
+  Fire, LastReadings, Measurement, Node, Packet, Place, Plantation, Reading, Round, Settings,
+  Simulation,
 }
+import random
 
 const seeds = 200
 
@@ -183,4 +185,117 @@ test "the base draws its senders as before once its dead neighbors are replaced"
   }
 
   expect_same_run(replaced, untouched)
+}
+
+// Fires reach a lone sensor at ticks 10 and 30, and it's replaced after this many ticks.
+fn replaced_after(ticks: Int) -> Simulation {
+  origin = Place { column: 0, row: 0 }
+  fires = [10, 30].map(start_tick => Fire { origin, start_tick, ticks_per_gap: 1, radius: 1 })
+  var simulation =
+    start(Settings { plantation: grid(1, 1), fires, warning_ticks: 3, seed: each(0..5) })
+  run(edit simulation, ticks)
+  measure(edit simulation)
+  expect simulation.replace(0, 777)
+  simulation
+}
+
+fn expect_alarm(simulation: Simulation, sensor: Int, is_raised: Bool) {
+  expect simulation.growth.nodes[sensor].is_alarm_raised == is_raised
+  expect simulation.copying.nodes[sensor].is_alarm_raised == is_raised
+}
+
+test "the next fire burns a new sensor, after the usual warning" {
+  var simulation = replaced_after(12)
+  for tick in 12..=30 {
+    expect_alarm(simulation, 0, is_raised: tick >= 27)
+    expect simulation.is_alive(0) == (tick < 30)
+    simulation.step()
+  }
+}
+
+test "a new sensor's warning comes at once if its moment has passed" {
+  simulation = replaced_after(28)
+  expect_alarm(simulation, 0, is_raised: true)
+  for node in [simulation.growth.nodes[0], simulation.copying.nodes[0]] {
+    expect node.slots.map(held => held.is_urgent) == [true, true, false, false]
+    expect node.slots.all(held => held.payload == 777 and held.round == 1)
+  }
+}
+
+test "a fire that has just arrived doesn't harm a new sensor" {
+  var simulation = replaced_after(30)
+  for _ in 30..=100 {
+    expect simulation.is_alive(0)
+    expect_alarm(simulation, 0, is_raised: false)
+    simulation.step()
+  }
+}
+
+type Few = Int where 0 <= it <= 4
+data SmallFire { column: Few, row: Few, start_tick: Few, ticks_per_gap: Few, radius: Few }
+
+// The plain version has no fires. It looks at every fire's arrival at every sensor in each tick.
+fn burn_by_hand(edit simulation: Simulation, settings: Settings, edit is_warned: [Bool]) {
+  for sensor in u16(0)..u16(is_warned.size) {
+    for fire in settings.fires {
+      arrival = fire.arrival_at(settings.plantation.place_of(sensor)) else continue
+      if arrival == simulation.tick { simulation.destroy(sensor) }
+    }
+  }
+
+  warn_by_hand(edit simulation, settings, edit is_warned)
+}
+
+fn warn_by_hand(edit simulation: Simulation, settings: Settings, edit is_warned: [Bool]) {
+  for sensor in u16(0)..u16(is_warned.size) {
+    for fire in settings.fires {
+      arrival = fire.arrival_at(settings.plantation.place_of(sensor)) else continue
+      if 0 < arrival - simulation.tick <= settings.warning_ticks and not is_warned[sensor] {
+        simulation.raise_alarm(sensor)
+        is_warned[sensor] = true
+      }
+    }
+  }
+}
+
+fn meddle(edit simulation: Simulation, destroyed: u16, calmed: u16) {
+  simulation.destroy(destroyed)
+  simulation.lower_alarm(calmed)
+  if simulation.tick % 3 == 0 { measure(edit simulation) }
+}
+
+test "fires and warnings treat new sensors just as doing it by hand would" (
+  drawn: List<SmallFire>,
+  seed: Int,
+) {
+  plantation = grid(4, 3)
+  fires = drawn.map(it => Fire {
+    origin: Place { column: u16(it.column), row: u16(it.row) },
+    start_tick: 6 * it.start_tick,
+    ticks_per_gap: u32(it.ticks_per_gap),
+    radius: u32(it.radius),
+  })
+
+  settings = Settings { plantation, fires, warning_ticks: each(0, 1, 8), seed }
+  var actual = start(settings), by_hand = start(Settings { plantation, seed })
+  var is_warned = List.filled(12, false), rng = random.stream(seed, 1)
+  for _ in 0..45 {
+    burn_by_hand(edit by_hand, settings, edit is_warned)
+    (destroyed, calmed) = (u16(rng.below(12)), u16(rng.below(12)))
+    meddle(edit actual, destroyed, calmed)
+    meddle(edit by_hand, destroyed, calmed)
+    for _ in 0..6 {
+      sensor = u16(rng.below(12))
+      is_replaced = actual.replace(sensor, 777)
+      expect by_hand.replace(sensor, 777) == is_replaced
+      if is_replaced { is_warned[sensor] = false }
+    }
+
+    warn_by_hand(edit by_hand, settings, edit is_warned)
+    expect actual.growth.nodes == by_hand.growth.nodes
+    expect actual.copying.nodes == by_hand.copying.nodes
+    for sensor in u16(0)..12 { expect actual.is_alive(sensor) == by_hand.is_alive(sensor) }
+    actual.step()
+    by_hand.step()
+  }
 }
