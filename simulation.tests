@@ -14,13 +14,19 @@ const small = Plantation { columns: 4, rows: 3, radio_range: 1 }
 const medium = Plantation { columns: 12, rows: 12, radio_range: 3 }
 
 type Few = Int where 1 <= it <= 5
-type Event = wait(Few) | measure | destroy(u8) | raise_alarm(u8) | lower_alarm(u8)
+type Event = wait(Few) | measure | destroy(u8) | replace(u8) | raise_alarm(u8) | lower_alarm(u8)
 
 fn Simulation.apply(edit self, event: Event) {
   match event {
     :wait(ticks) => @run(4 * ticks)
     :measure => @measure(readings_of(@round + 1, @alive.size))
     :destroy(pick) => @destroy(u16(Int(pick) % @alive.size))
+    :replace(pick) => {
+      dead = List.filled_by(@alive.size, sensor => sensor).filter(sensor => not @alive[sensor])
+      if dead.is_empty() { return }
+      sensor = dead[Int(pick) % dead.size]
+      expect @replace(u16(sensor), reading_of(@round, sensor))
+    }
     :raise_alarm(pick) => @raise_alarm(u16(Int(pick) % @alive.size))
     :lower_alarm(pick) => @lower_alarm(u16(Int(pick) % @alive.size))
   }

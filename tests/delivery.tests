@@ -166,6 +166,22 @@ test "every reading of a later round arrives while alarms stay raised" {
   expect_every_reading(simulation.growth.base, 3)
 }
 
+test "every reading arrives once the dead sensors are replaced" (dead: List<u8>, seed: Int) {
+  settings = Settings { plantation: grid(4, 3), slots: each(1, 2, 4), base_range: 0, seed }
+  var simulation = run(settings, 20)
+  for pick in dead { simulation.destroy(u16(pick % 12)) }
+  simulation.measure(readings_of(1, 12))
+  for _ in 0..each(0, 100) { simulation.step() }
+  for sensor in u16(0)..12 { _ = simulation.replace(sensor, reading_of(1, sensor)) }
+  for _ in 0..patience {
+    if is_complete(simulation.growth.base, 1) and is_complete(simulation.copying.base, 1) { break }
+    simulation.step()
+  }
+
+  expect_every_reading(simulation.growth.base, 1)
+  expect_every_reading(simulation.copying.base, 1)
+}
+
 fn node_in(round: Round, sensor: Int, slots: Int) -> Node {
   Node.new(u16(sensor), slots, round, reading_of(round, sensor))
 }

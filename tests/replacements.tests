@@ -187,6 +187,33 @@ test "the base draws its senders as before once its dead neighbors are replaced"
   expect_same_run(replaced, untouched)
 }
 
+test "no replacement makes a base decode a reading that wasn't measured" (seed: Int) {
+  plantation = grid(4, 3)
+  var simulation = start(Settings { plantation, slots: each(1, 4), base_range: 1, seed })
+  var measured: List<List<Reading>> = [readings_in(0, plantation)], rng = random.stream(seed, 1)
+  for tick in 1..=120 {
+    simulation.destroy(u16(rng.below(12)))
+    for _ in 0..8 {
+      (sensor, reading) = (rng.below(12), rng.next())
+      if simulation.replace(u16(sensor), reading) { measured[simulation.round][sensor] = reading }
+    }
+
+    run(edit simulation, rng.below(8))
+    if tick % 4 == 0 {
+      measure(edit simulation)
+      measured.push(readings_in(simulation.round, plantation))
+    }
+  }
+
+  for base in [simulation.growth.base, simulation.copying.base] {
+    for round, readings in measured {
+      for sensor in base.decoded(u32(round)) {
+        expect base.reading(u32(round), sensor) == readings[sensor]
+      }
+    }
+  }
+}
+
 // Fires reach a lone sensor at ticks 10 and 30, and it's replaced after this many ticks.
 fn replaced_after(ticks: Int) -> Simulation {
   origin = Place { column: 0, row: 0 }

@@ -64,6 +64,14 @@ fn Model.measure(edit self) {
   }
 }
 
+fn Model.replace(edit self, sensor: SensorId) {
+  (round, was_dead) = (@simulation.round, not @simulation.is_alive(sensor))
+  expect @simulation.replace(sensor, reading_of(round, sensor)) == was_dead
+  if not was_dead { return }
+  @last_rounds[sensor] = round
+  if sensor == 0 { @last_round_heard = none }
+}
+
 fn Model.report(self, round: Round) -> Report {
   Report {
     tick: @simulation.tick,
@@ -155,6 +163,7 @@ type Event =
   | wait(Few)
   | measure
   | destroy(first: u8, count: Few)
+  | replace(first: u8, count: Few)
   | raise_alarm(u8)
   | lower_alarm(u8)
 
@@ -175,6 +184,9 @@ test "the reports match the model through any rounds and deaths" (
       :lower_alarm(pick) => model.simulation.lower_alarm(u16(Int(pick) % plantation.sensors()))
       :destroy(first, count) => for i in 0..count {
         model.simulation.destroy(u16((i + first) % plantation.sensors()))
+      }
+      :replace(first, count) => for i in 0..3 * count {
+        model.replace(u16((i + first) % plantation.sensors()))
       }
     }
 
