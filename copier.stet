@@ -143,6 +143,24 @@ pub spec fn Traffic.with_alarm(self, sensor: SensorId, is_raised: Bool) -> Traff
   Traffic { ..self, copiers: @copiers.with_item_at(sensor, copier.with_alarm(is_raised)) }
 }
 
+// The new node has an ordinary copy of its reading in every slot, and nothing of the old one's.
+pub spec fn Traffic.after_replacing(
+  self,
+  sensor: SensorId,
+  round: Round,
+  reading: Reading,
+) -> Traffic {
+  former = @copiers.get(sensor) else return self
+  if sensor >= @has_sent_own.size { return self }
+  slots = former.slots.map(_ => Label { round, origin: sensor })
+  fresh = Copier { sensor, round, reading, is_alarm_raised: false, slots, next_slot: 0, trades: 0 }
+  Traffic {
+    ..self,
+    copiers: @copiers.with_item_at(sensor, fresh),
+    has_sent_own: @has_sent_own.with_item_at(sensor, false),
+  }
+}
+
 pub spec fn Traffic.after_trades(self, trades: [(SensorId, SensorId)]) -> Traffic {
   (sensor, neighbor) = trades.last() else return self
   @after_trades(trades[..trades.size - 1]).after_trade(sensor, neighbor)

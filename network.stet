@@ -3,7 +3,7 @@
 import ./base { Base, no_lone_unknown, readings_are_exact }
 import ./copier { Label, Traffic, label_of, labels_of }
 import ./node { Node, SlotCount }
-import ./packet { Degree, Packet, Reading, Round, SensorId }
+import ./packet { Degree, Packet, Reading, Round, SensorId, xor_ignores }
 
 // One strategy's nodes, by sensor, and its base. A dead sensor's node stays as it was when it died,
 // until it's replaced.
@@ -54,6 +54,7 @@ internal fn Network.new(slots: SlotCount, readings: [Reading]) -> Network {
   claim result.measured == [readings]
   claim every member in result.nodes { member.round == 0 and member.slots.size == slots }
   claim result.is_unmixed()
+  claim every sensor: SensorId { result.is_unshared(sensor) }
 
   Network {
     nodes: List.filled_by(
@@ -82,6 +83,7 @@ internal fn Network.measure(edit self, round: Round, readings: [Reading], alive:
 
   claim @traffic() == (old self).traffic().after_measuring(round, readings, alive)
   claim if (old self).is_unmixed() { @is_unmixed() }
+  claim every sensor: SensorId { @is_unshared(sensor) }
   claim never panics
 
   @measured = proof_only(@measured + [readings])
@@ -97,6 +99,7 @@ internal fn Network.measure(edit self, round: Round, readings: [Reading], alive:
       }
     }
 
+    invariant every other: SensorId { no_others_hold(@nodes, round, other) }
     invariant every at in 0..sensor {
       not alive[at]
         or @nodes[at].as_copier()
@@ -111,10 +114,15 @@ internal fn Network.measure(edit self, round: Round, readings: [Reading], alive:
 internal fn Network.set_alarm(edit self, sensor: SensorId, is_raised: Bool) {
   proved require sensor < @nodes.size
   claim @nodes[sensor].is_alarm_raised == is_raised
+  claim if has_just_its_own((old @nodes)[sensor]) { has_just_its_own(@nodes[sensor]) }
   claim @measured == old @measured and keep_their_own(@nodes, old @nodes)
   claim every at, member in @nodes { at == sensor or identical(member, (old @nodes)[at]) }
   claim @traffic() == (old self).traffic().with_alarm(sensor, is_raised)
   claim if (old self).is_unmixed() { @is_unmixed() }
+  claim every other: SensorId {
+    if (old self).is_unshared(other) { @is_unshared(other) }
+  }
+
   claim never panics
 
   if is_raised { @nodes[sensor].raise_alarm() } else { @nodes[sensor].lower_alarm() }
@@ -122,6 +130,35 @@ internal fn Network.set_alarm(edit self, sensor: SensorId, is_raised: Bool) {
 
 // Puts a new node in a sensor's place, with a reading of the latest round.
 internal fn Network.replace(edit self, sensor: SensorId, round: Round, reading: Reading) {
+  proved require sensor < @nodes.size and round + 1 == @measured.size
+
+  // Any packet that had another reading of this sensor and round would no longer be true.
+  proved require @is_unshared(sensor) or @measured[round][sensor] == reading
+  claim @measured == with_reading(old @measured, round, sensor, reading)
+  claim @nodes.size == old @nodes.size and identical(@base, old @base)
+  claim @nodes[sensor].round == round and @nodes[sensor].reading == reading
+  claim @nodes[sensor].slots.size == (old @nodes)[sensor].slots.size
+  claim has_just_its_own(@nodes[sensor]) and not @nodes[sensor].is_alarm_raised
+  claim every at, member in @nodes { at == sensor or identical(member, (old @nodes)[at]) }
+  claim @traffic() == (old self).traffic().after_replacing(sensor, round, reading)
+  claim if (old self).is_unmixed() { @is_unmixed() }
+  claim every other: SensorId {
+    if (old self).is_unshared(other) { @is_unshared(other) }
+  }
+
+  claim never panics
+
+  spec updated = with_reading(@measured, round, sensor, reading)
+  prove every item: Packet {
+    if is_true(item, @measured)
+        and (not carries(item, round, sensor) or @measured[round][sensor] == reading) {
+      is_true(item, updated)
+    }
+  } by {
+    stays_true(item, @measured, round, sensor, reading)
+  }
+
+  @measured = proof_only(updated)
   @nodes[sensor] = Node.new(sensor, @nodes[sensor].slots.size, round, reading)
   @has_sent_own[sensor] = false
 }
@@ -144,14 +181,28 @@ internal fn Network.step(
   // The base never hears from a sensor and is left without that sensor's latest reading.
   claim every sensor in senders { has_reading_of(@base, @nodes[sensor]) }
 
+  // A reading only gets out of its node by a trade or a send.
+  claim every sensor: SensorId {
+    if (old self).is_unshared(sensor) and not takes_part(sensor, trades, senders) {
+      @is_unshared(sensor)
+    }
+  }
+
   // Where the packets go doesn't depend on the degree.
   claim @traffic() == (old self).traffic().after_trades(trades).after_sends(senders)
 
   spec start = @traffic()
+  spec latest = @latest_round()
   spec only_copies = degree == 1 and @is_unmixed()
   for at, (sensor, neighbor) in trades {
     invariant traffic_of(@nodes, @has_sent_own, @delivered) == start.after_trades(trades[..at])
     invariant if only_copies { hold_no_mixtures(@nodes) }
+    invariant every idle: SensorId {
+      if (old self).is_unshared(idle) and not takes_part(idle, trades, senders) {
+        no_others_hold(@nodes, latest, idle)
+      }
+    }
+
     invariant idle_nodes_stay(@nodes, old @nodes, trades, senders)
     invariant keep_their_own(@nodes, old @nodes)
     invariant every member in @nodes { is_sound(member, @measured) }
@@ -176,6 +227,12 @@ internal fn Network.step(
     invariant has_own_readings(@base, @nodes, @has_sent_own)
     invariant every earlier in senders[..at] { @has_sent_own[earlier] }
     invariant if only_copies { hold_no_mixtures(@nodes) and heard_no_mixtures(@base) }
+    invariant every idle: SensorId {
+      if (old self).is_unshared(idle) and not takes_part(idle, trades, senders) {
+        no_others_hold(@nodes, latest, idle) and never_heard(@base, latest, idle)
+      }
+    }
+
     invariant idle_nodes_stay(@nodes, old @nodes, trades, senders)
     invariant keep_their_own(@nodes, old @nodes)
     invariant every member in @nodes { is_sound(member, @measured) }
@@ -391,9 +448,74 @@ internal spec fn idle_nodes_stay(
   senders: [SensorId],
 ) -> Bool {
   nodes.size == earlier.size and every at, member in nodes {
-    identical(member, earlier[at])
-      or (any pair in trades { pair.0 == at or pair.1 == at })
-      or any sensor in senders { sensor == at }
+    identical(member, earlier[at]) or takes_part(at, trades, senders)
+  }
+}
+
+internal spec fn takes_part(
+  sensor: Int,
+  trades: [(SensorId, SensorId)],
+  senders: [SensorId],
+) -> Bool {
+  (any pair in trades { pair.0 == sensor or pair.1 == sensor })
+    or any sender in senders { sender == sensor }
+}
+
+// Whether the sensor's reading of the latest round is in no other node, and hasn't reached the
+// base.
+internal spec fn Network.is_unshared(self, sensor: SensorId) -> Bool {
+  no_others_hold(@nodes, @latest_round(), sensor) and never_heard(@base, @latest_round(), sensor)
+}
+
+spec fn Network.latest_round(self) -> Int { @measured.size - 1 }
+
+spec fn carries(item: Packet, round: Int, sensor: SensorId) -> Bool {
+  item.round == round and item.has(sensor)
+}
+
+spec fn no_others_hold(nodes: [Node], round: Int, sensor: SensorId) -> Bool {
+  every member in nodes {
+    member.sensor == sensor or every held in member.slots { not carries(held, round, sensor) }
+  }
+}
+
+spec fn never_heard(station: Base, round: Int, sensor: SensorId) -> Bool {
+  every any_round: Round {
+    every item in station.heard(any_round) { not carries(item, round, sensor) }
+  }
+}
+
+// Whether the node holds nothing but copies of its latest reading, urgent or not.
+internal spec fn has_just_its_own(member: Node) -> Bool {
+  every held in member.slots {
+    held.degree == 1 and carries(held, member.round, member.sensor)
+  }
+}
+
+internal spec fn with_reading(
+  measured: [List<Reading>],
+  round: Round,
+  sensor: SensorId,
+  reading: Reading,
+) -> [List<Reading>] {
+  if round >= measured.size or sensor >= measured[round].size { return measured }
+  measured.with_item_at(round, measured[round].with_item_at(sensor, reading))
+}
+
+proof fn stays_true(
+  item: Packet,
+  measured: [List<Reading>],
+  round: Round,
+  sensor: SensorId,
+  reading: Reading,
+) {
+  require round < measured.size and sensor < measured[round].size and is_true(item, measured)
+  require not carries(item, round, sensor) or measured[round][sensor] == reading
+
+  claim is_true(item, with_reading(measured, round, sensor, reading))
+
+  if not item.has(sensor) {
+    xor_ignores(item.ingredients(), measured[round], sensor, reading)
   }
 }
 

@@ -6,7 +6,7 @@
 import random
 import ./copier { labels_of }
 import ./fire { Fire }
-import ./network { LastReadings, Network, Tally }
+import ./network { LastReadings, Network, Tally, has_just_its_own, takes_part, with_reading }
 import ./node { SlotCount, slots_for_new_reading }
 import ./packet { Degree, Reading, Round, SensorId, max_degree }
 import ./plantation { Place, Plantation }
@@ -60,6 +60,15 @@ pub type Simulation {
   claim @growth.measured == @copying.measured and @growth.measured.size == @round + 1
   claim @growth.is_up_to_date(@alive, @round, @settings.slots)
   claim @copying.is_up_to_date(@alive, @round, @settings.slots)
+  // A reading of this round is nowhere but in its own node, until that has traded or sent.
+  claim @has_shared.size == @alive.size
+  claim every sensor, has_shared in @has_shared {
+    if has_shared {
+      @growth.nodes[sensor].round == @round
+    } else {
+      @growth.is_unshared(u16(sensor)) and @copying.is_unshared(u16(sensor))
+    }
+  }
   // The comparison is fair: the strategies differ only in that plain copying never mixes.
   claim @growth.traffic() == @copying.traffic() and @copying.is_unmixed()
   // Until it's replaced, a dead sensor stays dead, and neither strategy changes its node.
@@ -149,14 +158,44 @@ pub fn Simulation.destroy(edit self, sensor: SensorId) {
 pub fn Simulation.replace(edit self, sensor: SensorId, reading: Reading) -> Bool {
   require sensor < @alive.size
 
+  spec former = (old @growth).nodes[sensor]
+
+  // A living sensor is never replaced, and a dead one always is if that gives its round no second
+  // reading.
+  claim if (old @alive)[sensor] {
+    not result
+  } else if former.round < @round or former.reading == reading {
+    result
+  }
+
+  claim if not result { identical(self, old self) }
+  claim if result {
+    @alive == (old @alive).with_item_at(sensor, true)
+      and @growth.measured == with_reading(old @growth.measured, @round, sensor, reading)
+      and has_just_its_own(@growth.nodes[sensor])
+      and has_just_its_own(@copying.nodes[sensor])
+  }
+
+  // Nothing is lost at the bases, or in any other node.
+  claim identical(@settings, old @settings) and @round == old @round
+  claim identical(@growth.base, old @growth.base) and identical(@copying.base, old @copying.base)
+  claim every other in 0..@alive.size {
+    other == sensor
+      or (identical(@growth.nodes[other], (old @growth).nodes[other])
+        and identical(@copying.nodes[other], (old @copying).nodes[other]))
+  }
+
   if @alive[sensor] or @has_shared_another(sensor, reading) { return false }
   @alive[sensor] = true
   @growth.replace(sensor, @round, reading)
   @copying.replace(sensor, @round, reading)
   if first_burn(@settings, sensor, from_tick: @tick + 1) is some(burn) {
     add_burn(edit @burns, burn)
-    if @settings.warning_ticks > 0 { add_burn(edit @unwarned, burn) }
-    @give_warnings()
+    if @is_warning_due(burn) {
+      @raise_alarm(sensor)
+    } else if @settings.warning_ticks > 0 {
+      add_burn(edit @unwarned, burn)
+    }
   }
 
   true
@@ -228,9 +267,9 @@ pub fn Simulation.step(edit self) {
   trades = @draw_trades()
   in_range = @near_base.filter(sensor => @alive[sensor])
   senders = @rng.sample(in_range, @settings.base_packets_per_tick)
-  mark_as_shared(edit @has_shared, trades, senders)
   @growth.step(trades, senders, degree)
   @copying.step(trades, senders, 1)
+  mark_as_shared(edit @has_shared, trades, senders)
   @tick += 1
   @spread_fires()
   @give_warnings()
@@ -289,6 +328,10 @@ fn Simulation.draw_trades(edit self) -> List<(SensorId, SensorId)> {
 }
 
 fn mark_as_shared(edit has_shared: [Bool], trades: [(SensorId, SensorId)], senders: [SensorId]) {
+  claim every sensor, is_marked in has_shared {
+    is_marked == ((old has_shared)[sensor] or takes_part(sensor, trades, senders))
+  }
+
   for (sensor, neighbor) in trades {
     has_shared[sensor] = true
     has_shared[neighbor] = true
@@ -308,10 +351,29 @@ fn Simulation.spread_fires(edit self) {
 }
 
 fn Simulation.give_warnings(edit self) {
-  while @unwarned.last() is some(burn) and burn.tick - @settings.warning_ticks <= @tick {
+  claim identical(self, Simulation {
+    ..old self,
+    growth: @growth,
+    copying: @copying,
+    unwarned: @unwarned,
+  })
+
+  claim @growth.measured == old @growth.measured
+  claim identical(@growth.base, old @growth.base) and identical(@copying.base, old @copying.base)
+  claim every sensor, is_alive in @alive {
+    is_alive
+      or (identical(@growth.nodes[sensor], (old @growth).nodes[sensor])
+        and identical(@copying.nodes[sensor], (old @copying).nodes[sensor]))
+  }
+
+  while @unwarned.last() is some(burn) and @is_warning_due(burn) {
     @raise_alarm(burn.sensor)
     _ = @unwarned.pop()
   }
+}
+
+fn Simulation.is_warning_due(self, burn: Burn) -> Bool {
+  burn.tick - @settings.warning_ticks <= @tick
 }
 
 spec fn can_trade(pair: (SensorId, SensorId), alive: [Bool]) -> Bool {
