@@ -3,7 +3,7 @@
 import ./base { Base, no_lone_unknown, readings_are_exact }
 import ./copier { Label, Traffic, label_of, labels_of }
 import ./node { Node, SlotCount }
-import ./packet { Degree, Packet, Reading, Round, SensorId, xor_ignores }
+import ./packet { Degree, Packet, Reading, Round, SensorId }
 
 // One strategy's nodes, by sensor, and its base. A dead sensor's node stays as it was when it died,
 // until it's replaced.
@@ -513,10 +513,6 @@ proof fn stays_true(
   require not carries(item, round, sensor) or measured[round][sensor] == reading
 
   claim is_true(item, with_reading(measured, round, sensor, reading))
-
-  if not item.has(sensor) {
-    xor_ignores(item.ingredients(), measured[round], sensor, reading)
-  }
 }
 
 // Where each packet is, and which have been sent to the base, whatever has been mixed into them.

@@ -169,22 +169,6 @@ pub spec fn xor_of(sensors: [SensorId], measured: [Reading]) -> Reading {
   xor_of(sensors[..sensors.size - 1], measured) ^ (measured.get(last) else 0)
 }
 
-// A mixture doesn't depend on the reading of a sensor that isn't in it.
-pub proof fn xor_ignores(
-  sensors: [SensorId],
-  measured: [Reading],
-  other: SensorId,
-  reading: Reading,
-) {
-  require other < measured.size and not sensors.has(other)
-
-  claim xor_of(sensors, measured.with_item_at(other, reading)) == xor_of(sensors, measured)
-
-  if sensors.size > 0 {
-    xor_ignores(sensors[..sensors.size - 1], measured, other, reading)
-  }
-}
-
 proof fn xor_without(sensors: [SensorId], at: Int, measured: [Reading]) {
   require 0 <= at < sensors.size
 

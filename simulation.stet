@@ -60,8 +60,8 @@ pub type Simulation {
   claim @growth.measured == @copying.measured and @growth.measured.size == @round + 1
   claim @growth.is_up_to_date(@alive, @round, @settings.slots)
   claim @copying.is_up_to_date(@alive, @round, @settings.slots)
-  // A reading of this round is nowhere but in its own node, until that has traded or sent.
   claim @has_shared.size == @alive.size
+  // A reading of this round is nowhere but in its own node, until that has traded or sent.
   claim every sensor, has_shared in @has_shared {
     if has_shared {
       @growth.nodes[sensor].round == @round
