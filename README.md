@@ -74,6 +74,39 @@ A dead sensor's *last reading* is that of the latest round in which it measured.
 
 **Alarms help plain copying too, and leave the growth code little or no lead.** With a round every 60 ticks, the two save the same number, so all of the gain is the alarms'. In one long round, a warning of 26 cuts the lead from 53 readings to 9, and copying was ahead for one seed of the hundred. There the growth code itself saves slightly fewer than with no warning.
 
+## Replacing dead sensors
+This fire leaves 228 sensors alive, and cuts 106 of them off from the base. `replace` puts a new sensor in a dead one's place, for both strategies, so a planner can see which are worth replacing first.
+```stet
+import local/growthcode { Fire, Place, Plantation, Settings, Simulation }
+
+fn main() {
+  plantation = Plantation { columns: 32, rows: 16, radio_range: 3 }
+  origin = Place { column: 16, row: 8 }
+  fire = Fire { origin, start_tick: 100, ticks_per_gap: 26, radius: 10 }
+  readings = List.filled_by(plantation.sensors(), sensor => u64(280 + sensor))
+  plans: List<List<u16>> = [[], [10, 11, 12, 13], [12, 15, 18, 21]]
+  for plan in plans {
+    var simulation = Simulation.new(Settings { plantation, fires: [fire] }, readings)
+    for _ in 0..400 { simulation.step() }
+    simulation.measure(readings)  // The new sensors join a round that the old ones weren't in.
+    for sensor in plan {
+      if not simulation.replace(sensor, reading: 290) { Console.print("{sensor} wasn't replaced") }
+    }
+
+    for _ in 0..10_000 { simulation.step() }
+    report = simulation.report(round: 1)
+    Console.print("{report.growth.decoded} against {report.copying.decoded}, of {report.alive}")
+  }
+}
+```
+With no new sensors this prints `122 against 122, of 228`. Four at the edge of the burn only add their own readings: `126 against 126, of 232`. Four that bridge it along the top row reconnect the rest: `149 against 182, of 232`. **Such a thin bridge is slow, and the growth code is behind at first.** Over seeds 0 to 9, it averaged 144 readings against 179 after those 10,000 ticks. After 50,000 it always had all 232, and copying averaged 230.
+
+The new sensor has the old one's id and place, and nothing that it held. It starts with the given reading for the current round, an ordinary copy in every slot, and its alarm lowered. From then on it's a living sensor like any other, in the reports too. Fires that have already reached its place don't harm it. The next to arrive burns it, with the usual warning, which comes at once if its moment has passed. The base keeps what it has from the old sensor, whose packets go on being traded.
+
+`replace` returns false, and changes nothing, in two cases:
+- **The sensor is alive.**
+- **The old sensor has traded or sent in the current round, and the new reading is different.** Packets name a reading by its sensor and round alone, so the base would confuse the two, and decode wrong readings for other sensors too. Call `measure` between the death and the replacement. The same goes for nodes that you run yourself: start a new one in a round that the old one never measured in.
+
 ## Using the nodes and the base yourself
 ```stet
 import local/growthcode { Base, Frame, Node }
@@ -139,24 +172,26 @@ Of the nodes, the frames and the base:
 - **Every packet reads back from its frame,** and `Frame.parse` accepts no bytes that aren't some packet's frame.
 - **No call of a node, a frame or the base panics,** whatever packets or bytes it's given, as long as memory lasts. A node's `measure` and `raise_alarm`, and the base's `receive` and `decodable_with`, always end.
 
-Of a simulation, with any settings, rounds, alarms and deaths:
+Of a simulation, with any settings, rounds, alarms, deaths and replacements:
 - **Every reading that either base decodes is the one that you gave it,** and each living node has its latest reading and its set number of slots.
 - **Once a sensor has sent the base a packet during a round, both bases have its reading of that round,** and keep it.
-- **The comparison is fair.** Wherever the growth code has a packet, in a slot or at the base, plain copying has the reading that the packet set out with, unmixed (copier.stet has the model behind this). The same packets are urgent, the same alarms are raised and the same sensors are dead for both. The dead stay dead, their alarms never change, and they never measure, trade or send.
+- **The comparison is fair.** Wherever the growth code has a packet, in a slot or at the base, plain copying has the reading that the packet set out with, unmixed (copier.stet has the model behind this). The same packets are urgent, the same alarms are raised and the same sensors are dead for both. Until they're replaced, the dead stay dead, their alarms never change, and they never measure, trade or send.
+- **A replacement changes no other node, and neither base.** The new sensor is alive under both strategies, and holds nothing but the reading that you gave it. A living sensor is never replaced, and a dead one always is if it didn't measure in this round, or measured the same. A refusal changes nothing.
 - **A report counts what it says.** Its `decoded` and `rescued` count the base's `decoded`, and its `recoverable` counts `decodable_with` of all that the living nodes hold.
 - **`last_readings` has each dead sensor in just one list,** in order, and no living one. It's `decoded` if the base has its node's latest reading, else `recoverable` if that's in `decodable_with` of what the living nodes hold of that round, and else `lost`.
 - **`Fire.arrival_at` is exact.** It gives the first tick by which the front has had time to get to a place within its radius, and none for any other place.
 
 The proofs assume the claims of Stet's own libraries. They don't say that any sensor gets to send, or that a reading gets to the base by way of other sensors, so these are only tested:
 - That waiting gets every reading, and the growth code's lead, which are matters of chance and are tried with many seeds, with alarms and without.
-- That with no alarm every packet goes where it did before there were alarms, which is tried with 50 seeds.
+- That with no alarm every packet goes where it did before there were alarms, and likewise with no replacement. Each is tried with 50 seeds.
 - That a slot takes at most 32 bytes, which is measured by what `Node.new` allocates.
 - That damage changes a frame's checksum, which is tried with every error of one or two bits in a frame of each size.
 - The schedule, which packets are settled, and when a node skips a slot or leaves an offer as it is.
 - Which neighbors a simulated sensor calls, which sensors the base hears, when a warning raises an alarm, and that a sensor dies when the first fire arrives or `destroy` is called.
+- Which fire burns a new sensor, when its alarm is raised, and that a dead sensor that neither traded nor sent can be replaced with a different reading in the same round.
 - That `Schedule`, `Fire` and the simulation as a whole don't panic.
 
 The decoder, a node's slots, the reports, the last readings and the fires are also tested against plain models. The simulation checks as it runs that it's given real sensors and a reading for each, and panics otherwise. A number that's outside its type's range, such as 0 slots, is caught in the caller, and panics there.
 
 ## Speed
-`stet build bench/main.stet -o tmp/bench && tmp/bench` times 65,536 sensors. On one core of a shared x86-64 machine, the base took 30 to 110 ns a packet, or 0.5 to 1.2 µs if the largest mixtures came first. A tick of both strategies took 6 to 10 ms and a report about 30 ms, all in under 50 MB. In a separate run of as many sensors, which burned over 250 rounds, `last_readings` took about 50 ms. `newest_reading` looks at each kept round, and a node that holds an urgent packet may look through all of its slots at each trade or send.
+`stet build bench/main.stet -o tmp/bench && tmp/bench` times 65,536 sensors. On one core of a shared x86-64 machine, the base took 30 to 110 ns a packet, or 0.5 to 1.2 µs if the largest mixtures came first. A tick of both strategies took 6 to 10 ms and a report about 30 ms, all in under 50 MB. In a separate run of as many sensors, which burned over 250 rounds, `last_readings` took about 50 ms. Replacing all 65,536, with another fire to come, took up to 1.2 s. `newest_reading` looks at each kept round, and a node that holds an urgent packet may look through all of its slots at each trade or send.

@@ -326,3 +326,21 @@ test "fires and warnings treat new sensors just as doing it by hand would" (
     by_hand.step()
   }
 }
+
+test "in the README's fire, only new sensors that bridge the burn reconnect the far side" {
+  set_time_limit(120s)
+  plantation = Plantation { columns: 32, rows: 16, radio_range: 3 }
+  origin = Place { column: 16, row: 8 }
+  fire = Fire { origin, start_tick: 100, ticks_per_gap: 26, radius: 10 }
+  plans: List<List<u16>> = [[], [10, 11, 12, 13], [12, 15, 18, 21]]
+  (plan, growth, copying) = each((0, 122, 122), (1, 126, 126), (2, 149, 182))
+  var simulation = start(Settings { plantation, fires: [fire] })
+  run(edit simulation, 400)
+  measure(edit simulation)
+  for sensor in plans[plan] { expect simulation.replace(sensor, 290) }
+  run(edit simulation, 10_000)
+
+  report = simulation.report(1)
+  expect report.alive == 228 + plans[plan].size
+  expect report.growth.decoded == growth and report.copying.decoded == copying
+}
