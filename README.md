@@ -157,17 +157,18 @@ The simulation sees to the last two, except after an alarm in plain copying or w
 
 ## What's proved
 Of the nodes, the frames and the base:
-- **Every decoded reading is exactly what its sensor measured in that round,** however nodes measure, trade and raise alarms, and however their frames are lost, delayed or repeated (proved.stet). This assumes one reading for each sensor and round, and that no damaged or forged frame has a good checksum.
+- **Every decoded reading is exactly what its sensor measured in that round,** however nodes measure, trade and raise alarms, and however their frames are lost, delayed or repeated (proved.stet). Your program has to see that no id has two readings in a round, as it could after a restart, and that no frame is forged. The proof also assumes that the checksum catches all damage. Otherwise the base can decode wrong readings, for other sensors too, with no warning.
 - **Rounds are never mixed.** A node only mixes its reading into a packet of the same round, and a packet changes no reading of another round at the base.
 - **A node keeps its own reading** until it takes one in a later round. The new one also goes in half of its slots, rounded up.
 - **A node never exceeds its slots.** Measuring, alarms, trading and sending allocate nothing.
 - **The base leaves no mixture with just one unknown,** among all the packets that it has taken in the rounds that it keeps. It only refuses one with an unknown sensor or a forgotten round.
-- **A node never takes another sensor's reading out of a packet,** nor the reading that the packet set out with.
-- **An urgent packet is always one unmixed reading,** and a node that holds any offers or sends one of them, unchanged, before any ordinary packet in its slots. Trades, frames and lowering an alarm leave it urgent. Sending it to the base makes just the sender's copies of it ordinary.
-- **Raising an alarm puts urgent copies of the reading in half of the slots,** rounded up, unless it was raised already. A new reading's copies are urgent just if the alarm is raised.
+- **A node never takes another sensor's reading out of a packet,** nor the packet's first ingredient. A new reading or an alarm can still overwrite the whole packet, even if it's a reading's last copy.
+- **An urgent packet is always one unmixed reading.** A node offers or sends it, unchanged, before any ordinary packet in its slots. Trades, frames and lowering an alarm leave it urgent. When `send_copy` returns it, the sender's copies of it become ordinary, and no others do.
+- **Raising an alarm puts urgent copies of the reading in half of the slots,** rounded up, unless it was raised already. A reading that's taken during an alarm gets urgent copies too, and any other gets ordinary ones.
 - **An alarm or a new reading never overwrites an urgent packet while sparing an ordinary one,** nor a packet while sparing an older one of its kind.
 - **`newest_reading` is the sensor's decoded reading of the latest kept round that has one,** and none only if no round does.
-- **The base's counts are right.** `decoded` lists each sensor that has a `reading`, once, and no others, and `receive` returns how many it added. `decodable_with` has those and all that can be peeled with the extra packets, and no sensor whose reading the packets leave in doubt, unless they contradict each other.
+- **The base's counts are right.** `decoded` lists each sensor that has a `reading`, once, and no others, and `receive` returns how many it added.
+- **`base.decodable_with(round, packets)` misses no reading** that the base has, or could peel if it also got those packets. Unless the packets contradict each other, it lists none that they leave in doubt.
 - **`forget_before` leaves the kept rounds whole,** with their readings and their unsolved mixtures.
 - **Every packet reads back from its frame,** and `Frame.parse` accepts no bytes that aren't some packet's frame.
 - **No call of a node, a frame or the base panics,** whatever packets or bytes it's given, as long as memory lasts. A node's `measure` and `raise_alarm`, and the base's `receive` and `decodable_with`, always end.
@@ -175,19 +176,22 @@ Of the nodes, the frames and the base:
 Of a simulation, with any settings, rounds, alarms, deaths and replacements:
 - **Every reading that either base decodes is the one that you gave it,** and each living node has its latest reading and its set number of slots.
 - **Once a sensor has sent the base a packet during a round, both bases have its reading of that round,** and keep it.
-- **The comparison is fair.** Wherever the growth code has a packet, in a slot or at the base, plain copying has the reading that the packet set out with, unmixed (copier.stet has the model behind this). The same packets are urgent, the same alarms are raised and the same sensors are dead for both. Until they're replaced, the dead stay dead, their alarms never change, and they never measure, trade or send.
-- **A replacement changes no other node, and neither base.** The new sensor is alive under both strategies, and holds nothing but the reading that you gave it. A living sensor is never replaced, and a dead one always is if it didn't measure in this round, or measured the same. A refusal changes nothing.
-- **A report counts what it says.** Its `decoded` and `rescued` count the base's `decoded`, and its `recoverable` counts `decodable_with` of all that the living nodes hold.
-- **`last_readings` has each dead sensor in just one list,** in order, and no living one. It's `decoded` if the base has its node's latest reading, else `recoverable` if that's in `decodable_with` of what the living nodes hold of that round, and else `lost`.
+- **The comparison is fair.** Wherever the growth code has a packet, in a slot or at the base, plain copying has that packet's first ingredient, unmixed. The same packets are urgent, the same alarms are raised and the same sensors are dead for both.
+- **A dead sensor stays dead until it's replaced.** It never measures, trades or sends, and its alarm never changes.
+- **A replacement changes no other node, and neither base.** The new sensor is alive under both strategies, and holds nothing but the reading that you gave it.
+- **A living sensor is never replaced,** and a refusal changes nothing. A dead one is never refused if it has no reading of this round, or has the same one as the new sensor.
+- **A report counts what it says.** `decoded` counts the base's readings of the round, and `rescued` those from sensors that are dead now. `recoverable` counts what `decodable_with` lists, given all that the living nodes hold, even those that are cut off from the base.
+- **`last_readings` has each dead sensor in just one list,** in order, and no living one. It's in `decoded` if the base has its last reading, in `recoverable` if that reading is only recoverable, and otherwise in `lost`.
 - **`Fire.arrival_at` is exact.** It gives the first tick by which the front has had time to get to a place within its radius, and none for any other place.
 
-The proofs assume the claims of Stet's own libraries. They don't say that any sensor gets to send, or that a reading gets to the base by way of other sensors, so these are only tested:
+The proofs assume the claims of Stet's own libraries. They don't say that any sensor gets to send, or that a reading gets to the base by way of other sensors. These are only tested:
 - That waiting gets every reading, and the growth code's lead, which are matters of chance and are tried with many seeds, with alarms and without.
+- That the base could really peel every reading that `decodable_with` lists, and so every one that's called recoverable.
 - That with no alarm every packet goes where it did before there were alarms, and likewise with no replacement. Each is tried with 50 seeds.
 - That a slot takes at most 32 bytes, which is measured by what `Node.new` allocates.
 - That damage changes a frame's checksum, which is tried with every error of one or two bits in a frame of each size.
-- The schedule, which packets are settled, and when a node skips a slot or leaves an offer as it is.
-- Which neighbors a simulated sensor calls, which sensors the base hears, when a warning raises an alarm, and that a sensor dies when the first fire arrives or `destroy` is called.
+- When mixtures grow, in a `Schedule` and in a simulation, which packets stop growing, and when a node skips a slot or leaves an offer as it is.
+- Which neighbors a simulated sensor calls, which sensors the base hears, when a warning raises an alarm, and that a sensor dies when the first fire arrives or `destroy` is called, and at no other time.
 - Which fire burns a new sensor, when its alarm is raised, and that a dead sensor that neither traded nor sent can be replaced with a different reading in the same round.
 - That `Schedule`, `Fire` and the simulation as a whole don't panic.
 
