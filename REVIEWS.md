@@ -53,3 +53,64 @@ All from a separate program that added the package as the README says.
 - 30,000 random simulations of 150 calls, with overlapping fires, warnings, alarms, deaths, rounds and replacements. After each call, the living, the alarms, the readings, the reports and the last readings matched a separate model.
 - Waiting for every reading after false alarms, in 200,000 small simulations, which all delivered. Also in nearly 300,000 pairs, lines, rings, stars and trees that were run by hand and measured at different moments, which found the bug.
 - `Schedule.new` for every number of sensors. Grids of 65,536 as a square, a row and a column, with the largest ranges and fires, all burned and then replaced. Nothing panicked, and each grid took about 3 seconds.
+
+## 2027-01-08, a second look at the same code
+Two more bugs. No wrong reading was found. The code hasn't changed, so the bug above is still open.
+
+### Bug 1: a program that imports the base or the simulation can't be released
+Make a project whose package.stet is `stet 55`, and whose src/main.stet is any of the README's four examples. Then run:
+
+    stet add DIR local/growthcode
+    stet release
+
+**The right answer** is a release in out/. SPEC.md asks for "a package that other programs import", this is how the README says to add it, and `stet release` is how a program ships.
+
+**It built nothing,** and exited with 1, for all four examples, with Stet 20270105-b000e3838:
+
+    deps/local.growthcode/packet.stet:175: not proved: no proof was found. The search reached its limit …
+    release: FAILED: the claim at deps/local.growthcode/packet.stet:175 isn't proved.
+
+The fourth example fails in the same way in a project from `stet new DIR tool`. So does a program that only gives a `Base` one packet, with or without `must not panic`. With that line, `stet prove` fails too, and warns that `receive` may panic.
+
+The examples all work under `stet run`, and a caller that uses only `Node` and `Frame` is released. The claim isn't false: `stet prove deps` passes in the caller, though its release still fails afterward, and `stet release demo/main.stet` passes inside the package. So the toolchain may share the blame.
+
+### Bug 2: keeping a week of rounds turns half a second of work into minutes
+A base replays a year's log from 16 sensors that measure once a minute. After each round, it forgets the one that's now a week old.
+```stet
+import local/growthcode { Base, Packet }
+
+fn main() {
+  for kept in [10, 525_600, 10_080] {
+    start = Clock.monotonic()
+    var base = Base.new(sensors: 16)
+    for round in 0..525_600 {
+      for sensor in 0..16 { _ = base.receive(Packet.single(u32(round), u16(sensor), 280)) }
+      if round >= kept { base.forget_before(u32(round - kept + 1)) }
+    }
+
+    Console.print("{kept} kept: {Clock.monotonic() - start}")
+  }
+}
+```
+**The right answer** is a second or so for each, since a call frees just one round. The README's "Speed" says that `newest_reading` looks at each kept round, but gives no such cost for `forget_before`.
+
+**It took 158 s to keep a week,** against 0.4 s to keep ten rounds or the whole year. That's 0.3 ms a call, so it hurts a replay, and a live base wouldn't notice.
+
+### For the owner to decide
+These add to the list above. The README or NOTES.md gives the rule behind each of the first five. Figures for the first two examples are the growth code's averages over seeds 0 to 9.
+1. **One flickering alarm can halve what the whole plantation saves.** In the README's first example, lowering and raising sensor 66's alarm in every tick cut 434 readings to 197, and in every tenth tick to 404. In the second, with its warning, doing so in every tick cut 210 to 119. A sensor whose heat is at the threshold could do that. An alarm that just stays raised did little harm.
+2. **An alarm in the middle of a trade can be lost.** Nodes of one and two slots called `offer`, `raise_alarm` and `accept`. No urgent packet was left, and raising the alarm again did nothing. The README forbids that order, but also says to resend a frame until it arrives. It doesn't say how a node whose neighbor burns during a trade may ever raise its alarm.
+3. **Calling `measure` so that `replace` will work loses last readings.** In the README's third example, that one call took the lost from 15 to 60. With one slot, it lost all 63 that were still recoverable. This bears on the open question in NOTES.md.
+4. **A base that forgets promptly would refuse many last readings.** In the second example, with its warning, 627 of the ten seeds' 2,101 arrived two or more rounds late, and one was ten late. The README doesn't say how many rounds to keep.
+5. **One stray node harms the others' readings.** Among 25 nodes, a 26th with a repeated id made the base decode 409 of the other sensors' 2,400 readings wrongly, over 100 runs, with no warning. With an id that the base didn't have, `receive` failed for 14% of the packets, though every reading still arrived.
+6. **More slots can save far fewer readings,** which the README doesn't say. Its first example saves 434 with 4 slots, 398 with 16, 270 with 64 and 60 with 1,000. Plain copying falls too. With one slot, the second example's warning hardly helps: 95 against 86 without it.
+
+### What was tried
+All from separate programs that added the package as the README says.
+- Proving and releasing those programs, which found bug 1.
+- Timing many rounds, many ties and many fires, which found bug 2. Two million waiting mixtures of equal readings took 0.7 s. Starting 65,536 sensors with a fire at each took 12 s.
+- 500,000 frames that were whole, cut short, padded, doubled or wrapped in a second checksum, against a separate parser. Schedules for 15 sizes, against the formula. All matched.
+- Nearly two million networks of 2 to 8 nodes, run by hand through frames, with unequal slots, degrees and clocks, and the largest round numbers. All delivered exact readings. They leave out pairs with alarms, which are the bug above, and pairs of one slot, which stalled with a fixed number of trades as the README says.
+- 630,000 simulated lines and strips, after up to three sensors' alarms had flickered. All delivered.
+- Giving a copy of the base all that survived, at each tick of 20 fires. It then had every last reading that was called recoverable, and none that was called lost.
+- The first two examples mirrored and transposed, which changed little. The README's figures for the thin bridge, the first sensor to burn and the longest waits, which are as it says.
