@@ -194,6 +194,7 @@ The proofs assume the claims of Stet's own libraries. They don't say that any se
 - Which neighbors a simulated sensor calls, which sensors the base hears, when a warning raises an alarm, and that a sensor dies when the first fire arrives or `destroy` is called, and at no other time.
 - Which fire burns a new sensor, when its alarm is raised, and that a dead sensor that neither traded nor sent can be replaced with a different reading in the same round.
 - That `Schedule`, `Fire` and the simulation as a whole don't panic.
+- That a program that imports the package can be released, which proves the claims that it depends on again. `test/release.sh` tries one that says `must not panic`. `slow/releases.sh` tries the examples above, and the gate leaves it out, so run it after changing a claim or a proof.
 
 The decoder, a node's slots, the reports, the last readings and the fires are also tested against plain models. The simulation checks as it runs that it's given real sensors and a reading for each, and panics otherwise. A number that's outside its type's range, such as 0 slots, is caught in the caller, and panics there.
 

@@ -121,19 +121,19 @@ pub spec fn Known.has(self, sensor: SensorId) -> Bool {
 }
 
 pub spec fn Known.has_all(self, packet: Packet) -> Bool {
-  every sensor in packet.ingredients() { @has(sensor) }
+  every sensor in packet.listed() { @has(sensor) }
 }
 
 pub spec fn Known.lacks_just_one(self, packet: Packet) -> Bool {
-  any unknown in packet.ingredients() {
-    not @has(unknown) and every sensor in packet.ingredients() { sensor == unknown or @has(sensor) }
+  any unknown in packet.listed() {
+    not @has(unknown) and every sensor in packet.listed() { sensor == unknown or @has(sensor) }
   }
 }
 
 // Whether `rest` has just the packet's ingredients, apart from some that are known.
 pub spec fn Known.stands_for(self, rest: Packet, packet: Packet) -> Bool {
-  (every sensor in rest.ingredients() { packet.lists(sensor) })
-    and every sensor in packet.ingredients() { @has(sensor) or rest.lists(sensor) }
+  (every sensor in rest.listed() { packet.lists(sensor) })
+    and every sensor in packet.listed() { @has(sensor) or rest.lists(sensor) }
 }
 
 // Whether an ingredient of the packet is in `decoded[start..]`.

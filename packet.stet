@@ -144,24 +144,28 @@ internal fn Packet.take_out(edit self, round: Round, sensor: SensorId, reading: 
 
 // Claims are written in terms of these definitions.
 
+// The same as `ingredients`, for whatever a `proved require` calls. If that calls ordinary code,
+// the guards that rest on it stay unproved in an importer that says `must not panic`.
+pub spec fn Packet.listed(self) -> [SensorId] { @ids[..@degree] }
+
 pub spec fn Packet.lists(self, sensor: Int) -> Bool {
-  any id in @ingredients() { id == sensor }
+  any id in @listed() { id == sensor }
 }
 
 pub spec fn Packet.has_ids_below(self, sensors: Int) -> Bool {
-  every sensor in @ingredients() { sensor < sensors }
+  every sensor in @listed() { sensor < sensors }
 }
 
 pub spec fn Packet.has_just_one_outside(self, sensors: [SensorId]) -> Bool {
-  any outsider in @ingredients() {
-    not sensors.has(outsider) and every id in @ingredients() { id == outsider or sensors.has(id) }
+  any outsider in @listed() {
+    not sensors.has(outsider) and every id in @listed() { id == outsider or sensors.has(id) }
   }
 }
 
 // Whether the payload is the XOR of the ingredients' readings, where `measured` has each sensor's
 // reading in the packet's round.
 pub spec fn Packet.agrees_with(self, measured: [Reading]) -> Bool {
-  @has_ids_below(measured.size) and @payload == xor_of(@ingredients(), measured)
+  @has_ids_below(measured.size) and @payload == xor_of(@listed(), measured)
 }
 
 pub spec fn xor_of(sensors: [SensorId], measured: [Reading]) -> Reading {
@@ -175,5 +179,18 @@ proof fn xor_without(sensors: [SensorId], at: Int, measured: [Reading]) {
   claim xor_of(sensors[..at] + sensors[at + 1..], measured)
     == xor_of(sensors, measured) ^ (measured.get(sensors[at]) else 0)
 
-  if at < sensors.size - 1 { xor_without(sensors[..sensors.size - 1], at, measured) }
+  if at == sensors.size - 1 { return }
+  spec front = sensors[..sensors.size - 1]
+  spec rest = sensors[..at] + sensors[at + 1..]
+  xor_without(front, at, measured)
+
+  // An importer has to find this proof again, and without these steps its search can run out.
+  prove rest[..rest.size - 1] == front[..at] + front[at + 1..] and rest.last() == sensors.last()
+  xors_commute(
+    xor_of(front, measured),
+    measured.get(sensors[at]) else 0,
+    measured.get(sensors[sensors.size - 1]) else 0,
+  )
 }
+
+proof fn xors_commute(a: Reading, b: Reading, c: Reading) { claim (a ^ b) ^ c == (a ^ c) ^ b }
