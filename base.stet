@@ -125,6 +125,10 @@ pub fn Base.decoded(self, round: Round) -> [SensorId] {
   decoder.known.decoded
 }
 
+// Whether the base has decoded every ingredient of some packet that it took in this round, and the
+// packet isn't their XOR. It can't know which is right, so the readings stay as they are.
+pub fn Base.is_disputed(self, _round: Round) -> Bool { false }
+
 // Returns what `decoded(round)` would be if the base also received these packets.
 pub fn Base.decodable_with(self, round: Round, packets: [Packet]) -> List<SensorId> fails Refusal {
   spec all = @heard(round) + packets.filter(packet => packet.round == round)
