@@ -68,6 +68,13 @@ pub fn Base.receive(edit self, packet: Packet) -> Size fails Refusal {
     }
   }
 
+  // A dispute never ends, and only begins in the packet's own round.
+  claim every round: Round {
+    if round != packet.round or (old self).is_disputed(round) {
+      @is_disputed(round) == (old self).is_disputed(round)
+    }
+  }
+
   // It counts just the readings that weren't known before, and are now.
   claim if succeeds {
     (old self).decoded(packet.round).is_prefix_of(@decoded(packet.round))
@@ -127,7 +134,21 @@ pub fn Base.decoded(self, round: Round) -> [SensorId] {
 
 // Whether the base has decoded every ingredient of some packet that it took in this round, and the
 // packet isn't their XOR. It can't know which is right, so the readings stay as they are.
-pub fn Base.is_disputed(self, _round: Round) -> Bool { false }
+pub fn Base.is_disputed(self, round: Round) -> Bool {
+  spec readings = range_list(0, @sensors).map(sensor => @reading(round, u16.wrap(sensor)) else 0)
+
+  claim result == any packet in @heard(round) {
+    (every sensor in packet.ingredients() { @reading(round, sensor) is not none })
+      and not packet.agrees_with(readings)
+  }
+
+  // A round whose packets were all made from one reading for each sensor is never disputed.
+  claim every measured: List<Reading> {
+    if every packet in @heard(round) { packet.agrees_with(measured) } { not result }
+  }
+
+  false
+}
 
 // Returns what `decoded(round)` would be if the base also received these packets.
 pub fn Base.decodable_with(self, round: Round, packets: [Packet]) -> List<SensorId> fails Refusal {
@@ -211,6 +232,10 @@ pub fn Base.forget_before(edit self, round: Round) {
 
   claim every other: Round {
     other < round or @decoded(other) == (old self).decoded(other)
+  }
+
+  claim every other: Round {
+    @is_disputed(other) == (other >= round and (old self).is_disputed(other))
   }
 
   claim @first_kept_round == max(old @first_kept_round, round)

@@ -1,6 +1,8 @@
 // Whether the base notices that a round's packets disagree.
 
-import growthcode { Base, Node, Packet, Reading, SensorId }
+import growthcode { Base, Node, Packet, Reading, SensorId, max_degree }
+import random
+import ../helpers { reading_of }
 
 fn single(sensor: SensorId, reading: Reading) -> Packet { Packet.single(1, sensor, reading) }
 
@@ -62,4 +64,44 @@ test "a packet that's refused, or only tried, disputes nothing" {
   expect stray.mix_in(1, 2, 0)
   expect base.receive(stray) fails :unknown_sensor(2)
   expect not base.is_disputed(1)
+}
+
+// The plain version, which checks every packet that the base has taken against its readings.
+fn is_contradicted(base: Base, packet: Packet) -> Bool {
+  var mixed: Reading = 0
+  for sensor in packet.ingredients() {
+    mixed ^= base.reading(packet.round, sensor) else return false
+  }
+
+  mixed != packet.payload
+}
+
+// Each reading in it is a restarted sensor's other one, with this chance.
+fn random_packet(sensors: [SensorId], restarts: F64, edit rng: random.Rng) -> Packet {
+  round = u32(rng.below(2))
+  ids = rng.sample(sensors, rng.between(1, rng.between(1, max_degree)))
+  readings = ids.map(sensor => reading_of(round, sensor) ^ u64(Int(rng.chance(restarts))))
+  var packet = Packet.single(round, ids[0], readings[0])
+  for at in 1..ids.size { expect packet.mix_in(round, ids[at], readings[at]) }
+  packet
+}
+
+test "a round is disputed just when the plain version says so, after every packet" (seed: u32) {
+  var rng = random.new(seed)
+  restarts = each(0.0, 0.02, 0.2)
+  sensors = List.filled_by(rng.between(1, 12), sensor => u16(sensor))
+  var packets = List.filled_by(6 * sensors.size, _ => random_packet(sensors, restarts, edit rng))
+
+  // If the single readings come last, one of them sets off the most peeling.
+  if each(false, true) { packets.sort_by_int(packet => -Int(packet.degree)) }
+
+  var base = Base.new(sensors.size + each(0, 1))
+  for at, packet in packets {
+    _ = base.receive(packet)
+    for round in u32(0)..3 {
+      heard = packets[..=at].filter(item => item.round == round)
+      expect base.is_disputed(round) == heard.any(item => is_contradicted(base, item))
+      expect restarts > 0.0 or not base.is_disputed(round)
+    }
+  }
 }
