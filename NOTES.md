@@ -18,6 +18,7 @@
 12. An alarm or a new reading never overwrites an urgent packet while sparing an ordinary one.
 13. If no alarm is raised, every answer is what it was before there were alarms, for every seed.
 14. If no sensor is replaced, every answer is what it was before there were replacements, for every seed.
+15. A round is disputed just when the base has decoded every ingredient of a packet that it took in that round, and the packet isn't their XOR. So one whose packets were all made from one reading for each sensor never is.
 
 ## Other rules
 - A node's own reading is kept beside its slots, and doesn't use one. That packet is never urgent.
@@ -31,7 +32,7 @@
 - A node passes on packets of other rounds unchanged, so a round's mixtures stop changing when the next is measured. A node with one slot keeps nothing of the earlier round.
 - Under either strategy, a node doesn't refill its slots with its reading when the copies that it sent out burn.
 - In plain copying, nodes swap single readings, and send them to the base, just as they do mixtures.
-- The base trusts any packet that names real sensors. If two disagree, the reading that it decoded first stays.
+- The base trusts any packet that names real sensors. If two disagree, the reading that it decoded first stays, and it goes on peeling with that one, even in a disputed round. A packet that it refuses, or that's only given to `decodable_with`, disputes nothing.
 - When a simulated sensor sends its own reading, that counts as one of the packets that the base hears in the tick. Its slots stay as they were, with the same one next in turn, so its urgent copies stay urgent.
 - The simulated senders are drawn at random, whether or not they've sent before. If a sensor dies or its round ends before it's drawn, nothing is sent to make up for that.
 - A fire's warning comes once, so an alarm that a program lowers after it stays lowered. A sensor that burns at tick 0 gets no alarm, and its last reading is that of round 0.

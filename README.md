@@ -135,10 +135,13 @@ fn main() {
 | `Frame(packet).bytes()`, `Frame.parse(bytes)` | A packet as 18 to 32 bytes, with a CRC-32. An urgent one takes 19 |
 | `base.receive(packet)` | Decodes all that follows from a packet, and returns how many readings were new |
 | `base.reading(round, sensor)`, `base.decoded(round)` | One reading, or the sensors whose readings are known |
+| `base.is_disputed(round)` | Whether a packet of that round contradicts the decoded readings |
 | `base.newest_reading(sensor)` | The sensor's newest decoded `reading` and its `round`, among the kept rounds, or none |
 | `base.forget_before(round)` | Frees the earlier rounds |
 
 A reading is any 64 bits, and there can be up to 65,536 sensors. A slot takes 32 bytes and mixes at most 8 readings. Give each sensor its own id, and don't reuse a round's number after a restart. The checksum catches noise, but not forgery.
+
+**Ask whether a round is disputed before you trust its readings.** If a sensor restarts and sends a second reading in one round, the base can decode wrong readings, for other sensors too. A round is *disputed* just when the base has decoded every ingredient of some packet that it took in that round, and the packet isn't their XOR, whichever came first. The base can't know which is right, so its readings stay as they are, and the round stays disputed until it's forgotten. **An undisputed round can still be wrong,** since the packet that would show it may never arrive. From 612 XOR 287 and then 290, the base decodes 601, and there's no dispute until it hears 612 or 287.
 
 **On a lossy radio, resend an urgent packet until the base acknowledges it.** `send_copy` makes the node's copies ordinary as soon as it returns the packet, so the node won't hurry that reading again, and its next reading may overwrite it. For the same reason, only call `send_copy` on a node that the base can hear. Repeats do the base no harm.
 
@@ -157,7 +160,8 @@ The simulation sees to the last two, except after an alarm in plain copying or w
 
 ## What's proved
 Of the nodes, the frames and the base:
-- **Every decoded reading is exactly what its sensor measured in that round,** however nodes measure, trade and raise alarms, and however their frames are lost, delayed or repeated (proved.stet). Your program has to see that no id has two readings in a round, as it could after a restart, and that no frame is forged. The proof also assumes that the checksum catches all damage. Otherwise the base can decode wrong readings, for other sensors too, with no warning.
+- **Every decoded reading is exactly what its sensor measured in that round,** however nodes measure, trade and raise alarms, and however their frames are lost, delayed or repeated (proved.stet). Your program has to see that no id has two readings in a round, as it could after a restart, and that no frame is forged. The proof also assumes that the checksum catches all damage. Otherwise the base can decode wrong readings, for other sensors too, and the round may not be disputed.
+- **A round is disputed just when one of its packets contradicts its decoded readings,** and stays so until it's forgotten. One whose packets were all made from one reading for each sensor is never disputed.
 - **Rounds are never mixed.** A node only mixes its reading into a packet of the same round, and a packet changes no reading of another round at the base.
 - **A node keeps its own reading** until it takes one in a later round. The new one also goes in half of its slots, rounded up.
 - **A node never exceeds its slots.** Measuring, alarms, trading and sending allocate nothing.
@@ -175,6 +179,7 @@ Of the nodes, the frames and the base:
 
 Of a simulation, with any settings, rounds, alarms, deaths and replacements:
 - **Every reading that either base decodes is the one that you gave it,** and each living node has its latest reading and its set number of slots.
+- **No round is ever disputed.**
 - **Once a sensor has sent the base a packet during a round, both bases have its reading of that round,** and keep it.
 - **The comparison is fair.** Wherever the growth code has a packet, in a slot or at the base, plain copying has that packet's first ingredient, unmixed. The same packets are urgent, the same alarms are raised and the same sensors are dead for both.
 - **A dead sensor stays dead until it's replaced.** It never measures, trades or sends, and its alarm never changes.
@@ -196,7 +201,7 @@ The proofs assume the claims of Stet's own libraries. They don't say that any se
 - That `Schedule`, `Fire` and the simulation as a whole don't panic.
 - That a program that imports the package can be released, which proves the claims that it depends on again. `test/release.sh` tries one that says `must not panic`. `slow/releases.sh` tries the examples above, and the gate leaves it out, so run it after changing a claim or a proof.
 
-The decoder, a node's slots, the reports, the last readings and the fires are also tested against plain models. The simulation checks as it runs that it's given real sensors and a reading for each, and panics otherwise. A number that's outside its type's range, such as 0 slots, is caught in the caller, and panics there.
+The decoder, the disputes, a node's slots, the reports, the last readings and the fires are also tested against plain models. The simulation checks as it runs that it's given real sensors and a reading for each, and panics otherwise. A number that's outside its type's range, such as 0 slots, is caught in the caller, and panics there.
 
 ## Speed
 `stet build bench/main.stet -o tmp/bench && tmp/bench` times 65,536 sensors. On one core of a shared x86-64 machine, the base took 30 to 110 ns a packet, or 0.5 to 1.2 µs if the largest mixtures came first. A tick of both strategies took 6 to 10 ms and a report about 30 ms, all in under 50 MB. In a separate run of as many sensors, which burned over 250 rounds, `last_readings` took about 50 ms. Replacing all 65,536, with another fire to come, took up to 1.2 s. `newest_reading` looks at each kept round, and a node that holds an urgent packet may look through all of its slots at each trade or send.

@@ -2,7 +2,7 @@
 
 must not panic
 
-import ./decoder { Decoder, none_is_solvable }
+import ./decoder { Decoder, disputes_are_exact, none_is_solvable }
 import ./packet { Packet, Reading, Round, SensorCount, SensorId }
 
 // Each round that it has heard of takes memory, until `forget_before` drops it.
@@ -147,7 +147,9 @@ pub fn Base.is_disputed(self, round: Round) -> Bool {
     if every packet in @heard(round) { packet.agrees_with(measured) } { not result }
   }
 
-  false
+  decoder = @rounds.get(round) else return false
+  proof disputes_are_exact(decoder, readings)
+  decoder.known.is_disputed
 }
 
 // Returns what `decoded(round)` would be if the base also received these packets.

@@ -2,8 +2,10 @@
 //
 // A mixture with two or more unknown ingredients waits on a list for each ingredient. When a
 // reading is learned, only its sensor's list is walked, so a mixture is looked at no more than once
-// for each of its ingredients, however many others are waiting.
+// for each of its ingredients, however many others are waiting. That's also when a mixture with no
+// unknowns left is checked against the readings.
 
+import ./disputes { tracks_a_solved_packet, tracks_a_stuck_packet, tracks_disputes, tracks_peeling }
 import ./known { Known }
 import ./packet { Packet, Reading, Round, SensorCount }
 import ./waiting { Waiting }
@@ -19,9 +21,9 @@ pub type Decoder {
   claim every packet in @heard {
     packet.round == @round and packet.has_ids_below(@known.readings.size)
   }
-  // No packet is dropped before it's solved, and none that's waiting could be solved.
+  // No packet is dropped before it's solved, and none that's waiting has any more to tell.
   claim every packet in @heard { accounts_for(@known, @waiting, packet) }
-  claim every entry in @waiting.entries() { not @known.lacks_just_one(entry.key) }
+  claim every entry in @waiting.entries() { not @known.could_learn_from(entry.key) }
   // What it knows, and what's waiting, follow from what it has heard.
   claim every measured: List<Reading> {
     if every packet in @heard { packet.agrees_with(measured) } {
@@ -29,6 +31,8 @@ pub type Decoder {
         and every entry in @waiting.entries() { entry.key.agrees_with(measured) }
     }
   }
+  // No contradiction is missed, and none is made up.
+  claim tracks_disputes(@known, @waiting, @heard)
 
 pub fn Decoder.new(round: Round, sensors: SensorCount) -> Decoder {
   claim result.round == round and result.heard.is_empty() and result.known.readings.size == sensors
@@ -44,10 +48,14 @@ pub fn Decoder.add(edit self, packet: Packet) {
   claim never panics
   claim terminates
 
-  var revisited = @known.decoded.size
+  known_before = @known.decoded.size
   if @known.peel(packet) is :stuck {
     // The same unknowns keep arriving in different company, and this way they're only kept once.
-    @waiting.add(@known.unknown_part(packet) else panic("a stuck packet has unknown ingredients"))
+    rest = @known.unknown_part(packet) else panic("a stuck packet has unknown ingredients")
+    @waiting.add(rest)
+    proof tracks_a_stuck_packet(@known, old @waiting, @waiting, @heard, packet, rest)
+  } else {
+    proof tracks_a_solved_packet(old @known, @known, @waiting, @heard, packet)
   }
 
   spec peeled = @known
@@ -70,21 +78,42 @@ pub fn Decoder.add(edit self, packet: Packet) {
     }
   }
 
-  while revisited < @known.decoded.size {
-    // All that's learned comes from the waiting mixtures, and any solvable one is due a visit.
-    invariant @known.extends(peeled) and follows_from(@known, peeled, @waiting)
-    invariant every entry in @waiting.entries() {
-      if @known.lacks_just_one(entry.key) { @known.has_news_for(entry.key, revisited) }
+  if @known.decoded.size == known_before { return }
+  revisit_all(@waiting, edit @known, known_before)
+  proof tracks_peeling(peeled, @known, @waiting, @heard)
+
+  // This frees the round's mixtures.
+  if @known.is_complete() { @waiting = Waiting.new(@known.readings.size) }
+}
+
+// Peels all that follows from the readings of `known.decoded[start..]`.
+fn revisit_all(mixtures: Waiting, edit known: Known, start: Size) {
+  proved require mixtures.sensors() == known.readings.size
+  proved require every entry in mixtures.entries() {
+    if known.could_learn_from(entry.key) { known.has_news_for(entry.key, start) }
+  }
+
+  claim known.extends(old known) and follows_from(known, old known, mixtures)
+  claim every entry in mixtures.entries() { not known.could_learn_from(entry.key) }
+  claim never panics
+  claim terminates
+
+  var revisited = start
+  while revisited < known.decoded.size {
+    // All that's learned comes from the mixtures, and any that has more to tell is due a visit.
+    invariant known.extends(old known) and follows_from(known, old known, mixtures)
+    invariant every entry in mixtures.entries() {
+      if known.could_learn_from(entry.key) { known.has_news_for(entry.key, revisited) }
     }
 
-    decreases @known.readings.size - revisited
+    decreases known.readings.size - revisited
 
-    if @known.is_complete() {
-      @waiting = Waiting.new(@known.readings.size)  // This frees the round's mixtures.
+    if known.is_complete() {
+      check_all(mixtures, edit known)
       return
     }
 
-    revisit(@waiting, edit @known, revisited)
+    revisit(mixtures, edit known, revisited)
     revisited += 1
   }
 }
@@ -93,12 +122,12 @@ pub fn Decoder.add(edit self, packet: Packet) {
 fn revisit(mixtures: Waiting, edit known: Known, at: Size) {
   proved require at < known.decoded.size and mixtures.sensors() == known.readings.size
   proved require every entry in mixtures.entries() {
-    if known.lacks_just_one(entry.key) { known.has_news_for(entry.key, at) }
+    if known.could_learn_from(entry.key) { known.has_news_for(entry.key, at) }
   }
 
   claim known.extends(old known) and follows_from(known, old known, mixtures)
   claim every entry in mixtures.entries() {
-    if known.lacks_just_one(entry.key) { known.has_news_for(entry.key, at + 1) }
+    if known.could_learn_from(entry.key) { known.has_news_for(entry.key, at + 1) }
   }
 
   claim never panics
@@ -107,10 +136,10 @@ fn revisit(mixtures: Waiting, edit known: Known, at: Size) {
   sensor = known.decoded[at]
   var link = mixtures.first_link(sensor)
   while link != 0 {
-    // A solvable mixture is either further down this list, or on a later sensor's.
+    // A mixture with more to tell is either further down this list, or on a later sensor's.
     invariant known.extends(old known) and follows_from(known, old known, mixtures)
     invariant every position, entry in mixtures.entries() {
-      if known.lacks_just_one(entry.key) {
+      if known.could_learn_from(entry.key) {
         known.has_news_for(entry.key, at + 1) or (position < link and entry.key.lists(sensor))
       }
     }
@@ -122,6 +151,36 @@ fn revisit(mixtures: Waiting, edit known: Known, at: Size) {
     (mixture, next) = mixtures.follow(sensor, link)
     _ = known.peel(mixture)
     link = next
+  }
+}
+
+// Once every reading is known, a mixture can only dispute them. This looks at each just once, where
+// the sensors' lists would lead to it once for each ingredient.
+fn check_all(mixtures: Waiting, edit known: Known) {
+  proved require mixtures.sensors() == known.readings.size
+  proved require every reading in known.readings { reading is not none }
+  claim known.extends(old known) and follows_from(known, old known, mixtures)
+  claim every entry in mixtures.entries() { not known.could_learn_from(entry.key) }
+  claim never panics
+  claim terminates
+
+  for at in 0..mixtures.mixtures.size {
+    invariant known.extends(old known) and follows_from(known, old known, mixtures)
+    invariant every entry in mixtures.entries()[..at] { not known.could_learn_from(entry.key) }
+
+    _ = known.peel(mixtures.mixtures.key_at(at))
+  }
+}
+
+// The round is disputed just when a packet contradicts its readings, which `measured` has.
+pub proof fn disputes_are_exact(decoder: Decoder, measured: [Reading]) {
+  require decoder.known.agrees_with(measured)
+
+  claim decoder.known.is_disputed
+    == any packet in decoder.heard { decoder.known.is_contradicted_by(packet, measured) }
+
+  prove every mixture: Packet {
+    if decoder.waiting.has(mixture) { not decoder.known.could_learn_from(mixture) }
   }
 }
 
@@ -154,12 +213,18 @@ proof fn stays_accounted_for(
   claim accounts_for(known, mixtures, packet)
 }
 
-// Whether what's known is right for any readings that the earlier knowledge and the mixtures fit.
+// Whether what's known is right for any readings that the earlier knowledge and the mixtures fit,
+// and any new dispute is with one of the mixtures.
 spec fn follows_from(known: Known, earlier: Known, mixtures: Waiting) -> Bool {
-  every measured: List<Reading> {
+  (every measured: List<Reading> {
     if earlier.agrees_with(measured)
         and every entry in mixtures.entries() { entry.key.agrees_with(measured) } {
       known.agrees_with(measured)
     }
-  }
+  })
+    and every measured: List<Reading> {
+      if known.agrees_with(measured) and known.is_disputed and not earlier.is_disputed {
+        any entry in mixtures.entries() { known.is_contradicted_by(entry.key, measured) }
+      }
+    }
 }

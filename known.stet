@@ -6,6 +6,8 @@ pub type Known {
   pub readonly readings: List<Reading?>,
   // The sensors whose readings are known, in the order that they were learned.
   pub readonly decoded: List<SensorId> = [],
+  // Whether it has peeled a packet whose ingredients were all known, and which wasn't their XOR.
+  pub readonly is_disputed: Bool = false,
 }
   claim 1 <= @readings.size <= max_sensors
   claim @decoded.size == @readings.count(reading => reading is not none)
@@ -15,6 +17,7 @@ pub type Known {
 
 pub fn Known.new(sensors: SensorCount) -> Known {
   claim result.readings.size == sensors and result.readings.all(reading => reading is none)
+  claim not result.is_disputed
 
   Known { readings: List.filled(sensors, none) }
 }
@@ -27,22 +30,29 @@ pub fn Known.is_complete(self) -> Bool {
 
 pub type Peeled = solved | stuck
 
-// Takes the known readings out of a packet, and learns what's left if that's just one reading.
+// Takes the known readings out of a packet, and learns what's left if that's just one reading. If
+// none is left, they should add up to the packet.
 pub fn Known.peel(edit self, packet: Packet) -> Peeled {
   proved require packet.has_ids_below(@readings.size)
   claim never panics
   claim (result is :solved) == @has_all(packet)
   claim if result is :stuck { identical(self, old self) }
-  claim not @lacks_just_one(packet)
+  claim not @could_learn_from(packet)
   claim @extends(old self)
   claim every other: Packet {
-    if @lacks_just_one(other) and not (old self).lacks_just_one(other) {
+    if @could_learn_from(other) and not (old self).could_learn_from(other) {
       @decoded.size > old @decoded.size and other.lists(@decoded[old @decoded.size])
     }
   }
 
   claim every measured: List<Reading> {
     if (old self).agrees_with(measured) and packet.agrees_with(measured) { @agrees_with(measured) }
+  }
+
+  claim every measured: List<Reading> {
+    if @agrees_with(measured) {
+      @is_disputed == (old @is_disputed or @is_contradicted_by(packet, measured))
+    }
   }
 
   var mixed: Reading = 0
@@ -74,6 +84,8 @@ pub fn Known.peel(edit self, packet: Packet) -> Peeled {
 
     @readings[sensor] = packet.payload ^ mixed
     @decoded.push(sensor)
+  } else if mixed != packet.payload {
+    @is_disputed = true
   }
 
   :solved
@@ -89,8 +101,8 @@ pub fn Known.unknown_part(self, packet: Packet) -> Packet? {
   }
 
   claim every measured: List<Reading> {
-    if result is some(rest) and @agrees_with(measured) and packet.agrees_with(measured) {
-      rest.agrees_with(measured)
+    if result is some(rest) and @agrees_with(measured) {
+      rest.agrees_with(measured) == packet.agrees_with(measured)
     }
   }
 
@@ -102,9 +114,9 @@ pub fn Known.unknown_part(self, packet: Packet) -> Packet? {
     invariant every id in packet.ingredients()[at..] { rest.lists(id) }
     invariant rest.round == packet.round
 
-    // The rest is still a true mixture.
+    // The rest is a true mixture just if the packet is.
     invariant every measured: List<Reading> {
-      if @agrees_with(measured) and packet.agrees_with(measured) { rest.agrees_with(measured) }
+      if @agrees_with(measured) { rest.agrees_with(measured) == packet.agrees_with(measured) }
     }
 
     reading = @readings[sensor] else continue
@@ -130,6 +142,20 @@ pub spec fn Known.lacks_just_one(self, packet: Packet) -> Bool {
   }
 }
 
+// Whether all of the packet's ingredients are known, and it isn't their XOR, where `measured` has
+// the known readings.
+pub spec fn Known.is_contradicted_by(self, packet: Packet, measured: [Reading]) -> Bool {
+  @has_all(packet) and not packet.agrees_with(measured)
+}
+
+// Whether peeling the packet would give a new reading, or begin a dispute.
+pub spec fn Known.could_learn_from(self, packet: Packet) -> Bool {
+  @lacks_just_one(packet)
+    or (not @is_disputed and any measured: List<Reading> {
+      @agrees_with(measured) and @is_contradicted_by(packet, measured)
+    })
+}
+
 // Whether `rest` has just the packet's ingredients, apart from some that are known.
 pub spec fn Known.stands_for(self, rest: Packet, packet: Packet) -> Bool {
   (every sensor in rest.listed() { packet.lists(sensor) })
@@ -145,6 +171,7 @@ pub spec fn Known.has_news_for(self, packet: Packet, start: Int) -> Bool {
 pub spec fn Known.extends(self, earlier: Known) -> Bool {
   @readings.size == earlier.readings.size
     and earlier.decoded.is_prefix_of(@decoded)
+    and (@is_disputed or not earlier.is_disputed)
     and every sensor, reading in earlier.readings {
       reading is none or @readings[sensor] == reading
     }

@@ -126,6 +126,9 @@ internal fn Network.set_alarm(edit self, sensor: SensorId, is_raised: Bool) {
   claim never panics
 
   if is_raised { @nodes[sensor].raise_alarm() } else { @nodes[sensor].lower_alarm() }
+
+  // An importer has to find this proof again, and this step keeps its search short.
+  prove is_sound(@nodes[sensor], @measured)
 }
 
 // Puts a new node in a sensor's place, with a reading of the latest round.
@@ -569,4 +572,12 @@ pub proof fn decodes_exactly(network: Network, round: Round, sensor: SensorId) {
   }
 
   readings_are_exact(network.base, round, network.measured.get(round) else [], sensor)
+}
+
+// A sensor has one reading in a round, even if it's replaced, so no round is ever disputed.
+pub proof fn is_never_disputed(network: Network, round: Round) {
+  claim not network.base.is_disputed(round)
+
+  spec measured = network.measured.get(round) else []
+  prove every item in network.base.heard(round) { item.agrees_with(measured) }
 }

@@ -285,6 +285,9 @@ pub fn Node.lower_alarm(edit self) {
 fn Node.own_copy(self) -> Packet {
   claim result.round == @round and result.ingredients() == [@sensor] and result.payload == @reading
   claim result.is_urgent == @is_alarm_raised
+  claim every measured: List<Reading> {
+    if measured.get(@sensor) == @reading { result.agrees_with(measured) }
+  }
 
   @own_packet().with_urgency(@is_alarm_raised)
 }

@@ -119,8 +119,8 @@ internal fn Packet.take_out(edit self, round: Round, sensor: SensorId, reading: 
   }
 
   claim every measured: List<Reading> {
-    if (old self).agrees_with(measured) and measured.get(sensor) == reading {
-      @agrees_with(measured)
+    if measured.get(sensor) == reading {
+      @agrees_with(measured) == (old self).agrees_with(measured)
     }
   }
 
@@ -131,14 +131,15 @@ internal fn Packet.take_out(edit self, round: Round, sensor: SensorId, reading: 
     ids[i] = @ids[if i < at { i } else { i + 1 }]
   }
 
+  self = Packet { payload: @payload ^ reading, ids, round, degree: @degree - 1 }
   prove every measured: List<Reading> {
-    xor_of(before[..at] + before[at + 1..], measured)
-      == xor_of(before, measured) ^ (measured.get(sensor) else 0)
+    if measured.get(sensor) == reading {
+      @agrees_with(measured) == (old self).agrees_with(measured)
+    }
   } by {
-    xor_without(before, at, measured)
+    agrees_without(old self, self, at, measured)
   }
 
-  self = Packet { payload: @payload ^ reading, ids, round, degree: @degree - 1 }
   true
 }
 
@@ -165,12 +166,31 @@ pub spec fn Packet.has_just_one_outside(self, sensors: [SensorId]) -> Bool {
 // Whether the payload is the XOR of the ingredients' readings, where `measured` has each sensor's
 // reading in the packet's round.
 pub spec fn Packet.agrees_with(self, measured: [Reading]) -> Bool {
+  opaque
+
   @has_ids_below(measured.size) and @payload == xor_of(@listed(), measured)
 }
 
 pub spec fn xor_of(sensors: [SensorId], measured: [Reading]) -> Reading {
   last = sensors.last() else return 0
   xor_of(sensors[..sensors.size - 1], measured) ^ (measured.get(last) else 0)
+}
+
+// Taking a measured reading out leaves a true mixture true, and a false one false.
+proof fn agrees_without(whole: Packet, rest: Packet, at: Int, measured: [Reading]) {
+  require 0 <= at < whole.degree and whole.listed()[at] < measured.size
+  require rest.listed() == whole.listed()[..at] + whole.listed()[at + 1..]
+  require rest.payload == whole.payload ^ measured[whole.listed()[at]]
+
+  claim rest.agrees_with(measured) == whole.agrees_with(measured)
+
+  xor_without(whole.listed(), at, measured)
+  xor_cancels(whole.payload, xor_of(whole.listed(), measured), measured[whole.listed()[at]])
+  prove every i in 0..Int(whole.degree) {
+    i == at or whole.listed()[i] == rest.listed()[if i < at { i } else { i - 1 }]
+  }
+
+  prove rest.has_ids_below(measured.size) == whole.has_ids_below(measured.size)
 }
 
 proof fn xor_without(sensors: [SensorId], at: Int, measured: [Reading]) {
@@ -192,5 +212,7 @@ proof fn xor_without(sensors: [SensorId], at: Int, measured: [Reading]) {
     measured.get(sensors[sensors.size - 1]) else 0,
   )
 }
+
+proof fn xor_cancels(a: Reading, b: Reading, c: Reading) { claim (a ^ c == b ^ c) == (a == b) }
 
 proof fn xors_commute(a: Reading, b: Reading, c: Reading) { claim (a ^ b) ^ c == (a ^ c) ^ b }

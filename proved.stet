@@ -30,6 +30,9 @@ pub fn run(sensors: SensorCount, watched: Round, measured: [Reading], events: [E
     if result.reading(watched, sensor) is some(reading) { measured.get(sensor) == reading }
   }
 
+  // Nor is that round ever disputed.
+  claim if succeeds { not result.is_disputed(watched) }
+
   var station = Base.new(sensors), nodes = List<Node>(), sent = List<Frame>()
   for event in events {
     // Every packet of the watched round is the XOR of its ingredients' readings, wherever it is.

@@ -8,7 +8,7 @@ pub type Link = u32
 pub type Waiting {
   // Each mixture, with the next link in the list of each of its ingredients. The same packets
   // circulate and are heard many times, and as keys they're only kept once.
-  mixtures: Map<Packet, [Link; max_degree]> = Map(),
+  pub readonly mixtures: Map<Packet, [Link; max_degree]> = Map(),
   // The start of each sensor's list, which runs from the newest mixture to the oldest.
   newest: List<Link>,
 }

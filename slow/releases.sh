@@ -23,7 +23,7 @@ fi
 
 # A release only proves what the program depends on, so this makes every call of a node, a frame and
 # the base, and relies on none of them panicking.
-expect_release every_call '[0, 1] [0, 1] 655 287' <<'END'
+expect_release every_call '[0, 1] [0, 1] 655 287 false' <<'END'
 must not panic
 
 import local/growthcode { Base, Frame, Node }
@@ -42,6 +42,6 @@ fn main() {
   base.forget_before(2)
   newest = base.newest_reading(0) else return
   reading = base.reading(2, 1) else return
-  Console.print("{base.decoded(2)} {decodable} {newest.reading} {reading}")
+  Console.print("{base.decoded(2)} {decodable} {newest.reading} {reading} {base.is_disputed(2)}")
 }
 END
