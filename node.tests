@@ -147,13 +147,26 @@ test "an alarm makes urgent copies of the reading, and of each new one until it'
   expect node.holdings() == "300 300 655! 655!"
 }
 
-test "an alarm that's lowered and raised again makes its copies afresh" {
-  var node = Node.new(0, 3, 1, 612)
+test "an alarm that's lowered and raised again makes no more copies of the same reading" {
+  var node = Node.new(0, 4, 1, 612)
   node.raise_alarm()
-  expect node.holdings() == "612 612! 612!"
+  expect node.holdings() == "612 612 612! 612!"
+  _ = node.send_copy(1)
+  expect node.holdings() == "612 612 612 612"
   node.lower_alarm()
   node.raise_alarm()
-  expect node.holdings() == "612! 612! 612!"
+  expect node.is_alarm_raised and node.holdings() == "612 612 612 612"
+
+  node.measure(2, 655)
+  expect node.holdings() == "612 612 655! 655!"
+  node.lower_alarm()
+  node.raise_alarm()
+  expect node.holdings() == "612 612 655! 655!"
+
+  node.lower_alarm()
+  node.measure(3, 700)
+  node.raise_alarm()
+  expect node.holdings() == "655! 655! 700! 700!"
 }
 
 test "an urgent packet of the first round outlasts an ordinary one of the last" {

@@ -1,7 +1,7 @@
 // Alarms in a simulation, whether a program raises them or a fire's warning does.
 
 import growthcode { Fire, Place, Plantation, Settings, Simulation }
-import ../helpers { readings_of }
+import ../helpers { reading_of, readings_of }
 
 const small = Plantation { columns: 4, rows: 3, radio_range: 1 }
 
@@ -60,6 +60,15 @@ test "sending its own reading leaves a sensor's urgent copies of it in the slots
   expect_alarm(simulation, 0, is_raised: true, urgent_packets: 0)
 }
 
+test "a new sensor's alarm makes urgent copies, though the old one's did in the same round" {
+  var simulation = start(Settings { plantation: lone })
+  simulation.raise_alarm(0)
+  simulation.destroy(0)
+  expect simulation.replace(0, reading_of(0, 0))
+  simulation.raise_alarm(0)
+  expect_alarm(simulation, 0, is_raised: true, urgent_packets: 2)
+}
+
 fn lone_sensor_in_a_fire(start_tick: Size, warning_ticks: Size) -> Simulation {
   fire = Fire { origin: Place { column: 0, row: 0 }, start_tick, ticks_per_gap: 1, radius: 1 }
   start(Settings { plantation: lone, fires: [fire], warning_ticks, base_packets_per_tick: 0 })
@@ -115,4 +124,45 @@ test "a warning does just what raising each alarm by hand would" (
     warned.step()
     by_hand.step()
   }
+}
+
+// The README's first example, and its second with the warning.
+table Example    | start_tick: Size | warning_ticks: Size | ticks: Size | ticks_per_round: Size? {
+  one_long_round | 100              | 0                   | 1000        | none
+  many_rounds    | 2100             | 26                  | 3000        | 60
+}
+
+// Raises sensor 66's alarm at the end of tick 1. If it flickers, that's done in every tick.
+fn run_with_alarm(example: Example, flickers: Bool, seed: Int) -> Simulation {
+  plantation = Plantation { columns: 32, rows: 16, radio_range: 3 }
+  origin = Place { column: 31, row: 15 }
+  fire = Fire { origin, start_tick: example.start_tick, ticks_per_gap: 26, radius: 40 }
+  readings = List.filled_by(plantation.sensors(), sensor => u64(280 + sensor))
+  settings = Settings { plantation, fires: [fire], warning_ticks: example.warning_ticks, seed }
+  var simulation = Simulation.new(settings, readings)
+  for tick in 1..=example.ticks {
+    simulation.step()
+    if example.ticks_per_round is some(ticks) and tick % ticks == 0 { simulation.measure(readings) }
+    if flickers or tick == 1 {
+      simulation.lower_alarm(66)
+      simulation.raise_alarm(66)
+    }
+  }
+
+  simulation
+}
+
+test "a flickering alarm saves as many of the README's readings as one that's raised once" {
+  set_time_limit(120s)
+  (example, total) = each((Example.one_long_round, 4386), (Example.many_rounds, 2077))
+  var saved = 0
+  for seed in 0..10 {
+    (flickering, steady) =
+      (run_with_alarm(example, true, seed), run_with_alarm(example, false, seed))
+    expect flickering.last_readings() == steady.last_readings()
+    for round in u32(0)..=steady.round { expect flickering.report(round) == steady.report(round) }
+    saved += flickering.last_readings().growth.decoded.size
+  }
+
+  expect saved == total
 }
