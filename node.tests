@@ -229,6 +229,7 @@ test "the slots match the plain version through any alarms, readings, trades and
   var rng = random.new(seed)
   var node = Node.new(0, rng.between(1, 9), 0, 10)
   var plain = PlainSlots { packets: node.slots }
+  var copied_as_urgent = Set<Round>()
   for _ in 0..200 {
     at = plain.leaving()
     leaving = plain.packets[at]
@@ -237,11 +238,13 @@ test "the slots match the plain version through any alarms, readings, trades and
       0 => {
         node.measure(node.round + 1, rng.next())
         plain.follow_overwriting(node)
+        if node.is_alarm_raised { copied_as_urgent.add(node.round) }
       }
       1 => {
-        was_raised = node.is_alarm_raised
         node.raise_alarm()
-        if not was_raised { plain.follow_overwriting(node) }
+        expect node.is_alarm_raised
+        if not copied_as_urgent.has(node.round) { plain.follow_overwriting(node) }
+        copied_as_urgent.add(node.round)
       }
       2 => node.lower_alarm()
       3..=5 => {

@@ -126,6 +126,38 @@ test "a warning does just what raising each alarm by hand would" (
   }
 }
 
+type Event = step | measure | raise_alarm(Few) | lower_alarm(Few) | destroy_and_replace(Few)
+
+fn apply(edit simulation: Simulation, event: Event) {
+  match event {
+    :step => simulation.step()
+    :measure => simulation.measure(readings_of(simulation.round + 1, small.sensors()))
+    :raise_alarm(sensor) => simulation.raise_alarm(u16(sensor))
+    :lower_alarm(sensor) => simulation.lower_alarm(u16(sensor))
+    :destroy_and_replace(sensor) => {
+      simulation.destroy(u16(sensor))
+      expect simulation.replace(u16(sensor), reading_of(simulation.round, sensor))
+    }
+  }
+}
+
+test "it makes no difference whether raised alarms flicker" (events: List<Event>, seed: Int) {
+  var steady = start(Settings { plantation: small, slots: each(1, 2, 5), base_range: 1, seed })
+  var flickering = copy steady
+  for event in events {
+    apply(edit steady, event)
+    apply(edit flickering, event)
+    for node in steady.growth.nodes {
+      if not node.is_alarm_raised { continue }
+      flickering.lower_alarm(node.sensor)
+      flickering.raise_alarm(node.sensor)
+    }
+
+    expect flickering.growth.nodes == steady.growth.nodes
+    expect flickering.copying.nodes == steady.copying.nodes
+  }
+}
+
 // The README's first example, and its second with the warning.
 table Example    | start_tick: Size | warning_ticks: Size | ticks: Size | ticks_per_round: Size? {
   one_long_round | 100              | 0                   | 1000        | none
