@@ -17,13 +17,13 @@
 11. An urgent packet is always one unmixed reading. It stays urgent through trades and frames until its holder sends that reading to the base.
 12. An alarm or a new reading never overwrites an urgent packet while sparing an ordinary one.
 13. If no alarm is raised, every answer is what it was before there were alarms, for every seed.
-14. If no sensor is replaced, every answer is what it was before there were replacements, for every seed.
+14. If no sensor is replaced, every answer is what it was before there were replacements, for every seed, apart from those that rule 16 changes.
 15. A round is disputed just when the base has decoded every ingredient of a packet that it took in that round, and the packet isn't their XOR. So one whose packets were all made from one reading for each sensor never is.
+16. A node makes urgent copies of each reading once at most. A replacement sensor starts afresh.
 
 ## Other rules
 - A node's own reading is kept beside its slots, and doesn't use one. That packet is never urgent.
 - The copies that a new reading or an alarm makes go in the first slots, and the turns start again from there.
-- An alarm that's lowered and raised again makes its copies afresh, even if the earlier ones are still in the slots.
 - A fifth of the packets of each degree are settled and don't grow, so that a base that's behind the schedule can catch up. The paper's protocol doesn't do this.
 - A node mixes into a settled packet anyway if the last 16 that it accepted of its round, apart from those that set out from it, were all settled single readings.
 - A node takes its reading out of a mixture that it offers, unless that's the mixture's first ingredient. The paper's protocol doesn't do this either.

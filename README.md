@@ -38,6 +38,8 @@ Over seeds 0 to 99 of this fire, the growth code always saved more: 439 readings
 
 ## Alarms and last readings
 Real sensors measure all day, and the reading that matters is the last before burning. Newer rounds soon overwrite it, so a sensor that feels heat can raise an *alarm*, which puts *urgent* copies of its reading in half of its slots, rounded up. Its new readings are urgent too until the alarm is lowered. Every node passes urgent packets on first, overwrites them last and mixes nothing into them. Once it has sent one to the base, its copies of that one become ordinary.
+
+A node makes urgent copies of each reading once at most: when it's taken during an alarm, or else at the first alarm of its round. Raising the alarm again in that round does raise it, and changes nothing else, so one that flickers can't crowd out other sensors' packets. **So a real alarm after a false one makes no new copies until the next reading,** even if it's a fire's warning. A replacement sensor starts afresh.
 ```stet
 import local/growthcode { Fire, Place, Plantation, Settings, Simulation }
 
@@ -130,7 +132,7 @@ fn main() {
 | `node.send_copy(degree)` | Returns the next packet for the base, which is an urgent one if the node holds any |
 | `node.own_packet()` | Returns the node's reading, unmixed. If the base hears the node, send this in each round too, since after a fire `send_copy` may never get it there |
 | `node.measure(round, reading)` | Takes a reading in a later round |
-| `node.raise_alarm()`, `node.lower_alarm()`, `node.is_alarm_raised` | Raising a raised alarm does nothing, and lowering one changes no packet. `packet.is_urgent` tells the two kinds apart |
+| `node.raise_alarm()`, `node.lower_alarm()`, `node.is_alarm_raised` | Only a reading's first alarm copies it, and lowering an alarm changes no packet. `packet.is_urgent` tells the two kinds apart |
 | `Schedule.new(sensors).degree_after(heard)` | The degree to use once the base should have heard that many packets of this round |
 | `Frame(packet).bytes()`, `Frame.parse(bytes)` | A packet as 18 to 32 bytes, with a CRC-32. An urgent one takes 19 |
 | `base.receive(packet)` | Decodes all that follows from a packet, and returns how many readings were new |
@@ -168,7 +170,7 @@ Of the nodes, the frames and the base:
 - **The base leaves no mixture with just one unknown,** among all the packets that it has taken in the rounds that it keeps. It only refuses one with an unknown sensor or a forgotten round.
 - **A node never takes another sensor's reading out of a packet,** nor the packet's first ingredient. A new reading or an alarm can still overwrite the whole packet, even if it's a reading's last copy.
 - **An urgent packet is always one unmixed reading.** A node offers or sends it, unchanged, before any ordinary packet in its slots. Trades, frames and lowering an alarm leave it urgent. When `send_copy` returns it, the sender's copies of it become ordinary, and no others do.
-- **Raising an alarm puts urgent copies of the reading in half of the slots,** rounded up, unless it was raised already. A reading that's taken during an alarm gets urgent copies too, and any other gets ordinary ones.
+- **Raising an alarm puts urgent copies of the reading in half of the slots,** rounded up, unless that reading has had them already. Then it only raises the alarm. A reading that's taken during an alarm gets its urgent copies at once, and any other gets ordinary ones.
 - **An alarm or a new reading never overwrites an urgent packet while sparing an ordinary one,** nor a packet while sparing an older one of its kind.
 - **`newest_reading` is the sensor's decoded reading of the latest kept round that has one,** and none only if no round does.
 - **The base's counts are right.** `decoded` lists each sensor that has a `reading`, once, and no others, and `receive` returns how many it added.

@@ -28,6 +28,7 @@ pub spec data Copier {
   round: Round,
   reading: Reading,
   is_alarm_raised: Bool,
+  has_made_urgent_copies: Bool,
   slots: List<Label>,
   next_slot: Int,
   trades: u32,
@@ -76,14 +77,19 @@ pub spec fn Copier.after_measuring(self, round: Round, reading: Reading) -> Copi
 
 pub spec fn Copier.with_alarm(self, is_raised: Bool) -> Copier {
   next = Copier { ..self, is_alarm_raised: is_raised }
-  if is_raised and not @is_alarm_raised { next.with_own_copies() } else { next }
+  if is_raised and not @has_made_urgent_copies { next.with_own_copies() } else { next }
 }
 
 spec fn Copier.with_own_copies(self) -> Copier {
   urgent_reading = if @is_alarm_raised { some(@reading) } else { none }
   fresh = Label { round: @round, origin: @sensor, urgent_reading }
   slots = with_lowest_replaced(@slots, (@slots.size + 1) / 2, fresh)
-  Copier { ..self, slots, next_slot: 0 }.with_urgent_first()
+  Copier {
+    ..self,
+    slots,
+    next_slot: 0,
+    has_made_urgent_copies: @is_alarm_raised,
+  }.with_urgent_first()
 }
 
 // Fills the first `count` slots, one at a time. What was in each moves to the place of the next
@@ -153,7 +159,17 @@ pub spec fn Traffic.after_replacing(
   former = @copiers.get(sensor) else return self
   if sensor >= @has_sent_own.size { return self }
   slots = former.slots.map(_ => Label { round, origin: sensor })
-  fresh = Copier { sensor, round, reading, is_alarm_raised: false, slots, next_slot: 0, trades: 0 }
+  fresh = Copier {
+    sensor,
+    round,
+    reading,
+    is_alarm_raised: false,
+    has_made_urgent_copies: false,
+    slots,
+    next_slot: 0,
+    trades: 0,
+  }
+
   Traffic {
     ..self,
     copiers: @copiers.with_item_at(sensor, fresh),

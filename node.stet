@@ -26,6 +26,8 @@ pub type Node {
   // How many in a row of other sensors' packets of this round have been settled single readings.
   settled_run: u8 = 0,
   pub readonly is_alarm_raised: Bool = false,
+  // Whether its latest reading has had urgent copies, wherever those are now.
+  has_made_urgent_copies: Bool = false,
 } where next_slot < slots.size
   // An ordinary packet is only next if the node holds no urgent one.
   claim @slots[@next_slot].is_urgent or every held in @slots { not held.is_urgent }
@@ -34,6 +36,12 @@ pub type Node {
   // A node keeps its own reading, until it takes another in a later round.
   claim every method except [measure] { @own_packet() == (old self).own_packet() }
   claim every method except [raise_alarm, lower_alarm] { @is_alarm_raised == old @is_alarm_raised }
+  // A reading gets urgent copies when it first meets an alarm, and the node never forgets that.
+  claim not @is_alarm_raised or @has_made_urgent_copies
+  claim every method {
+    @has_made_urgent_copies
+      == (@is_alarm_raised or (@round == old @round and old @has_made_urgent_copies))
+  }
 
 // The node has already taken a reading in this round or a later one.
 pub data StaleRound { latest: Round }
@@ -46,7 +54,7 @@ StaleRound is Shown {
 pub fn Node.new(sensor: SensorId, slots: SlotCount, round: Round, reading: Reading) -> Node {
   claim result.sensor == sensor and result.round == round and result.reading == reading
   claim result.slots.size == slots and result.slots.all(held => held == result.own_packet())
-  claim not result.is_alarm_raised
+  claim not result.is_alarm_raised and not result.has_made_urgent_copies
 
   own = Packet.single(round, sensor, reading)
 
@@ -250,15 +258,17 @@ pub fn Node.measure(edit self, round: Round, reading: Reading) fails StaleRound 
   @round = round
   @reading = reading
   @settled_run = 0
+  @has_made_urgent_copies = @is_alarm_raised
   @copy_reading_to_slots()
 }
 
-// Puts urgent copies of the node's reading in half of its slots, rounded up, unless the alarm is
-// raised already.
+// Puts urgent copies of the node's reading in half of its slots, rounded up, unless that reading
+// has had them already. Otherwise an alarm that flickered would overwrite every other sensor's
+// packets.
 pub fn Node.raise_alarm(edit self) {
   claim @is_alarm_raised
-  claim if old @is_alarm_raised {
-    identical(self, old self)
+  claim if old @has_made_urgent_copies {
+    identical(self, Node { ..old self, is_alarm_raised: true })
   } else {
     @next_slot == 0 and is_half_overwritten(@slots, old @slots, @own_copy())
   }
@@ -268,8 +278,9 @@ pub fn Node.raise_alarm(edit self) {
   claim never allocates
   claim terminates
 
-  if @is_alarm_raised { return }
   @is_alarm_raised = true
+  if @has_made_urgent_copies { return }
+  @has_made_urgent_copies = true
   @copy_reading_to_slots()
 }
 
@@ -395,6 +406,7 @@ internal spec fn Node.as_copier(self) -> Copier {
     round: @round,
     reading: @reading,
     is_alarm_raised: @is_alarm_raised,
+    has_made_urgent_copies: @has_made_urgent_copies,
     slots: labels_of(@slots),
     next_slot: @next_slot,
     trades: @trades,

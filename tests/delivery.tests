@@ -25,7 +25,7 @@ fn expect_every_reading(base: Base, round: Round) {
   }
 }
 
-// An alarm with no fire behind it. One that's lowered at once can be raised again.
+// An alarm with no fire behind it, which may be lowered at once.
 data FalseAlarm { pick: u8, moment: u8, is_lowered: Bool = false }
 type FalseAlarms = List<FalseAlarm> where 1 <= it.size <= 20
 
@@ -256,6 +256,8 @@ data Routine {
   final_degree: Degree = 8,
   // Their moments are counted in trades too.
   alarms: List<FalseAlarm> = [],
+  // Before each of this many trades, a new node takes the last one's place and raises its alarm.
+  replacements: Int = 0,
 }
 
 fn expect_routine_delivery(routine: Routine, round: Round, seed: Int) {
@@ -269,6 +271,11 @@ fn expect_routine_delivery(routine: Routine, round: Round, seed: Int) {
     for caller, neighbors in routine.neighbors {
       for at, trades in routine.measures_after {
         if trades == tick * sensors + caller { nodes[at].measure(round, reading_of(round, at)) }
+      }
+
+      if tick * sensors + caller < routine.replacements {
+        nodes[sensors - 1] = node_in(round, sensors - 1, routine.slots[sensors - 1])
+        nodes[sensors - 1].raise_alarm()
       }
 
       raise_due(routine.alarms, tick * sensors + caller, edit nodes)
@@ -317,11 +324,7 @@ test "every reading arrives after one sensor's alarms have overwritten all the o
     first_send: 70,
     ticks_per_send: 2,
     final_degree: each(2, 8),
-    alarms: List.filled_by(200, moment => FalseAlarm {
-      pick: 2,
-      moment: u8(moment),
-      is_lowered: true,
-    }),
+    replacements: 200,
   }
 
   seed = each(1..50)  // In some of these rounds, the packets that are left are settled.
