@@ -1,7 +1,8 @@
 // Two nodes that only have each other, so that calling a random neighbor leaves nothing to chance.
 
-import growthcode { Base, Node, Schedule }
+import growthcode { Base, Node, Round, Schedule }
 import random
+import ../helpers { reading_of }
 
 // What the README asks of a pair before each send.
 fn follow_the_rule(edit near: Node, edit far: Node, degree: Int, edit rng: random.Rng) {
@@ -34,4 +35,54 @@ test "a pair delivers both readings after a false alarm" {
   }
 
   expect base.reading(1, 0) == 200 and base.reading(1, 1) == 201
+}
+
+type Side = Int where 0 <= it <= 1
+type Slots = Int where 1 <= it <= 9
+type Trades = Int where 1 <= it <= 4
+type Event = trade | measure(Side) | raise_alarm(Side) | lower_alarm(Side) | send(Side)
+
+fn measure(edit node: Node, round: Round) { node.measure(round, reading_of(round, node.sensor)) }
+
+test "any pair that follows the README delivers, whatever came before" (
+  slots: [Slots; 2],
+  first_round: u16,
+  history: List<Event>,
+  trades_per_send: Trades,
+  seed: Int,
+) {
+  var nodes =
+    List.filled_by(2, at => Node.new(u16(at), slots[at], first_round, reading_of(first_round, at)))
+  var base = Base.new(2), rng = random.new(seed)
+  for event in history {
+    match event {
+      :trade => nodes.edit_two(0, 1, (a, b) => a.trade(edit b, 2))
+      :measure(at) => measure(edit nodes[at], nodes[at].round + 1)
+      :raise_alarm(at) => nodes[at].raise_alarm()
+      :lower_alarm(at) => nodes[at].lower_alarm()
+      :send(at) => { _ = base.receive(nodes[at].send_copy(2)) }
+    }
+  }
+
+  // They come to the same round, but may trade before the second has measured.
+  round = max(nodes[0].round, nodes[1].round) + 1
+  measure(edit nodes[0], round)
+  for _ in 0..each(0..4) { nodes.edit_two(0, 1, (a, b) => a.trade(edit b, 1)) }
+  measure(edit nodes[1], round)
+
+  sender = each(0, 1)
+  for tick in 0..10_000 {
+    if base.decoded(round).size == 2 { break }
+    degree = Schedule.new(2).degree_after(tick)
+    nodes.edit_two(0, 1, (a, b) => {
+      for _ in 0..trades_per_send { a.trade(edit b, degree) }
+      follow_the_rule(edit a, edit b, degree, edit rng)
+    })
+
+    _ = base.receive(nodes[sender].send_copy(degree))
+  }
+
+  for sensor in 0..2 {
+    expect base.reading(round, u16(sensor)) == reading_of(round, sensor)
+  }
 }
