@@ -10,7 +10,7 @@
 4. A node never exceeds its slots.
 5. The base leaves no mixture with just one unknown unsolved.
 6. The comparison is fair: plain copying gets the same slots, trades, alarms, replacements and fire as the growth code.
-7. In a connected plantation where nothing is destroyed or lost, waiting gets the base every reading of the current round. With false alarms, that's once they stop being raised, and if the degree gets to 2. The README says what this asks of a program.
+7. In a connected plantation where nothing is destroyed or lost, waiting gets the base every reading of the current round. With false alarms, that's once they stop being raised, and if the degree gets to 2. The README says what this asks of a program, such as a pair's coin toss before each send.
 8. The growth code keeps its lead in the README's fire.
 9. Once a simulated sensor has sent the base a packet during a round, the base has that sensor's reading of that round, under both strategies.
 10. A slot takes at most 32 bytes.

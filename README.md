@@ -155,10 +155,10 @@ A reading is any 64 bits, and there can be up to 65,536 sensors. A slot takes 32
 If a round lasts long enough, the base gets all of its readings, with any number of slots. That's so after false alarms too, once no more are being raised, whether or not they're lowered. Mixtures never stop changing, since a node takes its reading back out of one that returns to it, and now and then passes one on as it is. So the base goes on hearing new ones until it can peel them. This depends on four things:
 - **Nothing is destroyed or lost.** Both halves of each trade are accepted exactly once, and the base keeps the round.
 - **Every sensor has a chain of neighbors to one that the base hears.** The nodes go on trading, and those near the base go on calling `send_copy`.
-- **The order of the trades is left to chance,** as it is when each node calls a random neighbor. With one slot, a fixed order can take a packet around the same circle for ever, and with any number it can do so to an urgent packet. Two nodes of one slot that only have each other have no such choice, and every second trade puts their packets back. So have them make a random number of trades between sends.
+- **The order of the trades is left to chance,** as it is when each of three or more nodes calls a random neighbor. With one slot, a fixed order can take a packet around the same circle for ever, and with any number it can do so to an urgent packet. Two nodes that only have each other have no such choice. An urgent packet goes first, so every second trade can take it away from the sender again. **So any pair, whatever its slots, must toss a coin before each send to the base, and make one extra trade on heads.**
 - **The degree gets to at least 2,** as `Schedule.new(sensors)` has it do. Nodes may then measure at different moments. If the degree stays at 1, all of them have to measure before any trades again, since one that measures late can overwrite another's only packets. An alarm can overwrite them too, so after one, waiting may miss a reading if the degree stays at 1, as it does in plain copying.
 
-The simulation sees to the last two, except after an alarm in plain copying or with `final_degree: 1`. There's no deadline, because packets wander at random. In ten runs of the growth code with one slot and a radio range of 1, a grid of 512 sensors took under 2,300 ticks at 8 packets a tick, and a line of 200 that was heard at one end took up to 58,000.
+The simulation sees to the last two, except after an alarm in plain copying or with `final_degree: 1`. A simulated pair needs no coin, since the base listens after each of its trades. There's no deadline, because packets wander at random. In ten runs of the growth code with one slot and a radio range of 1, a grid of 512 sensors took under 2,300 ticks at 8 packets a tick, and a line of 200 that was heard at one end took up to 58,000.
 
 ## What's proved
 Of the nodes, the frames and the base:
@@ -192,7 +192,7 @@ Of a simulation, with any settings, rounds, alarms, deaths and replacements:
 - **`Fire.arrival_at` is exact.** It gives the first tick by which the front has had time to get to a place within its radius, and none for any other place.
 
 The proofs assume the claims of Stet's own libraries. They don't say that any sensor gets to send, or that a reading gets to the base by way of other sensors. These are only tested:
-- That waiting gets every reading, and the growth code's lead, which are matters of chance and are tried with many seeds, with alarms and without.
+- That waiting gets every reading, even from a pair that tosses its coin, and the growth code's lead, which are matters of chance and are tried with many seeds, with alarms and without.
 - That the base could really peel every reading that `decodable_with` lists, and so every one that's called recoverable.
 - That with no alarm every packet goes where it did before there were alarms, and likewise with no replacement. Each is tried with 50 seeds.
 - That a slot takes at most 32 bytes, which is measured by what `Node.new` allocates.

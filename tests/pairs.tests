@@ -6,8 +6,7 @@ import ../helpers { reading_of }
 
 // What the README asks of a pair before each send.
 fn follow_the_rule(edit near: Node, edit far: Node, degree: Int, edit rng: random.Rng) {
-  has_single_slots = near.slots.size == 1 and far.slots.size == 1
-  if has_single_slots and rng.chance(0.5) { near.trade(edit far, degree) }
+  if rng.chance(0.5) { near.trade(edit far, degree) }
 }
 
 // The far node raises its alarm, and measures late, so its new reading is only in urgent packets.
@@ -37,9 +36,21 @@ test "a pair delivers both readings after a false alarm" {
   expect base.reading(1, 0) == 200 and base.reading(1, 1) == 201
 }
 
+test "without the rule, two trades can take an urgent packet away again before every send" {
+  var (near, far) = after_a_false_alarm(2, 2)
+  stranded = far.offer(2)
+  expect stranded.is_urgent and stranded.payload == 201
+  for _ in 0..1000 {
+    near.trade(edit far, 2)
+    expect near.slots.has(stranded)
+    far.trade(edit near, 2)
+    expect far.slots.has(stranded) and near.send_copy(2).round == 0
+  }
+}
+
 type Side = Int where 0 <= it <= 1
 type Slots = Int where 1 <= it <= 9
-type Trades = Int where 1 <= it <= 4
+type Trades = Int where 0 <= it <= 4
 type Event = trade | measure(Side) | raise_alarm(Side) | lower_alarm(Side) | send(Side)
 
 fn measure(edit node: Node, round: Round) { node.measure(round, reading_of(round, node.sensor)) }
