@@ -104,3 +104,11 @@ test "a sensor's newest reading is the newest that's decoded, in whatever order 
   _ = base.receive(mixture(9, [1]))
   expect base.newest_reading(0) == Measurement { round: 9, reading: reading_of(9, 0) }
 }
+
+test "forgetting billions of round numbers only looks at the rounds that were heard" {
+  var base = Base.new(1)
+  for round in [u32(7), 3, u32.max_value()] { _ = base.receive(mixture(round, [0])) }
+  base.forget_before(4_000_000_000)
+  expect base.rounds.keys() == [u32.max_value()]
+  expect base.reading(u32.max_value(), 0) == reading_of(u32.max_value(), 0)
+}
