@@ -1,4 +1,5 @@
 import random
+import tasks
 import ./helpers { mixture, reading_of, urgent }
 
 test "it says how many readings each packet led to" {
@@ -111,4 +112,26 @@ test "forgetting billions of round numbers only looks at the rounds that were he
   base.forget_before(4_000_000_000)
   expect base.rounds.keys() == [u32.max_value()]
   expect base.reading(u32.max_value(), 0) == reading_of(u32.max_value(), 0)
+}
+
+// In a test, the limit is on counted calls and loop passes, so it doesn't depend on the machine.
+test "the work of forgetting doesn't depend on how many rounds are kept, or how they're numbered" {
+  (kept, forgotten) = (each(10, 20_000), 1000)
+  spacing = each(1, 60, 200_000)
+  in_order = List.filled_by(forgotten + kept, at => u32(at * spacing))
+  var shuffled = copy in_order, rng = random.new(0)
+  rng.shuffle(edit shuffled)
+
+  var base = Base.new(1)
+  for round in each(in_order, in_order.reversed(), shuffled) {
+    _ = base.receive(Packet.single(round, 0, 280))
+  }
+
+  left = tasks.isolated(limits: tasks.Limits { cpu: :total(50ms) }, () => {
+    var own = copy base
+    for round in in_order[1..=forgotten] { own.forget_before(round) }
+    own.rounds.size
+  })
+
+  expect left == kept
 }
