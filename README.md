@@ -177,7 +177,7 @@ Of the nodes, the frames and the base:
 - **`base.decodable_with(round, packets)` misses no reading** that the base has, or could peel if it also got those packets. Unless the packets contradict each other, it lists none that they leave in doubt.
 - **`forget_before` leaves the kept rounds whole,** with their readings and their unsolved mixtures.
 - **Every packet reads back from its frame,** and `Frame.parse` accepts no bytes that aren't some packet's frame.
-- **No call of a node, a frame or the base panics,** whatever packets or bytes it's given, as long as memory lasts. A node's `measure` and `raise_alarm`, and the base's `receive` and `decodable_with`, always end.
+- **No call of a node, a frame or the base panics,** whatever packets or bytes it's given, as long as memory lasts. A node's `measure` and `raise_alarm`, and the base's `receive`, `decodable_with` and `forget_before`, always end.
 
 Of a simulation, with any settings, rounds, alarms, deaths and replacements:
 - **Every reading that either base decodes is the one that you gave it,** and each living node has its latest reading and its set number of slots.
@@ -195,6 +195,7 @@ The proofs assume the claims of Stet's own libraries. They don't say that any se
 - That waiting gets every reading, even from a pair that tosses its coin, and the growth code's lead, which are matters of chance and are tried with many seeds, with alarms and without.
 - That the base could really peel every reading that `decodable_with` lists, and so every one that's called recoverable.
 - That with no alarm every packet goes where it did before there were alarms, and likewise with no replacement. Each is tried with 50 seeds.
+- That forgetting a round takes little longer when many others are kept.
 - That a slot takes at most 32 bytes, which is measured by what `Node.new` allocates.
 - That damage changes a frame's checksum, which is tried with every error of one or two bits in a frame of each size.
 - When mixtures grow, in a `Schedule` and in a simulation, which packets stop growing, and when a node skips a slot or leaves an offer as it is.
@@ -206,4 +207,4 @@ The proofs assume the claims of Stet's own libraries. They don't say that any se
 The decoder, the disputes, a node's slots, the reports, the last readings and the fires are also tested against plain models. The simulation checks as it runs that it's given real sensors and a reading for each, and panics otherwise. A number that's outside its type's range, such as 0 slots, is caught in the caller, and panics there.
 
 ## Speed
-`stet build bench/main.stet -o tmp/bench && tmp/bench` times 65,536 sensors. On one core of a shared x86-64 machine, the base took 30 to 110 ns a packet, or 0.5 to 1.2 µs if the largest mixtures came first. A tick of both strategies took 6 to 10 ms and a report about 30 ms, all in under 50 MB. In a separate run of as many sensors, which burned over 250 rounds, `last_readings` took about 50 ms. Replacing all 65,536, with another fire to come, took up to 1.2 s. `newest_reading` looks at each kept round, and a node that holds an urgent packet may look through all of its slots at each trade or send.
+`stet build bench/main.stet -o tmp/bench && tmp/bench` times 65,536 sensors. On one core of a shared x86-64 machine, the base took 30 to 110 ns a packet, or 0.5 to 1.2 µs if the largest mixtures came first. A tick of both strategies took 6 to 10 ms and a report about 30 ms, all in under 50 MB. In a separate run of as many sensors, which burned over 250 rounds, `last_readings` took about 50 ms. Replacing all 65,536, with another fire to come, took up to 1.2 s. `forget_before` only looks at the rounds that it frees: replaying a year of one-minute rounds from 16 sensors took about 0.2 s, whether the base kept ten rounds, a week or all of them. `newest_reading` looks at each kept round, and a node that holds an urgent packet may look through all of its slots at each trade or send.

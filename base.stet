@@ -10,7 +10,13 @@ pub type Base {
   pub readonly sensors: SensorCount,
   pub readonly first_kept_round: Round = 0,
   rounds: Map<Round, Decoder> = Map(),
+  // The same rounds, so that forgetting the oldest doesn't have to look at the rest.
+  oldest_first: Heap<Round> = Heap(),
 }
+  claim is_heap(@oldest_first.items(), is_older)
+  claim every round: Round {
+    @oldest_first.items().count_of(round) == Int(@rounds.has(round))
+  }
   claim every round, decoder in @rounds {
     decoder.round == round and decoder.known.readings.size == @sensors
   }
@@ -82,7 +88,11 @@ pub fn Base.receive(edit self, packet: Packet) -> Size fails Refusal {
   }
 
   @check(packet)
-  edit decoder = @rounds.get_or_insert_by(packet.round, () => Decoder.new(packet.round, @sensors))
+  edit decoder = @rounds.get_or_insert_by(packet.round, () => {
+    @oldest_first.push(packet.round, is_older)
+    Decoder.new(packet.round, @sensors)
+  })
+
   known_before = decoder.known.decoded.size
   decoder.add(packet)
   decoder.known.decoded.size - known_before
@@ -204,7 +214,11 @@ fn Base.round_with(self, round: Round, packets: [Packet]) -> Base fails Refusal 
   }
 
   var trial = Base { sensors: @sensors, first_kept_round: @first_kept_round }
-  if @rounds.get(round) is some(decoder) { trial.rounds[round] = decoder }
+  if @rounds.get(round) is some(decoder) {
+    trial.rounds[round] = decoder
+    trial.oldest_first.push(round, is_older)
+  }
+
   for at, packet in packets {
     invariant trial.sensors == @sensors and trial.first_kept_round == @first_kept_round
     invariant every item in packets[..at] { item.round != round or @would_take(item) }
@@ -241,10 +255,28 @@ pub fn Base.forget_before(edit self, round: Round) {
   }
 
   claim @first_kept_round == max(old @first_kept_round, round)
+  claim terminates
 
   @first_kept_round = max(@first_kept_round, round)
-  @rounds.retain((kept, _) => kept >= round)
+  while @oldest_first.peek() is some(oldest) and oldest < round {
+    invariant is_heap(@oldest_first.items(), is_older)
+    invariant every other: Round {
+      @oldest_first.items().count_of(other) == Int(@rounds.has(other))
+    }
+
+    invariant every other: Round {
+      identical(@rounds.get(other), (old @rounds).get(other))
+        or (other < round and not @rounds.has(other))
+    }
+
+    decreases @oldest_first.size
+
+    @rounds.swap_remove(oldest)
+    @oldest_first.pop(is_older)
+  }
 }
+
+fn is_older(a: Round, b: Round) -> Bool { a < b }
 
 // The packets of a round that the base has taken in, and not forgotten.
 pub spec fn Base.heard(self, round: Round) -> [Packet] {
