@@ -1,7 +1,7 @@
 # Notes
 
 ## Open questions
-- What should happen if a sensor is replaced in a round in which the old one has already traded or sent? The ticket gives the new one a reading for that round, but one id would then have two, and the base would peel wrong readings from mixtures, even for other sensors. That breaks rule 1, so today it's refused until the next round is measured, unless the two readings are equal. It's refused even if every copy of the old reading has since been lost, which depends on the strategy, and which no crew could know. The new sensor could instead relay at once, and take its first reading in the next round.
+None.
 
 ## Rules that must always hold
 1. Every decoded reading is exactly what its sensor measured.
@@ -36,6 +36,7 @@
 - When a simulated sensor sends its own reading, that counts as one of the packets that the base hears in the tick. Its slots stay as they were, with the same one next in turn, so its urgent copies stay urgent.
 - The simulated senders are drawn at random, whether or not they've sent before. If a sensor dies or its round ends before it's drawn, nothing is sent to make up for that.
 - A fire's warning comes once, so an alarm that a program lowers after it stays lowered. A sensor that burns at tick 0 gets no alarm, and its last reading is that of round 0.
+- A replacement with a different reading is refused even if every copy of the old one's has since been lost, which depends on the strategy, and which no crew could know.
 - A new sensor's first packet to the base is its own reading, even if the old one sent the same in that round.
 - A fire that reaches a place at the tick that has just been run has already arrived, and spares a sensor that's put there afterward.
 - A replaced sensor's readings no longer count as rescued, in any round, unless the new one dies too. Only the new one's last reading is then listed.
