@@ -100,8 +100,10 @@ fn revisit_all(mixtures: Waiting, edit known: Known, start: Size) {
 
   var revisited = start
   while revisited < known.decoded.size {
-    // All that's learned comes from the mixtures, and any that has more to tell is due a visit.
+    // All that's learned comes from the mixtures.
     invariant known.extends(old known) and follows_from(known, old known, mixtures)
+
+    // Any that has more to tell is due a visit.
     invariant every entry in mixtures.entries() {
       if known.could_learn_from(entry.key) { known.has_news_for(entry.key, revisited) }
     }

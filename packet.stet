@@ -186,11 +186,6 @@ proof fn agrees_without(whole: Packet, rest: Packet, at: Int, measured: [Reading
 
   xor_without(whole.listed(), at, measured)
   xor_cancels(whole.payload, xor_of(whole.listed(), measured), measured[whole.listed()[at]])
-  prove every i in 0..Int(whole.degree) {
-    i == at or whole.listed()[i] == rest.listed()[if i < at { i } else { i - 1 }]
-  }
-
-  prove rest.has_ids_below(measured.size) == whole.has_ids_below(measured.size)
 }
 
 proof fn xor_without(sensors: [SensorId], at: Int, measured: [Reading]) {

@@ -80,6 +80,7 @@ pub fn run(sensors: SensorCount, watched: Round, measured: [Reading], events: [E
     }
   }
 
+  // The base has only heard true packets of the watched round, so it decodes true readings.
   prove every sensor: SensorId {
     if station.reading(watched, sensor) is some(reading) { measured.get(sensor) == reading }
   } by {
