@@ -55,10 +55,14 @@ pub spec fn first_urgent(slots: [Label], turn: Int) -> Int {
 
 // Every copy of the packet that it has sent to the base is now ordinary.
 pub spec fn Copier.after_sending(self) -> Copier {
-  sent = @offer()
+  Copier { ..self, slots: made_ordinary(@slots, @offer()) }.moved_on().with_urgent_first()
+}
+
+pub spec fn made_ordinary(slots: [Label], sent: Label) -> [Label] {
+  claim result.size == slots.size and (sent.is_urgent() or result == slots)
+
   ordinary = Label { ..sent, urgent_reading: none }
-  slots = @slots.map(label => if label == sent { ordinary } else { label })
-  Copier { ..self, slots }.moved_on().with_urgent_first()
+  slots.map(label => if label == sent { ordinary } else { label })
 }
 
 pub spec fn Copier.after_accepting(self, label: Label) -> Copier {
@@ -80,7 +84,7 @@ pub spec fn Copier.with_alarm(self, is_raised: Bool) -> Copier {
   if is_raised and not @has_made_urgent_copies { next.with_own_copies() } else { next }
 }
 
-spec fn Copier.with_own_copies(self) -> Copier {
+pub spec fn Copier.with_own_copies(self) -> Copier {
   urgent_reading = if @is_alarm_raised { some(@reading) } else { none }
   fresh = Label { round: @round, origin: @sensor, urgent_reading }
   slots = with_lowest_replaced(@slots, (@slots.size + 1) / 2, fresh)

@@ -251,6 +251,8 @@ internal fn Network.step(
       @nodes[sensor].own_packet()
     }
 
+    // An importer has to find this proof again, and without this step its search can run out.
+    prove is_sound(@nodes[sensor], @measured)
     prove is_true(sent, @measured)
     _ = @base.receive(sent) catch _ { panic(never_refused) }
     @delivered = proof_only(@delivered + [label_of(sent)])

@@ -4,7 +4,8 @@ must not panic
 
 import ./chance { scramble }
 import ./copier {
-  Copier, first_lowest, first_urgent, goes_before, label_of, labels_of, with_lowest_replaced,
+  Copier, first_lowest, first_urgent, goes_before, label_of, labels_of, made_ordinary,
+  with_lowest_replaced,
 }
 import ./packet { Degree, Packet, Reading, Round, SensorId }
 
@@ -180,6 +181,13 @@ pub fn Node.send_copy(edit self, degree: Degree) -> Packet {
     @slots[at] == if held.is_urgent and held == result { held.with_urgency(false) } else { held }
   }
 
+  // A true packet stays true.
+  claim every measured: List<Reading> {
+    every at, held in old @slots {
+      not held.agrees_with(measured) or @slots[at].agrees_with(measured)
+    }
+  }
+
   claim @as_copier() == (old self).as_copier().after_sending()
   claim never allocates
 
@@ -195,7 +203,14 @@ pub fn Node.send_copy(edit self, degree: Degree) -> Packet {
 
 fn make_ordinary(edit slots: [Packet], sent: Packet) {
   proved require sent.is_urgent
+  claim every at, held in old slots {
+    slots[at] == if held == sent { sent.with_urgency(false) } else { held }
+  }
 
+  claim labels_of(slots) == made_ordinary(labels_of(old slots), label_of(sent))
+
+  // An urgent packet is one unmixed reading, so its label says all there is to it.
+  prove every held in slots { (held == sent) == (label_of(held) == label_of(sent)) }
   for edit held in slots {
     if held == sent { held = sent.with_urgency(false) }
   }
@@ -304,6 +319,9 @@ fn Node.own_copy(self) -> Packet {
 }
 
 fn Node.copy_reading_to_slots(edit self) {
+  proved require @has_made_urgent_copies == @is_alarm_raised
+  claim @as_copier() == (old self).as_copier().with_own_copies()
+
   replace_lowest(edit @slots, slots_for_new_reading(@slots.size), @own_copy())
 
   // These copies are nowhere else yet, so the turns start again with them.
