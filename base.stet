@@ -145,7 +145,7 @@ pub fn Base.decoded(self, round: Round) -> [SensorId] {
 // Whether the base has decoded every ingredient of some packet that it took in this round, and the
 // packet isn't their XOR. It can't know which is right, so the readings stay as they are.
 pub fn Base.is_disputed(self, round: Round) -> Bool {
-  spec readings = range_list(0, @sensors).map(sensor => @reading(round, u16.wrap(sensor)) else 0)
+  spec readings = range_list(0, @sensors).map(sensor => @reading(round, u16(sensor)) else 0)
 
   claim result == any packet in @heard(round) {
     (every sensor in packet.ingredients() { @reading(round, sensor) is not none })

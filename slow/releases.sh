@@ -4,7 +4,8 @@ set -eu
 . test/support/importer.sh
 
 example() {
-  awk -v wanted="$1" '/^```/ { inside = $0 == "```stet" && ++seen == wanted; next } inside' README.md
+  awk -v wanted="$1" '/^```/ { inside = $0 == "```stet" && ++seen == wanted; next } inside' \
+    README.md
 }
 
 # Each of the README's examples prints what the README shows.
