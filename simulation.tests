@@ -1,16 +1,9 @@
-import ./helpers { reading_of, readings_of }
+import ./helpers { reading_of }
 import ./node { Node }
 import ./packet { Packet }
+import ./simulation_helpers { grid, measure, run, start }
 
-fn start(settings: Settings) -> Simulation {
-  Simulation.new(settings, readings_of(0, settings.plantation.sensors()))
-}
-
-fn Simulation.run(edit self, ticks: Int) {
-  for _ in 0..ticks { @step() }
-}
-
-const small = Plantation { columns: 4, rows: 3, radio_range: 1 }
+const small = grid(4, 3)
 const medium = Plantation { columns: 12, rows: 12, radio_range: 3 }
 
 type Few = Int where 1 <= it <= 5
@@ -18,8 +11,8 @@ type Event = wait(Few) | measure | destroy(u8) | replace(u8) | raise_alarm(u8) |
 
 fn Simulation.apply(edit self, event: Event) {
   match event {
-    :wait(ticks) => @run(4 * ticks)
-    :measure => @measure(readings_of(@round + 1, @alive.size))
+    :wait(ticks) => run(edit self, 4 * ticks)
+    :measure => measure(edit self)
     :destroy(pick) => @destroy(u16(Int(pick) % @alive.size))
     :replace(pick) => {
       dead = List.filled_by(@alive.size, sensor => sensor).filter(sensor => not @alive[sensor])
@@ -81,8 +74,8 @@ test "a dead sensor measures, trades and sends nothing" {
   // The base can only hear sensor 0.
   var simulation = start(Settings { plantation: small, base_range: 0 })
   simulation.destroy(0)
-  simulation.measure(readings_of(1, 12))
-  simulation.run(50)
+  measure(edit simulation)
+  run(edit simulation, 50)
   for network in [simulation.growth, simulation.copying] {
     expect network.nodes[0] == Node.new(0, 4, 0, reading_of(0, 0))
     expect not network.nodes[1..].any(other => other.slots.any(held => held.has(0)))
@@ -91,17 +84,16 @@ test "a dead sensor measures, trades and sends nothing" {
 }
 
 test "a lone sensor reaches the base" {
-  var simulation =
-    start(Settings { plantation: Plantation { columns: 1, rows: 1, radio_range: 1 } })
+  var simulation = start(Settings { plantation: grid(1, 1) })
   simulation.step()
   expect simulation.growth.base.reading(0, 0) == reading_of(0, 0)
 }
 
 test "each round starts again from single readings" {
   var simulation = start(Settings { plantation: small, base_packets_per_tick: 4 })
-  simulation.run(6)
+  run(edit simulation, 6)
   expect simulation.degree() == 8
-  simulation.measure(readings_of(1, 12))
+  measure(edit simulation)
   expect simulation.degree() == 1
 }
 
@@ -111,7 +103,7 @@ test "the growth code usually has every reading while copying is still missing s
   set_time_limit(120s)
   reports = List.filled_by(200, seed => {
     var simulation = start(Settings { plantation: medium, seed })
-    simulation.run(3 * 144)
+    run(edit simulation, 3 * 144)
     simulation.report(0)
   })
 
@@ -121,8 +113,7 @@ test "the growth code usually has every reading while copying is still missing s
 }
 
 test "a report on two sensors, one of which dies after a trade" {
-  pair = Plantation { columns: 2, rows: 1, radio_range: 1 }
-  var simulation = start(Settings { plantation: pair, base_range: 0 })
+  var simulation = start(Settings { plantation: grid(2, 1), base_range: 0 })
   expect simulation.report(0).growth == Tally { decoded: 0, rescued: 0, recoverable: 2 }
 
   // Sensor 0 sends its own reading, and holds a copy of its neighbor's.
@@ -138,18 +129,18 @@ test "a report on two sensors, one of which dies after a trade" {
 
 test "a dead sensor's last reading can arrive during the next round" {
   var simulation = start(Settings { plantation: medium })
-  simulation.run(10)
+  run(edit simulation, 10)
   for sensor in 100..144 { simulation.destroy(u16(sensor)) }
-  simulation.measure(readings_of(1, 144))
+  measure(edit simulation)
   before = simulation.report(0)
-  simulation.run(300)
+  run(edit simulation, 300)
   expect simulation.report(0).growth.rescued > before.growth.rescued
   expect simulation.report(1).growth.rescued == 0 and simulation.report(1).growth.recoverable == 100
 }
 
 test "mixing leaves more to recover when nearly every sensor is destroyed" {
   var simulation = start(Settings { plantation: medium, seed: each(0..5) })
-  simulation.run(170)
+  run(edit simulation, 170)
   for sensor in 12..144 { simulation.destroy(u16(sensor)) }
   report = simulation.report(0)
   expect report.growth.recoverable > report.copying.recoverable
@@ -161,8 +152,7 @@ test "a sensor dies when the first fire reaches it" {
     Fire { origin: Place { column: 4, row: 0 }, start_tick: 1, ticks_per_gap: 0, radius: 1 },
   ]
 
-  line = Plantation { columns: 7, rows: 1, radio_range: 1 }
-  var simulation = start(Settings { plantation: line, fires })
+  var simulation = start(Settings { plantation: grid(7, 1), fires })
   for picture in ["x......", "x..xxx.", "xx.xxx.", "xx.xxx.", "xxxxxx.", "xxxxxx."] {
     expect simulation.alive == picture.bytes.map(mark => mark == '.')
     simulation.step()
@@ -219,9 +209,9 @@ test "the base hears as many of the living sensors in its range as it may, and n
 
 test "a last survivor with nobody to trade with still sends the base every slot" {
   var simulation = start(Settings { plantation: medium, base_range: 0 })
-  simulation.run(10)
+  run(edit simulation, 10)
   for sensor in 1..144 { simulation.destroy(u16(sensor)) }
-  simulation.run(4)
+  run(edit simulation, 4)
   for held in simulation.copying.nodes[0].slots {
     expect simulation.copying.base.reading(0, held.ingredients()[0]) == held.payload
   }
@@ -229,17 +219,17 @@ test "a last survivor with nobody to trade with still sends the base every slot"
 
 test "the growth code stays ahead in a round that shares the slots with an earlier one" {
   var simulation = start(Settings { plantation: medium, slots: each(2, 3, 4) })
-  simulation.run(50)
-  simulation.measure(readings_of(1, 144))
-  simulation.run(144)
+  run(edit simulation, 50)
+  measure(edit simulation)
+  run(edit simulation, 144)
   expect simulation.degree() == 1
-  simulation.run(4 * 144)
+  run(edit simulation, 4 * 144)
   report = simulation.report(1)
   expect report.growth.decoded > report.copying.decoded
 }
 
 test "mixtures grow no faster than the sensors near the base can send" {
   var simulation = start(Settings { plantation: medium, base_range: 0, base_packets_per_tick: 50 })
-  simulation.run(50)
+  run(edit simulation, 50)
   expect simulation.degree() == 1
 }

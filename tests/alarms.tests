@@ -1,20 +1,10 @@
 // Alarms in a simulation, whether a program raises them or a fire's warning does.
 
 import growthcode { Fire, Place, Plantation, Settings, Simulation }
-import ../helpers { reading_of, readings_of }
+import ../helpers { reading_of }
+import ../simulation_helpers { expect_alarm, grid, measure, run, start }
 
-const small = Plantation { columns: 4, rows: 3, radio_range: 1 }
-
-fn start(settings: Settings) -> Simulation {
-  Simulation.new(settings, readings_of(0, settings.plantation.sensors()))
-}
-
-fn expect_alarm(simulation: Simulation, sensor: Int, is_raised: Bool, urgent_packets: Int) {
-  for node in [simulation.growth.nodes[sensor], simulation.copying.nodes[sensor]] {
-    expect node.is_alarm_raised == is_raised
-    expect node.slots.count(held => held.is_urgent) == urgent_packets
-  }
-}
+const small = grid(4, 3)
 
 test "a program raises and lowers one sensor's alarm under both strategies" {
   var simulation = start(Settings { plantation: small })
@@ -36,8 +26,7 @@ test "a dead sensor's alarm can't be raised or lowered" {
 }
 
 test "a sensor sends its own reading first, and then the urgent packet that it holds" {
-  pair = Plantation { columns: 2, rows: 1, radio_range: 1 }
-  var simulation = start(Settings { plantation: pair, base_range: 0 })
+  var simulation = start(Settings { plantation: grid(2, 1), base_range: 0 })
   simulation.raise_alarm(1)
   simulation.step()
   expect simulation.growth.base.decoded(0) == [0] and simulation.copying.base.decoded(0) == [0]
@@ -49,7 +38,7 @@ test "a sensor sends its own reading first, and then the urgent packet that it h
   expect_alarm(simulation, 0, is_raised: false, urgent_packets: 0)
 }
 
-const lone = Plantation { columns: 1, rows: 1, radio_range: 1 }
+const lone = grid(1, 1)
 
 test "sending its own reading leaves a sensor's urgent copies of it in the slots" {
   var simulation = start(Settings { plantation: lone })
@@ -76,13 +65,13 @@ fn lone_sensor_in_a_fire(start_tick: Size, warning_ticks: Size) -> Simulation {
 
 test "a warning of 3 raises the alarm 3 ticks before the fire, and only once" {
   var simulation = lone_sensor_in_a_fire(start_tick: 10, warning_ticks: 3)
-  for _ in 0..6 { simulation.step() }
+  run(edit simulation, 6)
   expect_alarm(simulation, 0, is_raised: false, urgent_packets: 0)
   simulation.step()
   expect_alarm(simulation, 0, is_raised: true, urgent_packets: 2)
 
   simulation.lower_alarm(0)
-  for _ in 0..5 { simulation.step() }
+  run(edit simulation, 5)
   expect_alarm(simulation, 0, is_raised: false, urgent_packets: 2)
 }
 
@@ -131,7 +120,7 @@ type Event = step | measure | raise_alarm(Few) | lower_alarm(Few) | destroy_and_
 fn apply(edit simulation: Simulation, event: Event) {
   match event {
     :step => simulation.step()
-    :measure => simulation.measure(readings_of(simulation.round + 1, small.sensors()))
+    :measure => measure(edit simulation)
     :raise_alarm(sensor) => simulation.raise_alarm(u16(sensor))
     :lower_alarm(sensor) => simulation.lower_alarm(u16(sensor))
     :destroy_and_replace(sensor) => {

@@ -4,17 +4,10 @@ import growthcode {
   Base, Degree, Fire, Node, Place, Plantation, Round, Schedule, Settings, Simulation,
 }
 import random
-import ../helpers { last_sent, reading_of, readings_of }
+import ../helpers { last_sent, reading_of }
+import ../simulation_helpers { grid, measure, run, start }
 
 const patience = 20_000  // In ticks.
-
-fn grid(columns: Int, rows: Int) -> Plantation { Plantation { columns, rows, radio_range: 1 } }
-
-fn run(settings: Settings, ticks: Int) -> Simulation {
-  var simulation = Simulation.new(settings, readings_of(0, settings.plantation.sensors()))
-  for _ in 0..ticks { simulation.step() }
-  simulation
-}
 
 fn is_complete(base: Base, round: Round) -> Bool { base.decoded(round).size == base.sensors }
 
@@ -44,10 +37,10 @@ fn raise_due(alarms: [FalseAlarm], moment: Int, edit nodes: [Node]) {
 // Runs each earlier round for its number of ticks, and then waits for all of the next one. The
 // alarms come during that one, and since they overwrite packets, plain copying may miss readings.
 fn expect_delivery(settings: Settings, earlier_rounds: [u8] = [], alarms: [FalseAlarm] = []) {
-  var simulation = run(settings, 0)
+  var simulation = start(settings)
   for ticks in earlier_rounds {
-    for _ in 0..ticks { simulation.step() }
-    simulation.measure(readings_of(simulation.round + 1, settings.plantation.sensors()))
+    run(edit simulation, ticks)
+    measure(edit simulation)
   }
 
   round_start = simulation.tick
@@ -134,9 +127,10 @@ test "after false alarms overwrite others' only packets, just mixing gets every 
   set_time_limit(120s)
   var copying_missed = 0
   for seed in 0..200 {
-    var simulation = run(Settings { plantation: grid(4, 3), slots: 1, base_range: 0, seed }, 5)
+    var simulation = start(Settings { plantation: grid(4, 3), slots: 1, base_range: 0, seed })
+    run(edit simulation, 5)
     for sensor in u16(6)..=11 { simulation.raise_alarm(sensor) }
-    for _ in 0..10_000 { simulation.step() }
+    run(edit simulation, 10_000)
     expect_every_reading(simulation.growth.base, 0)
     copying_missed += Int(not is_complete(simulation.copying.base, 0))
   }
@@ -152,11 +146,11 @@ test "every reading of a later round arrives while alarms stay raised" {
     seed: each(0..30),
   }
 
-  var simulation = run(settings, 0)
+  var simulation = start(settings)
   for sensor in each(u16(0), 6)..12 { simulation.raise_alarm(sensor) }
-  for round in u32(1)..=3 {
-    for _ in 0..5 { simulation.step() }
-    simulation.measure(readings_of(round, 12))
+  for _ in 0..3 {
+    run(edit simulation, 5)
+    measure(edit simulation)
   }
 
   while simulation.tick < patience and not is_complete(simulation.growth.base, 3) {
@@ -168,10 +162,11 @@ test "every reading of a later round arrives while alarms stay raised" {
 
 test "every reading arrives once the dead sensors are replaced" (dead: List<u8>, seed: Int) {
   settings = Settings { plantation: grid(4, 3), slots: each(1, 2, 4), base_range: 0, seed }
-  var simulation = run(settings, 20)
+  var simulation = start(settings)
+  run(edit simulation, 20)
   for pick in dead { simulation.destroy(u16(pick % 12)) }
-  simulation.measure(readings_of(1, 12))
-  for _ in 0..each(0, 100) { simulation.step() }
+  measure(edit simulation)
+  run(edit simulation, each(0, 100))
   for sensor in u16(0)..12 { _ = simulation.replace(sensor, reading_of(1, sensor)) }
   for _ in 0..patience {
     if is_complete(simulation.growth.base, 1) and is_complete(simulation.copying.base, 1) { break }
@@ -447,10 +442,11 @@ const far_corner = Place { column: 31, row: 15 }
 // Burns the README's plantation once for each seed.
 fn runs_of(fire: Fire, ticks: Int, seeds: Size, warning_ticks: Size = 0) -> List<Simulation> {
   plantation = Plantation { columns: 32, rows: 16, radio_range: 3 }
-  List.filled_by(
-    seeds,
-    seed => run(Settings { plantation, fires: [fire], warning_ticks, seed }, ticks),
-  )
+  List.filled_by(seeds, seed => {
+    var simulation = start(Settings { plantation, fires: [fire], warning_ticks, seed })
+    run(edit simulation, ticks)
+    simulation
+  })
 }
 
 test "the growth code keeps its lead in the README's fire" {

@@ -1,33 +1,21 @@
 // What becomes of the last reading that each dead sensor took.
 
-import growthcode { Fire, LastReadings, Measurement, Place, Plantation, Settings, Simulation }
-import ../helpers { reading_of, readings_of }
-
-fn start(settings: Settings) -> Simulation {
-  Simulation.new(settings, readings_of(0, settings.plantation.sensors()))
-}
-
-fn measure(edit simulation: Simulation) {
-  simulation.measure(readings_of(simulation.round + 1, simulation.settings.plantation.sensors()))
-}
-
-fn expect_of_both(simulation: Simulation, expected: LastReadings) {
-  last = simulation.last_readings()
-  expect last.growth == expected and last.copying == expected
-}
+import growthcode { Fire, LastReadings, Measurement, Place, Plantation, Settings }
+import ../helpers { reading_of }
+import ../simulation_helpers { expect_last_readings, grid, measure, start }
 
 test "a dead sensor's earlier reading doesn't count as its last" {
-  plantation = Plantation { columns: 3, rows: 3, radio_range: 1 }
+  plantation = grid(3, 3)
   var simulation = start(Settings { plantation, base_packets_per_tick: 9, seed: each(0..200) })
   simulation.step()
-  expect_of_both(simulation, LastReadings { decoded: [], recoverable: [], lost: [] })
+  expect_last_readings(simulation, LastReadings { decoded: [], recoverable: [], lost: [] })
   simulation.destroy(0)
   measure(edit simulation)
   simulation.destroy(1)
   simulation.step()
   simulation.destroy(2)
 
-  expect_of_both(simulation, LastReadings { decoded: [0, 2], recoverable: [], lost: [1] })
+  expect_last_readings(simulation, LastReadings { decoded: [0, 2], recoverable: [], lost: [1] })
   for base in [simulation.growth.base, simulation.copying.base] {
     for sensor, round in [u32(0), 0, 1] {
       newest = Measurement { round, reading: reading_of(round, sensor) }
@@ -38,17 +26,17 @@ test "a dead sensor's earlier reading doesn't count as its last" {
 
 test "a neighbor's new readings overwrite a last reading, unless it's urgent" {
   has_alarm = each(false, true)
-  plantation = Plantation { columns: 2, rows: 1, radio_range: 1 }
+  plantation = grid(2, 1)
   var simulation = start(Settings { plantation, base_packets_per_tick: 0, seed: each(0..200) })
   if has_alarm { simulation.raise_alarm(1) }
   simulation.step()
   simulation.destroy(1)
   recoverable = LastReadings { decoded: [], recoverable: [1], lost: [] }
-  expect_of_both(simulation, recoverable)
+  expect_last_readings(simulation, recoverable)
 
   for _ in 0..2 { measure(edit simulation) }
   lost = LastReadings { decoded: [], recoverable: [], lost: [1] }
-  expect_of_both(simulation, if has_alarm { recoverable } else { lost })
+  expect_last_readings(simulation, if has_alarm { recoverable } else { lost })
 }
 
 // Burns the README's plantation while it measures every 60 ticks. Returns how many last readings

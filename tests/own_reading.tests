@@ -1,24 +1,14 @@
 // A simulated sensor's first packet to the base in each round is its own reading.
 
 import growthcode { Base, Plantation, Round, Settings, Simulation }
-import ../helpers { reading_of, readings_of }
+import ../helpers { reading_of }
+import ../simulation_helpers { grid, measure, run, start }
 
 const seeds = 200
 const readme_plantation = Plantation { columns: 32, rows: 16, radio_range: 3 }
 
 // The base hears every sensor in every tick.
-const nine_in_range = Settings {
-  plantation: Plantation { columns: 3, rows: 3, radio_range: 1 },
-  base_packets_per_tick: 9,
-}
-
-fn start(settings: Settings) -> Simulation {
-  Simulation.new(settings, readings_of(0, settings.plantation.sensors()))
-}
-
-fn run(edit simulation: Simulation, ticks: Int) {
-  for _ in 0..ticks { simulation.step() }
-}
+const nine_in_range = Settings { plantation: grid(3, 3), base_packets_per_tick: 9 }
 
 // Both bases have these sensors' readings of the round, and no others.
 fn expect_decoded(simulation: Simulation, round: Round, sensors: [u16]) {
@@ -48,7 +38,7 @@ test "a base that hears every sensor has a whole round after one tick" {
   expect_decoded(simulation, 0, everyone)
 
   run(edit simulation, 99)
-  simulation.measure(readings_of(1, 9))
+  measure(edit simulation)
   simulation.step()
   expect_decoded(simulation, 1, everyone)
 }
@@ -68,9 +58,8 @@ test "nothing is sent for a sensor that dies before it's drawn" {
 }
 
 test "a sensor's second packet comes from its slots" {
-  pair = Plantation { columns: 2, rows: 1, radio_range: 1 }
   var simulation =
-    start(Settings { plantation: pair, slots: 1, base_range: 0, seed: each(0..seeds) })
+    start(Settings { plantation: grid(2, 1), slots: 1, base_range: 0, seed: each(0..seeds) })
   simulation.step()
   expect_decoded(simulation, 0, [0])
 
@@ -82,8 +71,7 @@ test "a sensor's second packet comes from its slots" {
 }
 
 test "sending its own reading leaves a sensor's slots as they were, with the same one next" {
-  lone = Plantation { columns: 1, rows: 1, radio_range: 1 }
-  var simulation = start(Settings { plantation: lone })
+  var simulation = start(Settings { plantation: grid(1, 1) })
   for _ in 0..3 {
     before = simulation.growth.nodes
     simulation.step()
@@ -92,13 +80,13 @@ test "sending its own reading leaves a sensor's slots as they were, with the sam
     // The next packet does take a slot's turn.
     simulation.step()
     expect simulation.growth.nodes != before and simulation.copying.nodes != before
-    simulation.measure(readings_of(simulation.round + 1, 1))
+    measure(edit simulation)
   }
 }
 
 test "nothing is sent for a round that ends before a sensor is drawn" {
   var simulation = start(Settings { ..nine_in_range, slots: 1, seed: each(0..seeds) })
-  simulation.measure(readings_of(1, 9))
+  measure(edit simulation)
   run(edit simulation, 10)
   expect_decoded(simulation, 0, [])
 }

@@ -53,7 +53,7 @@ type Slots = Int where 1 <= it <= 9
 type Trades = Int where 0 <= it <= 4
 type Event = trade | measure(Side) | raise_alarm(Side) | lower_alarm(Side) | send(Side)
 
-fn measure(edit node: Node, round: Round) { node.measure(round, reading_of(round, node.sensor)) }
+fn measure_in(edit node: Node, round: Round) { node.measure(round, reading_of(round, node.sensor)) }
 
 test "any pair that follows the README delivers, whatever came before" (
   slots: [Slots; 2],
@@ -68,7 +68,7 @@ test "any pair that follows the README delivers, whatever came before" (
   for event in history {
     match event {
       :trade => nodes.edit_two(0, 1, (a, b) => a.trade(edit b, 2))
-      :measure(at) => measure(edit nodes[at], nodes[at].round + 1)
+      :measure(at) => measure_in(edit nodes[at], nodes[at].round + 1)
       :raise_alarm(at) => nodes[at].raise_alarm()
       :lower_alarm(at) => nodes[at].lower_alarm()
       :send(at) => { _ = base.receive(nodes[at].send_copy(2)) }
@@ -77,9 +77,9 @@ test "any pair that follows the README delivers, whatever came before" (
 
   // They come to the same round, but may trade before the second has measured.
   round = max(nodes[0].round, nodes[1].round) + 1
-  measure(edit nodes[0], round)
+  measure_in(edit nodes[0], round)
   for _ in 0..each(0..4) { nodes.edit_two(0, 1, (a, b) => a.trade(edit b, 1)) }
-  measure(edit nodes[1], round)
+  measure_in(edit nodes[1], round)
 
   sender = each(0, 1)
   for tick in 0..10_000 {

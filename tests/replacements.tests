@@ -5,37 +5,15 @@ import growthcode {
   Simulation,
 }
 import random
+import ../helpers { reading_of, readings_of }
+import ../simulation_helpers { expect_alarm, expect_last_readings, grid, measure, run, start }
 
 const seeds = 200
-
-// Sensor s reads 100 + s in round 0, 200 + s in round 1, and so on.
-fn readings_in(round: Round, plantation: Plantation) -> List<Reading> {
-  List.filled_by(plantation.sensors(), sensor => u64(100 * (Int(round) + 1) + sensor))
-}
-
-fn start(settings: Settings) -> Simulation {
-  Simulation.new(settings, readings_in(0, settings.plantation))
-}
-
-fn measure(edit simulation: Simulation) {
-  simulation.measure(readings_in(simulation.round + 1, simulation.settings.plantation))
-}
-
-fn run(edit simulation: Simulation, ticks: Int) {
-  for _ in 0..ticks { simulation.step() }
-}
-
-fn grid(columns: Int, rows: Int) -> Plantation { Plantation { columns, rows, radio_range: 1 } }
 
 fn expect_at_both_bases(simulation: Simulation, round: Round, readings: [Reading?]) {
   for base in [simulation.growth.base, simulation.copying.base] {
     for sensor, reading in readings { expect base.reading(round, u16(sensor)) == reading }
   }
-}
-
-fn expect_last_readings(simulation: Simulation, expected: LastReadings) {
-  last = simulation.last_readings()
-  expect last.growth == expected and last.copying == expected
 }
 
 // The two are alike now, and stay so into the next round.
@@ -77,13 +55,13 @@ test "a new sensor starts afresh, and is heard like any other" {
 
   simulation.step()
   for base in [simulation.growth.base, simulation.copying.base] {
-    expect base.reading(1, 4) == 777 and base.reading(0, 4) == 104
+    expect base.reading(1, 4) == 777 and base.reading(0, 4) == reading_of(0, 4)
   }
 
   measure(edit simulation)
   simulation.step()
   for base in [simulation.growth.base, simulation.copying.base] {
-    expect base.newest_reading(4) == Measurement { round: 2, reading: 304 }
+    expect base.newest_reading(4) == Measurement { round: 2, reading: reading_of(2, 4) }
   }
 }
 
@@ -111,7 +89,7 @@ test "reports count a new sensor as living until it dies too" {
 test "replacing a living sensor is refused, and changes nothing" {
   var untouched = nine_with_a_dead_center()
   var tried = copy untouched
-  expect not tried.replace(3, each(777, 203))
+  expect not tried.replace(3, each(777, reading_of(1, 3)))
   expect_same_run(tried, untouched)
 
   expect tried.replace(4, 777) and untouched.replace(4, 777)
@@ -123,12 +101,12 @@ test "a new sensor reconnects those that were cut off" {
   simulation.destroy(1)
   measure(edit simulation)
   run(edit simulation, 100)
-  expect_at_both_bases(simulation, 1, [200, none, none])
+  expect_at_both_bases(simulation, 1, [reading_of(1, 0), none, none])
 
   expect simulation.replace(1, 777)
   run(edit simulation, 5000)
-  expect_at_both_bases(simulation, 1, [200, 777, 202])
-  expect_at_both_bases(simulation, 0, [100, none, 102])
+  expect_at_both_bases(simulation, 1, [reading_of(1, 0), 777, reading_of(1, 2)])
+  expect_at_both_bases(simulation, 0, [reading_of(0, 0), none, reading_of(0, 2)])
 }
 
 test "a sensor that has traded or sent can't be given another reading in that round" {
@@ -159,21 +137,21 @@ test "a sensor that kept its reading to itself can be replaced in the same round
   }
 
   run(edit simulation, 5000)
-  expect_at_both_bases(simulation, 0, [100, 777, 102])
+  expect_at_both_bases(simulation, 0, [reading_of(0, 0), 777, reading_of(0, 2)])
 }
 
 test "a new sensor may repeat the reading that the old one shared, which stays the only one" {
   var simulation = start(Settings { plantation: grid(1, 1) })
   simulation.step()
   simulation.destroy(0)
-  expect simulation.replace(0, 100)
+  expect simulation.replace(0, reading_of(0, 0))
   simulation.destroy(0)
   expect not simulation.replace(0, 777)
 
   // Its first packet is its own reading, so no slot takes a turn.
-  expect simulation.replace(0, 100)
+  expect simulation.replace(0, reading_of(0, 0))
   simulation.step()
-  expect simulation.growth.nodes[0] == Node.new(0, 4, 0, 100)
+  expect simulation.growth.nodes[0] == Node.new(0, 4, 0, reading_of(0, 0))
 }
 
 test "the base draws its senders as before once its dead neighbors are replaced" {
@@ -181,7 +159,7 @@ test "the base draws its senders as before once its dead neighbors are replaced"
   var replaced = copy untouched
   for sensor in [u16(3), 0] {
     replaced.destroy(sensor)
-    expect replaced.replace(sensor, 100 + u64(sensor))
+    expect replaced.replace(sensor, reading_of(0, sensor))
   }
 
   expect_same_run(replaced, untouched)
@@ -190,7 +168,7 @@ test "the base draws its senders as before once its dead neighbors are replaced"
 test "no replacement makes a base decode a reading that wasn't measured" (seed: Int) {
   plantation = grid(4, 3)
   var simulation = start(Settings { plantation, slots: each(1, 4), base_range: 1, seed })
-  var measured: List<List<Reading>> = [readings_in(0, plantation)], rng = random.stream(seed, 1)
+  var measured: List<List<Reading>> = [readings_of(0, 12)], rng = random.stream(seed, 1)
   for tick in 1..=120 {
     simulation.destroy(u16(rng.below(12)))
     for _ in 0..8 {
@@ -201,7 +179,7 @@ test "no replacement makes a base decode a reading that wasn't measured" (seed: 
     run(edit simulation, rng.below(8))
     if tick % 4 == 0 {
       measure(edit simulation)
-      measured.push(readings_in(simulation.round, plantation))
+      measured.push(readings_of(simulation.round, 12))
     }
   }
 
@@ -226,15 +204,15 @@ fn replaced_after(ticks: Int) -> Simulation {
   simulation
 }
 
-fn expect_alarm(simulation: Simulation, sensor: Int, is_raised: Bool) {
-  expect simulation.growth.nodes[sensor].is_alarm_raised == is_raised
-  expect simulation.copying.nodes[sensor].is_alarm_raised == is_raised
-}
-
 test "the next fire burns a new sensor, after the usual warning" {
   var simulation = replaced_after(12)
   for tick in 12..=30 {
-    expect_alarm(simulation, 0, is_raised: tick >= 27)
+    expect_alarm(
+      simulation,
+      0,
+      is_raised: tick >= 27,
+      urgent_packets: if tick == 27 { 2 } else { 0 },
+    )
     expect simulation.is_alive(0) == (tick < 30)
     simulation.step()
   }
@@ -242,7 +220,7 @@ test "the next fire burns a new sensor, after the usual warning" {
 
 test "a new sensor's warning comes at once if its moment has passed" {
   simulation = replaced_after(28)
-  expect_alarm(simulation, 0, is_raised: true)
+  expect_alarm(simulation, 0, is_raised: true, urgent_packets: 2)
   for node in [simulation.growth.nodes[0], simulation.copying.nodes[0]] {
     expect node.slots.map(held => held.is_urgent) == [true, true, false, false]
     expect node.slots.all(held => held.payload == 777 and held.round == 1)
@@ -253,7 +231,7 @@ test "a fire that has just arrived doesn't harm a new sensor" {
   var simulation = replaced_after(30)
   for _ in 30..=100 {
     expect simulation.is_alive(0)
-    expect_alarm(simulation, 0, is_raised: false)
+    expect_alarm(simulation, 0, is_raised: false, urgent_packets: 0)
     simulation.step()
   }
 }

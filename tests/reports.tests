@@ -1,12 +1,13 @@
 // Compares the reports with a plain model, which keeps every packet and uses no decoder.
 
 import growthcode {
-  Degree, Fire, LastReadings, LastReadingsReport, Network, Packet, Place, Plantation, Report, Round,
-  SensorId, Settings, Simulation, Tally,
+  Degree, Fire, LastReadings, LastReadingsReport, Network, Packet, Place, Report, Round, SensorId,
+  Settings, Simulation, Tally,
 }
-import ../helpers { last_sent, reading_of, readings_of }
+import ../helpers { last_sent, reading_of }
+import ../simulation_helpers { grid, measure, start }
 
-const plantation = Plantation { columns: 5, rows: 4, radio_range: 1 }
+const plantation = grid(5, 4)
 
 // The base only hears sensor 0, so the model can tell what it was sent in each tick.
 const plain_settings = Settings { plantation, base_range: 0 }
@@ -20,9 +21,7 @@ type Model {
   last_rounds: List<Round> = List.filled(plantation.sensors(), 0),
 }
 
-fn Model.new(settings: Settings) -> Model {
-  Model { simulation: Simulation.new(settings, readings_of(0, plantation.sensors())) }
-}
+fn Model.new(settings: Settings) -> Model { Model { simulation: start(settings) } }
 
 fn urgent_packets(network: Network) -> List<Packet> {
   network.nodes.flat_map(node => node.slots.filter(held => held.is_urgent))
@@ -58,7 +57,7 @@ fn Model.step(edit self) {
 }
 
 fn Model.measure(edit self) {
-  @simulation.measure(readings_of(@simulation.round + 1, plantation.sensors()))
+  measure(edit @simulation)
   for sensor in 0..plantation.sensors() {
     if @simulation.is_alive(u16(sensor)) { @last_rounds[sensor] += 1 }
   }

@@ -1,8 +1,8 @@
 // A run that uses no alarms, or no replacements, gives the answers that it did before they existed.
 
 import crc
-import growthcode { Fire, Frame, Place, Plantation, Settings, Simulation }
-import ../helpers { readings_of }
+import growthcode { Fire, Frame, Place, Settings, Simulation }
+import ../simulation_helpers { grid, measure, start }
 
 // Adds every slot's frame, the next offers and what the bases have decoded to a checksum.
 fn add_state(edit checksum: u32, simulation: Simulation) {
@@ -21,15 +21,15 @@ fn add_state(edit checksum: u32, simulation: Simulation) {
 }
 
 test "without an alarm, every packet goes where it did before there were alarms" {
-  plantation = Plantation { columns: 5, rows: 4, radio_range: 1 }
+  plantation = grid(5, 4)
   fire = Fire { origin: Place { column: 4, row: 3 }, start_tick: 30, ticks_per_gap: 20, radius: 4 }
   var checksum: u32 = 0
   for seed in 0..50 {
     settings = Settings { plantation, fires: [fire], slots: 1 + seed % 5, base_range: 1, seed }
-    var simulation = Simulation.new(settings, readings_of(0, 20))
+    var simulation = start(settings)
     for tick in 1..=120 {
       simulation.step()
-      if tick % (10 + seed) == 0 { simulation.measure(readings_of(simulation.round + 1, 20)) }
+      if tick % (10 + seed) == 0 { measure(edit simulation) }
       add_state(edit checksum, simulation)
     }
   }
@@ -38,7 +38,7 @@ test "without an alarm, every packet goes where it did before there were alarms"
 }
 
 test "without a replacement, every answer is what it was before there were replacements" {
-  plantation = Plantation { columns: 5, rows: 4, radio_range: 1 }
+  plantation = grid(5, 4)
 
   // These overlap, and each is the first to reach some sensors.
   fires: List<Fire> = [
@@ -58,12 +58,12 @@ test "without a replacement, every answer is what it was before there were repla
       seed,
     }
 
-    var simulation = Simulation.new(settings, readings_of(0, 20))
+    var simulation = start(settings)
     for tick in 1..=120 {
       simulation.step()
       simulation.lower_alarm(u16(tick % 20))
       if tick % 25 == 0 { simulation.destroy(u16((tick + seed) % 20)) }
-      if tick % (10 + seed) == 0 { simulation.measure(readings_of(simulation.round + 1, 20)) }
+      if tick % (10 + seed) == 0 { measure(edit simulation) }
       add_state(edit checksum, simulation)
     }
 
