@@ -1,6 +1,12 @@
+// What the tests of packets, nodes and the base share. simulation_helpers.tests has the rest.
+
 import random
 import ./node { Node }
 import ./packet { Degree, Packet, Reading, Round }
+
+// Small numbers for generated inputs, so that what's drawn often overlaps.
+pub type Few = Int where 1 <= it <= 5
+pub type FewOrNone = Int where 0 <= it <= 4
 
 // What a sensor measures in the tests. It looks random, so that no XOR is right by accident.
 pub fn reading_of(round: Round, sensor: Int) -> Reading {

@@ -1,12 +1,11 @@
-import ./helpers { reading_of }
+import ./helpers { Few, reading_of }
 import ./node { Node }
 import ./packet { Packet }
-import ./simulation_helpers { grid, measure, run, start }
+import ./simulation_helpers { SmallFire, fires_of, grid, measure, run, start }
 
 const small = grid(4, 3)
 const medium = Plantation { columns: 12, rows: 12, radio_range: 3 }
 
-type Few = Int where 1 <= it <= 5
 type Event = wait(Few) | measure | destroy(u8) | replace(u8) | raise_alarm(u8) | lower_alarm(u8)
 
 fn Simulation.apply(edit self, event: Event) {
@@ -159,8 +158,6 @@ test "a sensor dies when the first fire reaches it" {
   }
 }
 
-data SmallFire { column: Few, row: Few, start_tick: Few, ticks_per_gap: Few, radius: Few }
-
 // The plain version, which compares squares and so needs no floats.
 fn has_reached(blaze: Fire, column: Int, row: Int, tick: Int) -> Bool {
   squared = (column - blaze.origin.column).pow(2) + (row - blaze.origin.row).pow(2)
@@ -171,13 +168,7 @@ fn has_reached(blaze: Fire, column: Int, row: Int, tick: Int) -> Bool {
 }
 
 test "just the sensors that a fire has reached are dead" (drawn: List<SmallFire>) {
-  fires = drawn.map(it => Fire {
-    origin: Place { column: u16(it.column - 1), row: u16(it.row - 1) },
-    start_tick: 3 * (it.start_tick - 1),
-    ticks_per_gap: u32(it.ticks_per_gap - 1),
-    radius: u32(it.radius - 1),
-  })
-
+  fires = fires_of(drawn, ticks_between_starts: 3)
   var simulation = start(Settings { plantation: small, fires })
   for tick in 0..30 {
     for sensor in 0..12 {

@@ -1,8 +1,10 @@
 // Alarms in a simulation, whether a program raises them or a fire's warning does.
 
-import growthcode { Fire, Place, Plantation, Settings, Simulation }
-import ../helpers { reading_of }
-import ../simulation_helpers { expect_alarm, grid, measure, run, start }
+import growthcode { Fire, Place, Settings, Simulation }
+import ../helpers { FewOrNone, reading_of }
+import ../simulation_helpers {
+  SmallFire, expect_alarm, fires_of, first_example, grid, measure, run, second_example, start,
+}
 
 const small = grid(4, 3)
 
@@ -81,22 +83,13 @@ test "a warning that's already due raises the alarm at the start, if the sensor 
   expect_alarm(lone_sensor_in_a_fire(0, warning_ticks), 0, is_raised: false, urgent_packets: 0)
 }
 
-type Few = Int where 0 <= it <= 4
-data SmallFire { column: Few, row: Few, start_tick: Few, ticks_per_gap: Few, radius: Few }
-
 test "a warning does just what raising each alarm by hand would" (
   drawn: List<SmallFire>,
-  destroyed: Few,
+  destroyed: FewOrNone,
   seed: Int,
 ) {
   warning_ticks = each(0, 1, 5)
-  fires = drawn.map(it => Fire {
-    origin: Place { column: u16(it.column), row: u16(it.row) },
-    start_tick: 3 * it.start_tick,
-    ticks_per_gap: u32(it.ticks_per_gap),
-    radius: u32(it.radius),
-  })
-
+  fires = fires_of(drawn, ticks_between_starts: 3)
   var warned = start(Settings { plantation: small, fires, warning_ticks, seed })
   var by_hand = start(Settings { plantation: small, fires, seed })
   for tick in 0..30 {
@@ -115,7 +108,12 @@ test "a warning does just what raising each alarm by hand would" (
   }
 }
 
-type Event = step | measure | raise_alarm(Few) | lower_alarm(Few) | destroy_and_replace(Few)
+type Event =
+  | step
+  | measure
+  | raise_alarm(FewOrNone)
+  | lower_alarm(FewOrNone)
+  | destroy_and_replace(FewOrNone)
 
 fn apply(edit simulation: Simulation, event: Event) {
   match event {
@@ -147,23 +145,19 @@ test "it makes no difference whether raised alarms flicker" (events: List<Event>
   }
 }
 
-// The README's first example, and its second with the warning.
-table Example    | start_tick: Size | warning_ticks: Size | ticks: Size | ticks_per_round: Size? {
-  one_long_round | 100              | 0                   | 1000        | none
-  many_rounds    | 2100             | 26                  | 3000        | 60
+const with_warning = Settings { ..second_example, warning_ticks: 26 }
+
+table Example    | settings: Settings | ticks: Size | ticks_per_round: Size? {
+  one_long_round | first_example      | 1000        | none
+  many_rounds    | with_warning       | 3000        | 60
 }
 
 // Raises sensor 66's alarm at the end of tick 1. If it flickers, that's done in every tick.
 fn run_with_alarm(example: Example, flickers: Bool, seed: Int) -> Simulation {
-  plantation = Plantation { columns: 32, rows: 16, radio_range: 3 }
-  origin = Place { column: 31, row: 15 }
-  fire = Fire { origin, start_tick: example.start_tick, ticks_per_gap: 26, radius: 40 }
-  readings = List.filled_by(plantation.sensors(), sensor => u64(280 + sensor))
-  settings = Settings { plantation, fires: [fire], warning_ticks: example.warning_ticks, seed }
-  var simulation = Simulation.new(settings, readings)
+  var simulation = start(Settings { ..example.settings, seed })
   for tick in 1..=example.ticks {
     simulation.step()
-    if example.ticks_per_round is some(ticks) and tick % ticks == 0 { simulation.measure(readings) }
+    if example.ticks_per_round is some(ticks) and tick % ticks == 0 { measure(edit simulation) }
     if flickers or tick == 1 {
       simulation.lower_alarm(66)
       simulation.raise_alarm(66)

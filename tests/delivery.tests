@@ -1,11 +1,9 @@
 // Whether readings get to the base: all of them if nothing burns, and most of them in a fire.
 
-import growthcode {
-  Base, Degree, Fire, Node, Place, Plantation, Round, Schedule, Settings, Simulation,
-}
+import growthcode { Base, Degree, Fire, Node, Plantation, Round, Schedule, Settings, Simulation }
 import random
-import ../helpers { last_sent, reading_of }
-import ../simulation_helpers { grid, measure, run, start }
+import ../helpers { Few, last_sent, reading_of }
+import ../simulation_helpers { corner_fire, first_example, grid, measure, run, start }
 
 const patience = 20_000  // In ticks.
 
@@ -326,7 +324,6 @@ test "every reading arrives after one sensor's alarms have overwritten all the o
   expect_routine_delivery(line, round: u32(seed), seed: seed)
 }
 
-type Few = Int where 1 <= it <= 5
 type EarlierRounds = List<u8> where it.size <= 3
 
 test "every reading arrives in any connected plantation" (
@@ -437,13 +434,10 @@ test "every reading arrives in any small network that keeps to a routine" (
   expect_routine_delivery(routine, round: u32(old_round) + 1, seed: seed)
 }
 
-const far_corner = Place { column: 31, row: 15 }
-
-// Burns the README's plantation once for each seed.
-fn runs_of(fire: Fire, ticks: Int, seeds: Size, warning_ticks: Size = 0) -> List<Simulation> {
-  plantation = Plantation { columns: 32, rows: 16, radio_range: 3 }
+// Runs these settings once for each seed.
+fn runs_of(settings: Settings, ticks: Int, seeds: Size) -> List<Simulation> {
   List.filled_by(seeds, seed => {
-    var simulation = start(Settings { plantation, fires: [fire], warning_ticks, seed })
+    var simulation = start(Settings { ..settings, seed })
     run(edit simulation, ticks)
     simulation
   })
@@ -451,8 +445,7 @@ fn runs_of(fire: Fire, ticks: Int, seeds: Size, warning_ticks: Size = 0) -> List
 
 test "the growth code keeps its lead in the README's fire" {
   set_time_limit(120s)
-  fire = Fire { origin: far_corner, start_tick: 100, ticks_per_gap: 26, radius: 40 }
-  runs = runs_of(fire, ticks: 1000, seeds: 100)
+  runs = runs_of(first_example, ticks: 1000, seeds: 100)
   reports = runs.map(simulation => simulation.report(0))
   expect reports.sum(report => report.growth.decoded) >= 435 * reports.size
   expect reports.sum(report => report.growth.decoded - report.copying.decoded) >= 45 * reports.size
@@ -466,8 +459,7 @@ test "the growth code keeps its lead in the README's fire" {
 // The averages are 436 against 427, since a warning mostly helps plain copying.
 test "the growth code keeps a smaller lead in the README's fire when there's a warning" {
   set_time_limit(120s)
-  fire = Fire { origin: far_corner, start_tick: 100, ticks_per_gap: 26, radius: 40 }
-  runs = runs_of(fire, ticks: 1000, seeds: 100, warning_ticks: 26)
+  runs = runs_of(Settings { ..first_example, warning_ticks: 26 }, ticks: 1000, seeds: 100)
   reports = runs.map(simulation => simulation.report(0))
   expect reports.sum(report => report.growth.decoded) >= 433 * reports.size
   expect reports.sum(report => report.copying.decoded) >= 424 * reports.size
@@ -477,8 +469,9 @@ test "the growth code keeps a smaller lead in the README's fire when there's a w
 
 test "dead sensors' readings stay with the survivors until the base has them" {
   set_time_limit(120s)
-  fire = Fire { origin: far_corner, start_tick: 800, ticks_per_gap: 0, radius: 27 }
-  reports = runs_of(fire, ticks: patience, seeds: 10).map(simulation => simulation.report(0))
+  fire = Fire { ..corner_fire, start_tick: 800, ticks_per_gap: 0, radius: 27 }
+  runs = runs_of(Settings { ..first_example, fires: [fire] }, ticks: patience, seeds: 10)
+  reports = runs.map(simulation => simulation.report(0))
   expect reports.all(report => report.alive == 96)
   expect reports.sum(report => report.growth.rescued) >= 405 * reports.size
 }

@@ -1,8 +1,8 @@
 // What becomes of the last reading that each dead sensor took.
 
-import growthcode { Fire, LastReadings, Measurement, Place, Plantation, Settings }
+import growthcode { LastReadings, Measurement, Settings }
 import ../helpers { reading_of }
-import ../simulation_helpers { expect_last_readings, grid, measure, start }
+import ../simulation_helpers { expect_last_readings, grid, measure, second_example, start }
 
 test "a dead sensor's earlier reading doesn't count as its last" {
   plantation = grid(3, 3)
@@ -42,12 +42,9 @@ test "a neighbor's new readings overwrite a last reading, unless it's urgent" {
 // Burns the README's plantation while it measures every 60 ticks. Returns how many last readings
 // the growth code and plain copying decode in all, over seeds 0 to 9.
 fn decoded_in_ten_fires(warning_ticks: Size, base_packets_per_tick: u16) -> [Int; 2] {
-  plantation = Plantation { columns: 32, rows: 16, radio_range: 3 }
-  origin = Place { column: 31, row: 15 }
-  fires: List<Fire> = [Fire { origin, start_tick: 2100, ticks_per_gap: 26, radius: 40 }]
   reports = List.filled_by(10, seed => {
     var simulation =
-      start(Settings { plantation, fires, warning_ticks, base_packets_per_tick, seed })
+      start(Settings { ..second_example, warning_ticks, base_packets_per_tick, seed })
     for tick in 1..=3000 {
       simulation.step()
       if tick % 60 == 0 { measure(edit simulation) }

@@ -1,11 +1,10 @@
 // A simulated sensor's first packet to the base in each round is its own reading.
 
-import growthcode { Base, Plantation, Round, Settings, Simulation }
+import growthcode { Round, Settings, Simulation }
 import ../helpers { reading_of }
-import ../simulation_helpers { grid, measure, run, start }
+import ../simulation_helpers { grid, measure, readme_plantation, run, start }
 
 const seeds = 200
-const readme_plantation = Plantation { columns: 32, rows: 16, radio_range: 3 }
 
 // The base hears every sensor in every tick.
 const nine_in_range = Settings { plantation: grid(3, 3), base_packets_per_tick: 9 }

@@ -2,7 +2,7 @@
 
 import growthcode { Base, Node, Round, Schedule }
 import random
-import ../helpers { reading_of }
+import ../helpers { FewOrNone, reading_of }
 
 // What the README asks of a pair before each send.
 fn follow_the_rule(edit near: Node, edit far: Node, degree: Int, edit rng: random.Rng) {
@@ -50,7 +50,6 @@ test "without the rule, two trades can take an urgent packet away again before e
 
 type Side = Int where 0 <= it <= 1
 type Slots = Int where 1 <= it <= 9
-type Trades = Int where 0 <= it <= 4
 type Event = trade | measure(Side) | raise_alarm(Side) | lower_alarm(Side) | send(Side)
 
 fn measure_in(edit node: Node, round: Round) { node.measure(round, reading_of(round, node.sensor)) }
@@ -59,7 +58,7 @@ test "any pair that follows the README delivers, whatever came before" (
   slots: [Slots; 2],
   first_round: u16,
   history: List<Event>,
-  trades_per_send: Trades,
+  trades_per_send: FewOrNone,
   seed: Int,
 ) {
   var nodes =

@@ -1,12 +1,13 @@
 // Putting a new sensor in a dead one's place.
 
 import growthcode {
-  Fire, LastReadings, Measurement, Node, Packet, Place, Plantation, Reading, Round, Settings,
-  Simulation,
+  Fire, LastReadings, Measurement, Node, Packet, Place, Reading, Round, Settings, Simulation,
 }
 import random
 import ../helpers { reading_of, readings_of }
-import ../simulation_helpers { expect_alarm, expect_last_readings, grid, measure, run, start }
+import ../simulation_helpers {
+  SmallFire, expect_alarm, expect_last_readings, fires_of, grid, measure, run, start, third_example,
+}
 
 const seeds = 200
 
@@ -236,9 +237,6 @@ test "a fire that has just arrived doesn't harm a new sensor" {
   }
 }
 
-type Few = Int where 0 <= it <= 4
-data SmallFire { column: Few, row: Few, start_tick: Few, ticks_per_gap: Few, radius: Few }
-
 // The plain version has no fires. It looks at every fire's arrival at every sensor in each tick.
 fn burn_by_hand(edit simulation: Simulation, settings: Settings, edit is_warned: [Bool]) {
   for sensor in u16(0)..u16(is_warned.size) {
@@ -274,13 +272,7 @@ test "fires and warnings treat new sensors just as doing it by hand would" (
   seed: Int,
 ) {
   plantation = grid(4, 3)
-  fires = drawn.map(it => Fire {
-    origin: Place { column: u16(it.column), row: u16(it.row) },
-    start_tick: 6 * it.start_tick,
-    ticks_per_gap: u32(it.ticks_per_gap),
-    radius: u32(it.radius),
-  })
-
+  fires = fires_of(drawn, ticks_between_starts: 6)
   settings = Settings { plantation, fires, warning_ticks: each(0, 1, 8), seed }
   var actual = start(settings), by_hand = start(Settings { plantation, seed })
   var is_warned = List.filled(12, false), rng = random.stream(seed, 1)
@@ -307,12 +299,9 @@ test "fires and warnings treat new sensors just as doing it by hand would" (
 
 test "in the README's fire, only new sensors that bridge the burn reconnect the far side" {
   set_time_limit(120s)
-  plantation = Plantation { columns: 32, rows: 16, radio_range: 3 }
-  origin = Place { column: 16, row: 8 }
-  fire = Fire { origin, start_tick: 100, ticks_per_gap: 26, radius: 10 }
   plans: List<List<u16>> = [[], [10, 11, 12, 13], [12, 15, 18, 21]]
   (plan, growth, copying) = each((0, 122, 122), (1, 126, 126), (2, 149, 182))
-  var simulation = start(Settings { plantation, fires: [fire] })
+  var simulation = start(third_example)
   run(edit simulation, 400)
   measure(edit simulation)
   for sensor in plans[plan] { expect simulation.replace(sensor, 290) }

@@ -4,7 +4,7 @@ import growthcode {
   Degree, Fire, LastReadings, LastReadingsReport, Network, Packet, Place, Report, Round, SensorId,
   Settings, Simulation, Tally,
 }
-import ../helpers { last_sent, reading_of }
+import ../helpers { Few, last_sent, reading_of }
 import ../simulation_helpers { grid, measure, start }
 
 const plantation = grid(5, 4)
@@ -155,8 +155,6 @@ test "the reports match the model at every tick of a fire" {
 
   expect model.report(0).alive == 0
 }
-
-type Few = Int where 1 <= it <= 5
 
 type Event =
   | wait(Few)
