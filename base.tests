@@ -45,6 +45,26 @@ test "a forgotten round stays forgotten" {
   expect base.reading(1, 0) is none and base.reading(2, 0) == reading_of(2, 0)
 }
 
+test "a refusal says why, and a forgotten round comes before an unknown sensor" {
+  var base = Base.new(2)
+  base.forget_before(5)
+  expect base.receive(mixture(4, [each(0, 2)])) fails forgotten
+    and "{forgotten}" == "the base has forgotten round 4"
+  expect base.receive(mixture(5, [2])) fails unknown and "{unknown}" == "the base has no sensor 2"
+  expect base.receive(Packet.single(5, 0, 612)) == 1
+}
+
+test "asking what's decodable only refuses packets of that round, and changes nothing" {
+  var base = Base.new(2)
+  base.forget_before(5)
+  _ = base.receive(Packet.single(5, 0, 612))
+  forgotten = mixture(4, [0])
+  expect base.decodable_with(4, []).is_empty()
+  expect base.decodable_with(4, [forgotten]) fails :forgotten_round(4)
+  expect base.decodable_with(5, [forgotten, mixture(6, [2]), mixture(5, [1])]) == [0, 1]
+  expect base.decoded(5) == [0]
+}
+
 test "a kept round's mixtures can still be solved after an earlier one is forgotten" {
   var base = Base.new(3)
   for round in [u32(3), 1, 2] {

@@ -39,6 +39,11 @@ test "a frame of any degree is refused if it's cut short, or has one or two wron
   }
 }
 
+test "the message for a frame that's too short" {
+  expect Frame.parse(List.filled(17, u8(0))) fails problem
+    and "{problem}" == "no packet has a frame of that size"
+}
+
 fn frame_with_ids(ids: [u16], extra: [u8] = []) -> List<u8> {
   var bytes = List.filled(12, u8(0))
   for id in ids { bytes.put_le16(id) }

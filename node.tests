@@ -104,6 +104,11 @@ test "a round can't be measured twice, or out of order" {
   expect node.own_packet() == Packet.single(5, 1, 10)
 }
 
+test "a stale round's message gives the node's round" {
+  var node = Node.new(1, 2, 5, 10)
+  expect node.measure(5, 11) fails stale and "{stale}" == "a new reading needs a round after 5"
+}
+
 test "the packets that outlast a new reading are the newest" (first: u8, others: List<u8>) {
   rounds = (others + [first]).map(round => u32(round))
   var node = Node.new(1, rounds.size, 3, 10)
@@ -167,6 +172,24 @@ test "an alarm that's lowered and raised again makes no more copies of the same 
   node.measure(3, 700)
   node.raise_alarm()
   expect node.holdings() == "655! 655! 700! 700!"
+}
+
+test "a node can give up a trade after its offer, and then raise its alarm" {
+  var node = Node.new(0, 2, 1, 612)
+  degree = each(1, 8)
+  expect node.offer(degree) == node.offer(degree)
+  node.raise_alarm()
+  expect node.holdings() == "612 612!"
+  expect node.offer(degree) == Packet.single(1, 0, 612).with_urgency(true)
+}
+
+test "an alarm between an offer and its answer can be lost" {
+  var node = Node.new(0, each(1, 2), 1, 612)
+  _ = node.offer(1)
+  node.raise_alarm()
+  node.accept(Packet.single(1, 1, 287))
+  node.raise_alarm()
+  expect not node.slots.any(held => held.is_urgent)
 }
 
 test "an urgent packet of the first round outlasts an ordinary one of the last" {

@@ -62,6 +62,14 @@ pub fn run(edit simulation: Simulation, ticks: Int) {
   for _ in 0..ticks { simulation.step() }
 }
 
+// Measures after each `ticks_per_round` of the ticks.
+pub fn run_in_rounds(edit simulation: Simulation, ticks: Int, ticks_per_round: Int) {
+  for tick in 1..=ticks {
+    simulation.step()
+    if tick % ticks_per_round == 0 { measure(edit simulation) }
+  }
+}
+
 // These check both strategies.
 
 pub fn expect_alarm(simulation: Simulation, sensor: Int, is_raised: Bool, urgent_packets: Int) {

@@ -60,9 +60,13 @@ test "a new sensor's alarm makes urgent copies, though the old one's did in the 
   expect_alarm(simulation, 0, is_raised: true, urgent_packets: 2)
 }
 
-fn lone_sensor_in_a_fire(start_tick: Size, warning_ticks: Size) -> Simulation {
+fn lone_sensor_in_a_fire(
+  start_tick: Size,
+  warning_ticks: Size,
+  base_packets_per_tick: u16 = 0,
+) -> Simulation {
   fire = Fire { origin: Place { column: 0, row: 0 }, start_tick, ticks_per_gap: 1, radius: 1 }
-  start(Settings { plantation: lone, fires: [fire], warning_ticks, base_packets_per_tick: 0 })
+  start(Settings { plantation: lone, fires: [fire], warning_ticks, base_packets_per_tick })
 }
 
 test "a warning of 3 raises the alarm 3 ticks before the fire, and only once" {
@@ -75,6 +79,19 @@ test "a warning of 3 raises the alarm 3 ticks before the fire, and only once" {
   simulation.lower_alarm(0)
   run(edit simulation, 5)
   expect_alarm(simulation, 0, is_raised: false, urgent_packets: 2)
+}
+
+test "a warning after a false alarm only makes urgent copies of a newer reading" {
+  var simulation = lone_sensor_in_a_fire(start_tick: 10, warning_ticks: 3, base_packets_per_tick: 1)
+  simulation.raise_alarm(0)
+  simulation.lower_alarm(0)
+  run(edit simulation, 6)
+  expect_alarm(simulation, 0, is_raised: false, urgent_packets: 0)
+
+  has_measured = each(false, true)
+  if has_measured { measure(edit simulation) }
+  simulation.step()
+  expect_alarm(simulation, 0, is_raised: true, urgent_packets: if has_measured { 2 } else { 0 })
 }
 
 test "a warning that's already due raises the alarm at the start, if the sensor is alive" {

@@ -1,6 +1,6 @@
 // Whether the base notices that a round's packets disagree.
 
-import growthcode { Base, Node, Packet, Reading, SensorId, max_degree }
+import growthcode { Base, Measurement, Node, Packet, Reading, SensorId, max_degree }
 import random
 import ../helpers { reading_of }
 
@@ -42,6 +42,15 @@ test "a mixture disputes the readings that came before it" {
   var base = new_base()
   for packet in [single(0, 612), single(1, 290), pair(612, 287)] { _ = base.receive(packet) }
   expect base.reading(1, 0) == 612 and base.reading(1, 1) == 290 and base.is_disputed(1)
+}
+
+test "a disputed round goes on being peeled, with the reading that was decoded first" {
+  var base = new_base()
+  for packet in [single(0, 612), single(0, 600)] { _ = base.receive(packet) }
+  expect base.is_disputed(1)
+  expect base.receive(pair(600, 287)) == 1
+  expect base.reading(1, 0) == 612 and base.is_disputed(1)
+  expect base.newest_reading(1) == Measurement { round: 1, reading: 291 }
 }
 
 test "repeats and urgent copies dispute nothing" {

@@ -2,7 +2,9 @@
 
 import growthcode { LastReadings, Measurement, Settings }
 import ../helpers { reading_of }
-import ../simulation_helpers { expect_last_readings, grid, measure, second_example, start }
+import ../simulation_helpers {
+  expect_last_readings, grid, measure, run_in_rounds, second_example, start,
+}
 
 test "a dead sensor's earlier reading doesn't count as its last" {
   plantation = grid(3, 3)
@@ -45,11 +47,7 @@ fn decoded_in_ten_fires(warning_ticks: Size, base_packets_per_tick: u16) -> [Int
   reports = List.filled_by(10, seed => {
     var simulation =
       start(Settings { ..second_example, warning_ticks, base_packets_per_tick, seed })
-    for tick in 1..=3000 {
-      simulation.step()
-      if tick % 60 == 0 { measure(edit simulation) }
-    }
-
+    run_in_rounds(edit simulation, 3000, ticks_per_round: 60)
     expect simulation.report(0).alive == 0
     simulation.last_readings()
   })

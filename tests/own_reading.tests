@@ -2,7 +2,7 @@
 
 import growthcode { Round, Settings, Simulation }
 import ../helpers { reading_of }
-import ../simulation_helpers { grid, measure, readme_plantation, run, start }
+import ../simulation_helpers { grid, measure, readme_plantation, run, run_in_rounds, start }
 
 const seeds = 200
 
@@ -88,4 +88,11 @@ test "nothing is sent for a round that ends before a sensor is drawn" {
   measure(edit simulation)
   run(edit simulation, 10)
   expect_decoded(simulation, 0, [])
+}
+
+test "a simulation that measures in every tick relays nothing" {
+  var simulation = start(Settings { plantation: grid(3, 1), base_range: 0, seed: each(0..seeds) })
+  run_in_rounds(edit simulation, 100, ticks_per_round: 1)
+  for round in u32(0)..100 { expect_decoded(simulation, round, [0]) }
+  expect_decoded(simulation, 100, [])
 }
