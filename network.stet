@@ -1,6 +1,9 @@
 // The nodes and the base that one strategy has in a simulation.
+//
+// This file runs them. Of its parts, one makes the reports, and each of the others defines the
+// terms of one kind of claim.
 
-part network/reports
+part network/fairness, network/keeping, network/reports, network/sharing, network/truth
 
 import ./base { Base, no_lone_unknown, readings_are_exact }
 import ./copier { Label, Traffic, label_of, labels_of }
@@ -250,173 +253,3 @@ internal fn Network.step(
 }
 
 const never_refused = "the base knows every sensor, and keeps every round"
-
-// Claims are written in terms of these definitions.
-
-spec fn is_true(item: Packet, measured: [List<Reading>]) -> Bool {
-  item.round < measured.size and item.agrees_with(measured[item.round])
-}
-
-spec fn is_sound(member: Node, measured: [List<Reading>]) -> Bool {
-  member.round < measured.size
-    and measured[member.round].get(member.sensor) == member.reading
-    and every held in member.slots { is_true(held, measured) }
-}
-
-// Whether every node has this many slots, and each living one has its own reading of this round.
-pub spec fn Network.is_up_to_date(self, alive: [Bool], round: Round, slots: Int) -> Bool {
-  @nodes.size == alive.size and round < @measured.size and every sensor, member in @nodes {
-    member.slots.size == slots
-      and (not alive[sensor]
-        or (member.round == round and @measured[round].get(sensor) == member.reading))
-  }
-}
-
-// Whether each node has the same reading as before, and as many slots.
-pub spec fn keep_their_own(nodes: [Node], earlier: [Node]) -> Bool {
-  nodes.size == earlier.size and every at, member in nodes {
-    member.sensor == earlier[at].sensor
-      and member.round == earlier[at].round
-      and member.reading == earlier[at].reading
-      and member.slots.size == earlier[at].slots.size
-  }
-}
-
-// Whether each node that neither trades nor sends is just as it was.
-internal spec fn idle_nodes_stay(
-  nodes: [Node],
-  earlier: [Node],
-  trades: [(SensorId, SensorId)],
-  senders: [SensorId],
-) -> Bool {
-  nodes.size == earlier.size and every at, member in nodes {
-    identical(member, earlier[at]) or takes_part(at, trades, senders)
-  }
-}
-
-internal spec fn takes_part(
-  sensor: Int,
-  trades: [(SensorId, SensorId)],
-  senders: [SensorId],
-) -> Bool {
-  (any pair in trades { pair.0 == sensor or pair.1 == sensor })
-    or any sender in senders { sender == sensor }
-}
-
-// Whether the sensor's reading of the latest round is in no other node, and hasn't reached the
-// base.
-internal spec fn Network.is_unshared(self, sensor: SensorId) -> Bool {
-  no_others_hold(@nodes, @latest_round(), sensor) and never_heard(@base, @latest_round(), sensor)
-}
-
-spec fn Network.latest_round(self) -> Int { @measured.size - 1 }
-
-spec fn carries(item: Packet, round: Int, sensor: SensorId) -> Bool {
-  item.round == round and item.has(sensor)
-}
-
-spec fn no_others_hold(nodes: [Node], round: Int, sensor: SensorId) -> Bool {
-  every member in nodes {
-    member.sensor == sensor or every held in member.slots { not carries(held, round, sensor) }
-  }
-}
-
-spec fn never_heard(station: Base, round: Int, sensor: SensorId) -> Bool {
-  every any_round: Round {
-    every item in station.heard(any_round) { not carries(item, round, sensor) }
-  }
-}
-
-// Whether the node holds nothing but copies of its latest reading, urgent or not.
-internal spec fn has_just_its_own(member: Node) -> Bool {
-  every held in member.slots {
-    held.degree == 1 and carries(held, member.round, member.sensor)
-  }
-}
-
-internal spec fn with_reading(
-  measured: [List<Reading>],
-  round: Round,
-  sensor: SensorId,
-  reading: Reading,
-) -> [List<Reading>] {
-  if round >= measured.size or sensor >= measured[round].size { return measured }
-  measured.with_item_at(round, measured[round].with_item_at(sensor, reading))
-}
-
-proof fn stays_true(
-  item: Packet,
-  measured: [List<Reading>],
-  round: Round,
-  sensor: SensorId,
-  reading: Reading,
-) {
-  require round < measured.size and sensor < measured[round].size and is_true(item, measured)
-  require not carries(item, round, sensor) or measured[round][sensor] == reading
-
-  claim is_true(item, with_reading(measured, round, sensor, reading))
-}
-
-// Where each packet is, and which have been sent to the base, whatever has been mixed into them.
-internal spec fn Network.traffic(self) -> Traffic { traffic_of(@nodes, @has_sent_own, @delivered) }
-
-spec fn traffic_of(nodes: [Node], has_sent_own: [Bool], delivered: [Label]) -> Traffic {
-  Traffic { copiers: nodes.map(member => member.as_copier()), has_sent_own, delivered }
-}
-
-spec fn has_heard(station: Base, delivered: [Label]) -> Bool {
-  every round: Round {
-    labels_of(station.heard(round)) == delivered.filter(label => label.round == round)
-  }
-}
-
-spec fn has_reading_of(station: Base, member: Node) -> Bool {
-  station.reading(member.round, member.sensor) is not none
-}
-
-spec fn has_own_readings(station: Base, nodes: [Node], has_sent_own: [Bool]) -> Bool {
-  has_sent_own.size == nodes.size and every sensor, member in nodes {
-    not has_sent_own[sensor] or has_reading_of(station, member)
-  }
-}
-
-spec fn keeps_readings(station: Base, earlier: Base) -> Bool {
-  every round: Round {
-    every sensor: SensorId {
-      earlier.reading(round, sensor) is none or station.reading(round, sensor) is not none
-    }
-  }
-}
-
-pub spec fn Network.is_unmixed(self) -> Bool {
-  hold_no_mixtures(@nodes) and heard_no_mixtures(@base)
-}
-
-spec fn hold_no_mixtures(nodes: [Node]) -> Bool {
-  every member in nodes {
-    every held in member.slots { held.degree == 1 }
-  }
-}
-
-spec fn heard_no_mixtures(station: Base) -> Bool {
-  every round: Round {
-    every item in station.heard(round) { item.degree == 1 }
-  }
-}
-
-// Every reading at the base is the one that the network was given for that round and sensor.
-pub proof fn decodes_exactly(network: Network, round: Round, sensor: SensorId) {
-  claim if network.base.reading(round, sensor) is some(reading) {
-    round < network.measured.size and network.measured[round].get(sensor) == reading
-  }
-
-  readings_are_exact(network.base, round, network.measured.get(round) else [], sensor)
-}
-
-// A sensor has one reading in a round, even if it's replaced, so no round is ever disputed.
-pub proof fn is_never_disputed(network: Network, round: Round) {
-  claim not network.base.is_disputed(round)
-
-  spec measured = network.measured.get(round) else []
-  prove every item in network.base.heard(round) { item.agrees_with(measured) }
-}

@@ -36,8 +36,8 @@ pub fn run(sensors: SensorCount, watched: Round, measured: [Reading], events: [E
   var station = Base.new(sensors), nodes = List<Node>(), sent = List<Frame>()
   for event in events {
     // Every packet of the watched round is the XOR of its ingredients' readings, wherever it is.
-    invariant every member in nodes { is_sound(member, watched, measured) }
-    invariant every item in sent { is_true_frame(item, watched, measured) }
+    invariant every member in nodes { is_sound_if_watched(member, watched, measured) }
+    invariant every item in sent { frame_is_true_if_watched(item, watched, measured) }
     invariant every item in station.heard(watched) { item.agrees_with(measured) }
 
     match event {
@@ -49,7 +49,7 @@ pub fn run(sensors: SensorCount, watched: Round, measured: [Reading], events: [E
       :measure(at, round, other) => {
         reading = if round == watched { measured[nodes[at].sensor] } else { other }
         nodes[at].measure(round, reading) catch _ { continue }
-        prove is_sound(nodes[at], watched, measured)
+        prove is_sound_if_watched(nodes[at], watched, measured)
       }
       :raise_alarm(at) => nodes[at].raise_alarm()
       :lower_alarm(at) => nodes[at].lower_alarm()
@@ -58,8 +58,8 @@ pub fn run(sensors: SensorCount, watched: Round, measured: [Reading], events: [E
         proof offer_is_true(nodes[at], degree, watched, measured)
         proof offer_is_true(nodes[neighbor], degree, watched, measured)
         nodes.edit_two(at, neighbor, (a, b) => a.trade(edit b, degree))
-        prove is_sound(nodes[at], watched, measured)
-        prove is_sound(nodes[neighbor], watched, measured)
+        prove is_sound_if_watched(nodes[at], watched, measured)
+        prove is_sound_if_watched(nodes[neighbor], watched, measured)
       }
       :send_offer(at, degree) => {
         sent.push(Frame(nodes[at].offer(degree)))
@@ -90,24 +90,26 @@ pub fn run(sensors: SensorCount, watched: Round, measured: [Reading], events: [E
   station
 }
 
-spec fn is_true(item: Packet, watched: Round, measured: [Reading]) -> Bool {
+// Unlike those in network/truth.stet, these say nothing of any round but the watched one.
+
+spec fn is_true_if_watched(item: Packet, watched: Round, measured: [Reading]) -> Bool {
   item.round != watched or item.agrees_with(measured)
 }
 
-spec fn is_true_frame(item: Frame, watched: Round, measured: [Reading]) -> Bool {
+spec fn frame_is_true_if_watched(item: Frame, watched: Round, measured: [Reading]) -> Bool {
   any inside: Packet {
-    spells(item.bytes(), inside) and is_true(inside, watched, measured)
+    spells(item.bytes(), inside) and is_true_if_watched(inside, watched, measured)
   }
 }
 
-spec fn is_sound(member: Node, watched: Round, measured: [Reading]) -> Bool {
+spec fn is_sound_if_watched(member: Node, watched: Round, measured: [Reading]) -> Bool {
   (member.round != watched or measured.get(member.sensor) == member.reading)
-    and every held in member.slots { is_true(held, watched, measured) }
+    and every held in member.slots { is_true_if_watched(held, watched, measured) }
 }
 
 proof fn offer_is_true(member: Node, degree: Degree, watched: Round, measured: [Reading]) {
-  require is_sound(member, watched, measured)
+  require is_sound_if_watched(member, watched, measured)
 
-  claim is_true(member.remixed(degree), watched, measured)
-  claim is_true(member.offer(degree), watched, measured)
+  claim is_true_if_watched(member.remixed(degree), watched, measured)
+  claim is_true_if_watched(member.offer(degree), watched, measured)
 }
