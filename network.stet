@@ -152,8 +152,7 @@ internal fn Network.replace(edit self, sensor: SensorId, round: Round, reading: 
   @has_sent_own[sensor] = false
 }
 
-// Makes the trades in order, and then has each sender send the base a packet. A sensor's first in
-// each round is its own reading, since all the copies that it traded away may have burned.
+// Makes the trades in order, and then has each sender send the base a packet.
 internal fn Network.step(
   edit self,
   trades: [(SensorId, SensorId)],
@@ -181,75 +180,108 @@ internal fn Network.step(
   claim @traffic() == (old self).traffic().after_trades(trades).after_sends(senders)
 
   spec start = @traffic()
-  spec latest = @latest_round()
-  spec only_copies = degree == 1 and @is_unmixed()
   for at, (sensor, neighbor) in trades {
-    invariant traffic_of(@nodes, @has_sent_own, @delivered) == start.after_trades(trades[..at])
-    invariant if only_copies { hold_no_mixtures(@nodes) }
-    invariant every idle: SensorId {
-      if (old self).is_unshared(idle) and not takes_part(idle, trades, senders) {
-        no_others_hold(@nodes, latest, idle)
-      }
-    }
+    invariant @is_partway_from(old self, trades, senders, degree)
+    invariant @traffic() == start.after_trades(trades[..at])
 
-    invariant idle_nodes_stay(@nodes, old @nodes, trades, senders)
-    invariant keep_their_own(@nodes, old @nodes)
-    invariant every member in @nodes { is_sound(member, @measured) }
-
-    // A large network mostly waits for memory, so a neighbor is fetched early, then both offers.
-    if trades.get(at + 16) is some((_, later)) { @nodes.prefetch(later) }
-    if trades.get(at + 8) is some((caller, called)) {
-      @nodes[caller].prefetch_offer()
-      @nodes[called].prefetch_offer()
-    }
-
-    prove is_true(@nodes[sensor].offer(degree), @measured)
-    prove is_true(@nodes[neighbor].offer(degree), @measured)
-    @nodes.edit_two(sensor, neighbor, (a, b) => a.trade(edit b, degree))
-    prove is_sound(@nodes[sensor], @measured) and is_sound(@nodes[neighbor], @measured)
+    @prefetch_after(at, trades)
+    @trade(sensor, neighbor, degree)
   }
 
   for at, sensor in senders {
-    invariant traffic_of(@nodes, @has_sent_own, @delivered)
-      == start.after_trades(trades).after_sends(senders[..at])
-    invariant has_heard(@base, @delivered) and keeps_readings(@base, old @base)
-    invariant has_own_readings(@base, @nodes, @has_sent_own)
-    invariant every earlier in senders[..at] { @has_sent_own[earlier] }
-    invariant if only_copies { hold_no_mixtures(@nodes) and heard_no_mixtures(@base) }
-    invariant every idle: SensorId {
-      if (old self).is_unshared(idle) and not takes_part(idle, trades, senders) {
-        no_others_hold(@nodes, latest, idle) and never_heard(@base, latest, idle)
-      }
-    }
+    invariant @is_partway_from(old self, trades, senders, degree)
+    invariant @traffic() == start.after_trades(trades).after_sends(senders[..at])
+    invariant every earlier in senders[..at] { has_reading_of(@base, @nodes[earlier]) }
 
-    invariant idle_nodes_stay(@nodes, old @nodes, trades, senders)
-    invariant keep_their_own(@nodes, old @nodes)
-    invariant every member in @nodes { is_sound(member, @measured) }
-    invariant @base.sensors == @nodes.size and @base.first_kept_round == 0
-    invariant every round: Round {
-      every item in @base.heard(round) { item.round == round and is_true(item, @measured) }
-    }
-
-    prove is_true(@nodes[sensor].remixed(degree), @measured)
-    sent = if @has_sent_own[sensor] {
-      @nodes[sensor].send_copy(degree)
-    } else {
-      @nodes[sensor].own_packet()
-    }
-
-    // An importer has to find this proof again, and without this step its search can run out.
-    prove is_sound(@nodes[sensor], @measured)
-    prove is_true(sent, @measured)
-    _ = @base.receive(sent) catch _ { panic(never_refused) }
-    @delivered = proof_only(@delivered + [label_of(sent)])
-
-    // An unmixed reading has no other ingredient to wait for, so the base decodes it at once.
-    prove has_reading_of(@base, @nodes[sensor]) by {
-      if not @has_sent_own[sensor] { no_lone_unknown(@base, sent.round, sent, sensor) }
-    }
-
-    @has_sent_own[sensor] = true
+    @send(sensor, degree)
   }
 }
 
+// A large network mostly waits for memory, so a later trade's neighbor is fetched early, and then
+// both of its offers.
+fn Network.prefetch_after(self, at: Size, trades: [(SensorId, SensorId)]) {
+  if trades.get(at + 16) is some((_, later)) { @nodes.prefetch(later) }
+  if trades.get(at + 8) is some((caller, called)) {
+    @nodes[caller].prefetch_offer()
+    @nodes[called].prefetch_offer()
+  }
+}
+
+fn Network.trade(edit self, sensor: SensorId, neighbor: SensorId, degree: Degree) {
+  proved require sensor != neighbor and max(sensor, neighbor) < @nodes.size
+  claim @measured == old @measured and keep_their_own(@nodes, old @nodes)
+  claim every at, member in @nodes {
+    at == sensor or at == neighbor or identical(member, (old @nodes)[at])
+  }
+
+  claim if degree == 1 and (old self).is_unmixed() { @is_unmixed() }
+  claim every other: SensorId {
+    if (old self).is_unshared(other) and other != sensor and other != neighbor {
+      @is_unshared(other)
+    }
+  }
+
+  claim @traffic() == (old self).traffic().after_trade(sensor, neighbor)
+  claim never panics
+
+  prove is_true(@nodes[sensor].offer(degree), @measured)
+  prove is_true(@nodes[neighbor].offer(degree), @measured)
+  @nodes.edit_two(sensor, neighbor, (a, b) => a.trade(edit b, degree))
+  prove is_sound(@nodes[sensor], @measured) and is_sound(@nodes[neighbor], @measured)
+}
+
+// A sensor's first packet in each round is its own reading, since all the copies that it traded
+// away may have burned.
+fn Network.send(edit self, sensor: SensorId, degree: Degree) {
+  proved require sensor < @nodes.size
+  claim @measured == old @measured and keep_their_own(@nodes, old @nodes)
+  claim every at, member in @nodes { at == sensor or identical(member, (old @nodes)[at]) }
+  claim if degree == 1 and (old self).is_unmixed() { @is_unmixed() }
+  claim every other: SensorId {
+    if (old self).is_unshared(other) and other != sensor { @is_unshared(other) }
+  }
+
+  claim @traffic() == (old self).traffic().after_send(sensor)
+  claim has_reading_of(@base, @nodes[sensor])
+  claim never panics
+
+  prove is_true(@nodes[sensor].remixed(degree), @measured)
+  sent = if @has_sent_own[sensor] {
+    @nodes[sensor].send_copy(degree)
+  } else {
+    @nodes[sensor].own_packet()
+  }
+
+  // An importer has to find this proof again, and without this step its search can run out.
+  prove is_sound(@nodes[sensor], @measured)
+  prove is_true(sent, @measured)
+  _ = @base.receive(sent) catch _ { panic(never_refused) }
+  @delivered = proof_only(@delivered + [label_of(sent)])
+
+  // An unmixed reading has no other ingredient to wait for, so the base decodes it at once.
+  prove has_reading_of(@base, @nodes[sensor]) by {
+    if not @has_sent_own[sensor] { no_lone_unknown(@base, sent.round, sent, sensor) }
+  }
+
+  @has_sent_own[sensor] = true
+}
+
 const never_refused = "the base knows every sensor, and keeps every round"
+
+// What holds after each of a step's trades and sends.
+spec fn Network.is_partway_from(
+  self,
+  start: Network,
+  trades: [(SensorId, SensorId)],
+  senders: [SensorId],
+  degree: Degree,
+) -> Bool {
+  @measured == start.measured
+    and keep_their_own(@nodes, start.nodes)
+    and keeps_readings(@base, start.base)
+    and idle_nodes_stay(@nodes, start.nodes, trades, senders)
+    and (degree > 1 or not start.is_unmixed() or @is_unmixed())
+    and every sensor: SensorId {
+      not start.is_unshared(sensor) or takes_part(sensor, trades, senders) or @is_unshared(sensor)
+    }
+}
