@@ -87,48 +87,48 @@ pub fn Decoder.add(edit self, packet: Packet) {
 }
 
 // Peels all that follows from the readings of `known.decoded[start..]`.
-fn revisit_all(mixtures: Waiting, edit known: Known, start: Size) {
-  proved require mixtures.sensors() == known.readings.size
-  proved require every entry in mixtures.entries() {
+fn revisit_all(waiting: Waiting, edit known: Known, start: Size) {
+  proved require waiting.sensors() == known.readings.size
+  proved require every entry in waiting.entries() {
     if known.could_learn_from(entry.key) { known.has_news_for(entry.key, start) }
   }
 
-  claim known.extends(old known) and follows_from(known, old known, mixtures)
-  claim every entry in mixtures.entries() { not known.could_learn_from(entry.key) }
+  claim known.extends(old known) and follows_from(known, old known, waiting)
+  claim every entry in waiting.entries() { not known.could_learn_from(entry.key) }
   claim never panics
   claim terminates
 
   var revisited = start
   while revisited < known.decoded.size {
     // All that's learned comes from the mixtures.
-    invariant known.extends(old known) and follows_from(known, old known, mixtures)
+    invariant known.extends(old known) and follows_from(known, old known, waiting)
 
     // Any that has more to tell is due a visit.
-    invariant every entry in mixtures.entries() {
+    invariant every entry in waiting.entries() {
       if known.could_learn_from(entry.key) { known.has_news_for(entry.key, revisited) }
     }
 
     decreases known.readings.size - revisited
 
     if known.is_complete() {
-      check_all(mixtures, edit known)
+      check_all(waiting, edit known)
       return
     }
 
-    revisit(mixtures, edit known, revisited)
+    revisit(waiting, edit known, revisited)
     revisited += 1
   }
 }
 
 // Tries again each mixture that was waiting for the reading of `known.decoded[at]`.
-fn revisit(mixtures: Waiting, edit known: Known, at: Size) {
-  proved require at < known.decoded.size and mixtures.sensors() == known.readings.size
-  proved require every entry in mixtures.entries() {
+fn revisit(waiting: Waiting, edit known: Known, at: Size) {
+  proved require at < known.decoded.size and waiting.sensors() == known.readings.size
+  proved require every entry in waiting.entries() {
     if known.could_learn_from(entry.key) { known.has_news_for(entry.key, at) }
   }
 
-  claim known.extends(old known) and follows_from(known, old known, mixtures)
-  claim every entry in mixtures.entries() {
+  claim known.extends(old known) and follows_from(known, old known, waiting)
+  claim every entry in waiting.entries() {
     if known.could_learn_from(entry.key) { known.has_news_for(entry.key, at + 1) }
   }
 
@@ -136,21 +136,21 @@ fn revisit(mixtures: Waiting, edit known: Known, at: Size) {
   claim terminates
 
   sensor = known.decoded[at]
-  var link = mixtures.first_link(sensor)
+  var link = waiting.first_link(sensor)
   while link != 0 {
     // A mixture with more to tell is either further down this list, or on a later sensor's.
-    invariant known.extends(old known) and follows_from(known, old known, mixtures)
-    invariant every position, entry in mixtures.entries() {
+    invariant known.extends(old known) and follows_from(known, old known, waiting)
+    invariant every position, entry in waiting.entries() {
       if known.could_learn_from(entry.key) {
         known.has_news_for(entry.key, at + 1) or (position < link and entry.key.lists(sensor))
       }
     }
 
     invariant link == 0
-      or (link <= mixtures.entries().size and mixtures.entries()[link - 1].key.lists(sensor))
+      or (link <= waiting.entries().size and waiting.entries()[link - 1].key.lists(sensor))
     decreases link
 
-    (mixture, next) = mixtures.follow(sensor, link)
+    (mixture, next) = waiting.follow(sensor, link)
     _ = known.peel(mixture)
     link = next
   }
@@ -158,19 +158,19 @@ fn revisit(mixtures: Waiting, edit known: Known, at: Size) {
 
 // Once every reading is known, a mixture can only dispute them. This looks at each just once, where
 // the sensors' lists would lead to it once for each ingredient.
-fn check_all(mixtures: Waiting, edit known: Known) {
-  proved require mixtures.sensors() == known.readings.size
+fn check_all(waiting: Waiting, edit known: Known) {
+  proved require waiting.sensors() == known.readings.size
   proved require every reading in known.readings { reading is not none }
-  claim known.extends(old known) and follows_from(known, old known, mixtures)
-  claim every entry in mixtures.entries() { not known.could_learn_from(entry.key) }
+  claim known.extends(old known) and follows_from(known, old known, waiting)
+  claim every entry in waiting.entries() { not known.could_learn_from(entry.key) }
   claim never panics
   claim terminates
 
-  for at in 0..mixtures.mixtures.size {
-    invariant known.extends(old known) and follows_from(known, old known, mixtures)
-    invariant every entry in mixtures.entries()[..at] { not known.could_learn_from(entry.key) }
+  for at in 0..waiting.size() {
+    invariant known.extends(old known) and follows_from(known, old known, waiting)
+    invariant every entry in waiting.entries()[..at] { not known.could_learn_from(entry.key) }
 
-    _ = known.peel(mixtures.mixtures.key_at(at))
+    _ = known.peel(waiting.mixture_at(at))
   }
 }
 
@@ -198,35 +198,35 @@ pub proof fn none_is_solvable(decoder: Decoder, packet: Packet) {
 }
 
 // Whether the packet is solved, or one of the mixtures stands for it.
-spec fn accounts_for(known: Known, mixtures: Waiting, packet: Packet) -> Bool {
-  known.has_all(packet) or any entry in mixtures.entries() { known.stands_for(entry.key, packet) }
+spec fn accounts_for(known: Known, waiting: Waiting, packet: Packet) -> Bool {
+  known.has_all(packet) or any entry in waiting.entries() { known.stands_for(entry.key, packet) }
 }
 
 proof fn stays_accounted_for(
   earlier: Known,
-  fewer: Waiting,
+  earlier_waiting: Waiting,
   known: Known,
-  mixtures: Waiting,
+  waiting: Waiting,
   packet: Packet,
 ) {
-  require accounts_for(earlier, fewer, packet) and known.extends(earlier)
-  require every entry in fewer.entries() { mixtures.has(entry.key) }
+  require accounts_for(earlier, earlier_waiting, packet) and known.extends(earlier)
+  require every entry in earlier_waiting.entries() { waiting.has(entry.key) }
 
-  claim accounts_for(known, mixtures, packet)
+  claim accounts_for(known, waiting, packet)
 }
 
 // Whether what's known is right for any readings that the earlier knowledge and the mixtures fit,
 // and any new dispute is with one of the mixtures.
-spec fn follows_from(known: Known, earlier: Known, mixtures: Waiting) -> Bool {
+spec fn follows_from(known: Known, earlier: Known, waiting: Waiting) -> Bool {
   (every measured: List<Reading> {
     if earlier.agrees_with(measured)
-        and every entry in mixtures.entries() { entry.key.agrees_with(measured) } {
+        and every entry in waiting.entries() { entry.key.agrees_with(measured) } {
       known.agrees_with(measured)
     }
   })
     and every measured: List<Reading> {
       if known.agrees_with(measured) and known.is_disputed and not earlier.is_disputed {
-        any entry in mixtures.entries() { known.is_contradicted_by(entry.key, measured) }
+        any entry in waiting.entries() { known.is_contradicted_by(entry.key, measured) }
       }
     }
 }

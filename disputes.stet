@@ -72,14 +72,17 @@ pub proof fn tracks_a_solved_packet(
 
 pub proof fn tracks_a_stuck_packet(
   known: Known,
-  fewer: Waiting,
+  earlier_waiting: Waiting,
   waiting: Waiting,
   heard: [Packet],
   packet: Packet,
   rest: Packet,
 ) {
-  require tracks_disputes(known, fewer, heard) and known.stands_for(rest, packet)
-  require every other: Packet { waiting.has(other) == (fewer.has(other) or other == rest) }
+  require tracks_disputes(known, earlier_waiting, heard) and known.stands_for(rest, packet)
+  require every other: Packet {
+    waiting.has(other) == (earlier_waiting.has(other) or other == rest)
+  }
+
   require every measured: List<Reading> {
     if known.agrees_with(measured) { rest.agrees_with(measured) == packet.agrees_with(measured) }
   }

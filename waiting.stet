@@ -8,7 +8,7 @@ pub type Link = u32
 pub type Waiting {
   // Each mixture, with the next link in the list of each of its ingredients. The same packets
   // circulate and are heard many times, and as keys they're only kept once.
-  pub readonly mixtures: Map<Packet, [Link; max_degree]> = Map(),
+  mixtures: Map<Packet, [Link; max_degree]> = Map(),
   // The start of each sensor's list, which runs from the newest mixture to the oldest.
   newest: List<Link>,
 }
@@ -41,6 +41,16 @@ pub fn Waiting.add(edit self, mixture: Packet) {
   for i, sensor in mixture.ingredients() {
     links[i] = replace(edit @newest[sensor], Link(count + 1))
   }
+}
+
+pub fn Waiting.size(self) -> Size { @mixtures.size }
+
+pub fn Waiting.mixture_at(self, position: Size) -> Packet {
+  proved require position < @entries().size
+  claim never panics
+  claim result == @entries()[position].key
+
+  @mixtures.key_at(position)
 }
 
 pub fn Waiting.first_link(self, sensor: SensorId) -> Link {
