@@ -5,7 +5,8 @@
 // for each of its ingredients, however many others are waiting. That's also when a mixture with no
 // unknowns left is checked against the readings.
 
-import ./disputes { tracks_a_solved_packet, tracks_a_stuck_packet, tracks_disputes, tracks_peeling }
+part decoder/disputes
+
 import ./known { Known }
 import ./packet { Packet, Reading, Round, SensorCount }
 import ./waiting { Waiting }
@@ -93,7 +94,7 @@ fn revisit_all(waiting: Waiting, edit known: Known, start: Size) {
     if known.could_learn_from(entry.key) { known.has_news_for(entry.key, start) }
   }
 
-  claim known.extends(old known) and follows_from(known, old known, waiting)
+  claim is_peeled_from(known, old known, waiting)
   claim every entry in waiting.entries() { not known.could_learn_from(entry.key) }
   claim never panics
   claim terminates
@@ -101,7 +102,7 @@ fn revisit_all(waiting: Waiting, edit known: Known, start: Size) {
   var revisited = start
   while revisited < known.decoded.size {
     // All that's learned comes from the mixtures.
-    invariant known.extends(old known) and follows_from(known, old known, waiting)
+    invariant is_peeled_from(known, old known, waiting)
 
     // Any that has more to tell is due a visit.
     invariant every entry in waiting.entries() {
@@ -127,7 +128,7 @@ fn revisit(waiting: Waiting, edit known: Known, at: Size) {
     if known.could_learn_from(entry.key) { known.has_news_for(entry.key, at) }
   }
 
-  claim known.extends(old known) and follows_from(known, old known, waiting)
+  claim is_peeled_from(known, old known, waiting)
   claim every entry in waiting.entries() {
     if known.could_learn_from(entry.key) { known.has_news_for(entry.key, at + 1) }
   }
@@ -139,7 +140,7 @@ fn revisit(waiting: Waiting, edit known: Known, at: Size) {
   var link = waiting.first_link(sensor)
   while link != 0 {
     // A mixture with more to tell is either further down this list, or on a later sensor's.
-    invariant known.extends(old known) and follows_from(known, old known, waiting)
+    invariant is_peeled_from(known, old known, waiting)
     invariant every position, entry in waiting.entries() {
       if known.could_learn_from(entry.key) {
         known.has_news_for(entry.key, at + 1) or (position < link and entry.key.lists(sensor))
@@ -161,28 +162,16 @@ fn revisit(waiting: Waiting, edit known: Known, at: Size) {
 fn check_all(waiting: Waiting, edit known: Known) {
   proved require waiting.sensors() == known.readings.size
   proved require every reading in known.readings { reading is not none }
-  claim known.extends(old known) and follows_from(known, old known, waiting)
+  claim is_peeled_from(known, old known, waiting)
   claim every entry in waiting.entries() { not known.could_learn_from(entry.key) }
   claim never panics
   claim terminates
 
   for at in 0..waiting.size() {
-    invariant known.extends(old known) and follows_from(known, old known, waiting)
+    invariant is_peeled_from(known, old known, waiting)
     invariant every entry in waiting.entries()[..at] { not known.could_learn_from(entry.key) }
 
     _ = known.peel(waiting.mixture_at(at))
-  }
-}
-
-// The round is disputed just when a packet contradicts its readings, which `measured` has.
-pub proof fn disputes_are_exact(decoder: Decoder, measured: [Reading]) {
-  require decoder.known.agrees_with(measured)
-
-  claim decoder.known.is_disputed
-    == any packet in decoder.heard { decoder.known.is_contradicted_by(packet, measured) }
-
-  prove every mixture: Packet {
-    if decoder.waiting.has(mixture) { not decoder.known.could_learn_from(mixture) }
   }
 }
 
@@ -215,18 +204,19 @@ proof fn stays_accounted_for(
   claim accounts_for(known, waiting, packet)
 }
 
-// Whether what's known is right for any readings that the earlier knowledge and the mixtures fit,
-// and any new dispute is with one of the mixtures.
+// Whether all that's been learned since `earlier` came from peeling the waiting mixtures.
+spec fn is_peeled_from(known: Known, earlier: Known, waiting: Waiting) -> Bool {
+  known.extends(earlier)
+    and follows_from(known, earlier, waiting)
+    and disputes_have_cause(known, earlier, waiting)
+}
+
+// Whether what's known is right for any readings that the earlier knowledge and the mixtures fit.
 spec fn follows_from(known: Known, earlier: Known, waiting: Waiting) -> Bool {
-  (every measured: List<Reading> {
+  every measured: List<Reading> {
     if earlier.agrees_with(measured)
         and every entry in waiting.entries() { entry.key.agrees_with(measured) } {
       known.agrees_with(measured)
     }
-  })
-    and every measured: List<Reading> {
-      if known.agrees_with(measured) and known.is_disputed and not earlier.is_disputed {
-        any entry in waiting.entries() { known.is_contradicted_by(entry.key, measured) }
-      }
-    }
+  }
 }

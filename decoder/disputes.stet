@@ -4,13 +4,23 @@
 // place. Here `measured` is any list that has the known readings, and a *misfit* is a packet that
 // isn't the XOR of its ingredients' readings in that list.
 
-import ./known { Known }
-import ./packet { Packet, Reading }
-import ./waiting { Waiting }
+part of decoder
+
+// The round is disputed just when a packet contradicts its readings, which `measured` has.
+pub proof fn disputes_are_exact(decoder: Decoder, measured: [Reading]) {
+  require decoder.known.agrees_with(measured)
+
+  claim decoder.known.is_disputed
+    == any packet in decoder.heard { decoder.known.is_contradicted_by(packet, measured) }
+
+  prove every mixture: Packet {
+    if decoder.waiting.has(mixture) { not decoder.known.could_learn_from(mixture) }
+  }
+}
 
 // Whether each waiting misfit stands for one that was heard, and each that was heard has one
 // waiting, until a packet that contradicts the known readings disputes the round.
-pub spec fn tracks_disputes(known: Known, waiting: Waiting, heard: [Packet]) -> Bool {
+spec fn tracks_disputes(known: Known, waiting: Waiting, heard: [Packet]) -> Bool {
   opaque
 
   every measured: List<Reading> {
@@ -50,7 +60,9 @@ spec fn is_waiting(known: Known, misfit: Packet, waiting: Waiting, measured: [Re
   }
 }
 
-pub proof fn tracks_a_solved_packet(
+// A decoder changes in three ways, and each keeps track of the disputes.
+
+proof fn tracks_a_solved_packet(
   earlier: Known,
   known: Known,
   waiting: Waiting,
@@ -70,7 +82,7 @@ pub proof fn tracks_a_solved_packet(
   nothing_is_unlearned(earlier, known)
 }
 
-pub proof fn tracks_a_stuck_packet(
+proof fn tracks_a_stuck_packet(
   known: Known,
   earlier_waiting: Waiting,
   waiting: Waiting,
@@ -92,13 +104,18 @@ pub proof fn tracks_a_stuck_packet(
   prove waiting.has(rest) and (heard + [packet])[heard.size] == packet
 }
 
-pub proof fn tracks_peeling(earlier: Known, known: Known, waiting: Waiting, heard: [Packet]) {
-  require tracks_disputes(earlier, waiting, heard) and known.extends(earlier)
-  require every measured: List<Reading> {
+// Whether any dispute that has begun since `earlier` is with one of the waiting mixtures.
+spec fn disputes_have_cause(known: Known, earlier: Known, waiting: Waiting) -> Bool {
+  every measured: List<Reading> {
     if known.agrees_with(measured) and known.is_disputed and not earlier.is_disputed {
       any entry in waiting.entries() { known.is_contradicted_by(entry.key, measured) }
     }
   }
+}
+
+proof fn tracks_peeling(earlier: Known, known: Known, waiting: Waiting, heard: [Packet]) {
+  require tracks_disputes(earlier, waiting, heard) and known.extends(earlier)
+  require disputes_have_cause(known, earlier, waiting)
 
   claim tracks_disputes(known, waiting, heard)
 
