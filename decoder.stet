@@ -5,7 +5,7 @@
 // for each of its ingredients, however many others are waiting. That's also when a mixture with no
 // unknowns left is checked against the readings.
 
-part decoder/disputes
+part decoder/disputes, decoder/peeling
 
 import ./known { Known }
 import ./packet { Packet, Reading, Round, SensorCount }
@@ -22,18 +22,10 @@ pub type Decoder {
   claim every packet in @heard {
     packet.round == @round and packet.has_ids_below(@known.readings.size)
   }
-  // No packet is dropped before it's solved, and none that's waiting has any more to tell.
-  claim every packet in @heard { accounts_for(@known, @waiting, packet) }
+  // It has lost nothing of what it has heard, and has made nothing up.
+  claim sums_up(@known, @waiting, @heard)
+  // No mixture that's waiting has any more to tell.
   claim every entry in @waiting.entries() { not @known.could_learn_from(entry.key) }
-  // What it knows, and what's waiting, follow from what it has heard.
-  claim every measured: List<Reading> {
-    if every packet in @heard { packet.agrees_with(measured) } {
-      @known.agrees_with(measured)
-        and every entry in @waiting.entries() { entry.key.agrees_with(measured) }
-    }
-  }
-  // No contradiction is missed, and none is made up.
-  claim tracks_disputes(@known, @waiting, @heard)
 
 pub fn Decoder.new(round: Round, sensors: SensorCount) -> Decoder {
   claim result.round == round and result.heard.is_empty() and result.known.readings.size == sensors
@@ -50,41 +42,66 @@ pub fn Decoder.add(edit self, packet: Packet) {
   claim terminates
 
   known_before = @known.decoded.size
-  if @known.peel(packet) is :stuck {
-    // The same unknowns keep arriving in different company, and this way they're only kept once.
-    rest = @known.unknown_part(packet) else panic("a stuck packet has unknown ingredients")
-    @waiting.add(rest)
-    proof tracks_a_stuck_packet(@known, old @waiting, @waiting, @heard, packet, rest)
-  } else {
-    proof tracks_a_solved_packet(old @known, @known, @waiting, @heard, packet)
-  }
+  solve_or_hold(packet, edit @known, edit @waiting, @heard)
+  @heard = proof_only(@heard + [packet])
+  if @known.decoded.size == known_before { return }
 
   spec peeled = @known
+  revisit_all(@waiting, edit @known, known_before)
+  proof peeling_sums_up(peeled, @known, @waiting, @heard)
+
+  // This frees the round's mixtures.
+  if @known.is_complete() {
+    proof freeing_sums_up(@known, @waiting, @heard)
+    @waiting = Waiting.new(@known.readings.size)
+  }
+}
+
+// Learns what it can from one packet, or sets it waiting if it has two or more unknowns.
+fn solve_or_hold(
+  packet: Packet,
+  edit known: Known,
+  edit waiting: Waiting,
+  heard: ProofOnly<List<Packet>>,
+) {
+  proved require waiting.sensors() == known.readings.size
+    and packet.has_ids_below(known.readings.size)
+  proved require sums_up(known, waiting, heard)
+  proved require every entry in waiting.entries() { not known.could_learn_from(entry.key) }
+  claim known.extends(old known) and waiting.sensors() == known.readings.size
+  claim sums_up(known, waiting, heard + [packet])
+  claim every entry in waiting.entries() {
+    if known.could_learn_from(entry.key) { known.has_news_for(entry.key, (old known).decoded.size) }
+  }
+
+  claim never panics
+  claim terminates
+
+  if known.peel(packet) is :stuck {
+    // The same unknowns keep arriving in different company, and this way they're only kept once.
+    rest = known.unknown_part(packet) else panic("a stuck packet has unknown ingredients")
+    waiting.add(rest)
+    proof tracks_a_stuck_packet(known, old waiting, waiting, heard, packet, rest)
+  } else {
+    proof tracks_a_solved_packet(old known, known, waiting, heard, packet)
+  }
 
   // The earlier packets are still accounted for.
-  prove every item in @heard { accounts_for(peeled, @waiting, item) } by {
-    stays_accounted_for(old @known, old @waiting, peeled, @waiting, item)
+  prove every item in heard { accounts_for(known, waiting, item) } by {
+    stays_accounted_for(old known, old waiting, known, waiting, item)
   }
 
   // So is this one, since it was either solved or set waiting.
-  prove accounts_for(peeled, @waiting, packet)
-  @heard = proof_only(@heard + [packet])
+  prove accounts_for(known, waiting, packet)
 
   prove every measured: List<Reading> {
-    if every item in @heard { item.agrees_with(measured) } {
-      (every item in old @heard { item.agrees_with(measured) })
+    if every item in heard + [packet] { item.agrees_with(measured) } {
+      (every item in heard { item.agrees_with(measured) })
         and packet.agrees_with(measured)
-        and peeled.agrees_with(measured)
-        and every entry in @waiting.entries() { entry.key.agrees_with(measured) }
+        and known.agrees_with(measured)
+        and every entry in waiting.entries() { entry.key.agrees_with(measured) }
     }
   }
-
-  if @known.decoded.size == known_before { return }
-  revisit_all(@waiting, edit @known, known_before)
-  proof tracks_peeling(peeled, @known, @waiting, @heard)
-
-  // This frees the round's mixtures.
-  if @known.is_complete() { @waiting = Waiting.new(@known.readings.size) }
 }
 
 // Peels all that follows from the readings of `known.decoded[start..]`.
@@ -172,51 +189,5 @@ fn check_all(waiting: Waiting, edit known: Known) {
     invariant every entry in waiting.entries()[..at] { not known.could_learn_from(entry.key) }
 
     _ = known.peel(waiting.mixture_at(at))
-  }
-}
-
-// A packet has the same unknowns as the waiting mixture that stands for it.
-pub proof fn none_is_solvable(decoder: Decoder, packet: Packet) {
-  require decoder.heard.has(packet)
-
-  claim not decoder.known.lacks_just_one(packet)
-
-  prove every entry in decoder.waiting.entries() {
-    if decoder.known.stands_for(entry.key, packet) { not decoder.known.lacks_just_one(packet) }
-  }
-}
-
-// Whether the packet is solved, or one of the mixtures stands for it.
-spec fn accounts_for(known: Known, waiting: Waiting, packet: Packet) -> Bool {
-  known.has_all(packet) or any entry in waiting.entries() { known.stands_for(entry.key, packet) }
-}
-
-proof fn stays_accounted_for(
-  earlier: Known,
-  earlier_waiting: Waiting,
-  known: Known,
-  waiting: Waiting,
-  packet: Packet,
-) {
-  require accounts_for(earlier, earlier_waiting, packet) and known.extends(earlier)
-  require every entry in earlier_waiting.entries() { waiting.has(entry.key) }
-
-  claim accounts_for(known, waiting, packet)
-}
-
-// Whether all that's been learned since `earlier` came from peeling the waiting mixtures.
-spec fn is_peeled_from(known: Known, earlier: Known, waiting: Waiting) -> Bool {
-  known.extends(earlier)
-    and follows_from(known, earlier, waiting)
-    and disputes_have_cause(known, earlier, waiting)
-}
-
-// Whether what's known is right for any readings that the earlier knowledge and the mixtures fit.
-spec fn follows_from(known: Known, earlier: Known, waiting: Waiting) -> Bool {
-  every measured: List<Reading> {
-    if earlier.agrees_with(measured)
-        and every entry in waiting.entries() { entry.key.agrees_with(measured) } {
-      known.agrees_with(measured)
-    }
   }
 }

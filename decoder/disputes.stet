@@ -60,7 +60,7 @@ spec fn is_waiting(known: Known, misfit: Packet, waiting: Waiting, measured: [Re
   }
 }
 
-// A decoder changes in three ways, and each keeps track of the disputes.
+// A decoder changes in four ways, and each keeps track of the disputes.
 
 proof fn tracks_a_solved_packet(
   earlier: Known,
@@ -121,6 +121,22 @@ proof fn tracks_peeling(earlier: Known, known: Known, waiting: Waiting, heard: [
 
   nothing_is_unlearned(earlier, known)
   prove every entry in waiting.entries() { waiting.has(entry.key) }
+}
+
+proof fn tracks_freeing(known: Known, waiting: Waiting, emptied: Waiting, heard: [Packet]) {
+  require tracks_disputes(known, waiting, heard) and emptied.entries().is_empty()
+  require every entry in waiting.entries() {
+    known.has_all(entry.key) and not known.could_learn_from(entry.key)
+  }
+
+  claim tracks_disputes(known, emptied, heard)
+
+  prove every mixture: Packet { not emptied.has(mixture) }
+  prove every measured: List<Reading> {
+    if known.agrees_with(measured) and not known.is_disputed {
+      every mixture: Packet { not waiting.has(mixture) or mixture.agrees_with(measured) }
+    }
+  }
 }
 
 proof fn nothing_is_unlearned(earlier: Known, known: Known) {
