@@ -192,7 +192,7 @@ pub fn Base.decodable_with(self, round: Round, packets: [Packet]) -> List<Sensor
 
   trial = @round_with(round, packets)
   prove every packet in all { not packet.has_just_one_outside(trial.decoded(round)) } by {
-    decoded_is_closed(trial, round, packet)
+    no_lone_unknown(trial, round, packet)
   }
 
   prove every sensor in trial.decoded(round) {
@@ -295,15 +295,11 @@ pub spec fn pins_down(packets: [Packet], sensor: SensorId, reading: Reading) -> 
   }
 }
 
-// The base leaves no mixture with just one unknown unsolved: if it knows all the other ingredients
-// of a packet that it has heard, it knows this one too.
-pub proof fn no_lone_unknown(base: Base, round: Round, packet: Packet, sensor: SensorId) {
-  require base.heard(round).has(packet) and packet.ingredients().has(sensor)
-  require every other in packet.ingredients() {
-    other == sensor or base.reading(round, other) is not none
-  }
+// The base leaves no mixture with just one unknown unsolved.
+pub proof fn no_lone_unknown(base: Base, round: Round, packet: Packet) {
+  require base.heard(round).has(packet)
 
-  claim base.reading(round, sensor) is not none
+  claim not packet.has_just_one_outside(base.decoded(round))
 
   decoder = base.rounds.get(round) else return
   none_is_solvable(decoder, packet)
@@ -315,15 +311,6 @@ pub proof fn readings_are_exact(base: Base, round: Round, measured: [Reading], s
   require every packet in base.heard(round) { packet.agrees_with(measured) }
 
   claim if base.reading(round, sensor) is some(reading) { measured.get(sensor) == reading }
-}
-
-proof fn decoded_is_closed(base: Base, round: Round, packet: Packet) {
-  require base.heard(round).has(packet)
-
-  claim not packet.has_just_one_outside(base.decoded(round))
-
-  decoder = base.rounds.get(round) else return
-  none_is_solvable(decoder, packet)
 }
 
 proof fn decoded_is_certain(base: Base, round: Round, sensor: SensorId) {

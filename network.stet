@@ -260,7 +260,7 @@ fn Network.send(edit self, sensor: SensorId, degree: Degree) {
 
   // An unmixed reading has no other ingredient to wait for, so the base decodes it at once.
   prove has_reading_of(@base, @nodes[sensor]) by {
-    if not @has_sent_own[sensor] { no_lone_unknown(@base, sent.round, sent, sensor) }
+    if not @has_sent_own[sensor] { no_lone_unknown(@base, sent.round, sent) }
   }
 
   @has_sent_own[sensor] = true
