@@ -11,6 +11,7 @@ import ./node { SlotCount, slots_for_new_reading }
 import ./packet { Degree, Reading, Round, SensorId, max_degree }
 import ./plantation { Place, Plantation }
 import ./schedule { Schedule }
+import ./timetable { Timetable }
 
 pub data Settings {
   plantation: Plantation,
@@ -44,10 +45,7 @@ pub type Simulation {
   has_shared: List<Bool>,
   // The sensors that the base can hear while they're alive.
   near_base: List<SensorId>,
-  // The sensors that a fire is still to burn, with the soonest last. Ties are in order of sensor.
-  burns: List<Burn>,
-  // The burns that have a warning still to come, in the same order.
-  unwarned: List<Burn>,
+  timetable: Timetable,
   // How many packets the base hears in a tick while every sensor is alive.
   planned_packets_per_tick: Size,
   round_start: Size = 0,
@@ -82,8 +80,6 @@ pub type Simulation {
   }
   claim every pub method except [measure, replace] { @growth.measured == old @growth.measured }
 
-data Burn { tick: Int, sensor: SensorId }
-
 // Starts round 0, with a reading for each sensor.
 pub fn Simulation.new(settings: Settings, readings: [Reading]) -> Simulation {
   require readings.size == settings.plantation.sensors()
@@ -97,7 +93,6 @@ pub fn Simulation.new(settings: Settings, readings: [Reading]) -> Simulation {
     plantation.place_of(sensor).is_within(settings.base_range, settings.base_place)
   })
 
-  burns = plan_burns(settings, everyone)
   var simulation = Simulation {
     settings,
     growth: network,
@@ -105,9 +100,8 @@ pub fn Simulation.new(settings: Settings, readings: [Reading]) -> Simulation {
     alive: List.filled(plantation.sensors(), true),
     has_shared: List.filled(plantation.sensors(), false),
     near_base,
+    timetable: Timetable.new(plantation, settings.fires, settings.warning_ticks),
     planned_packets_per_tick: min(Int(settings.base_packets_per_tick), near_base.size),
-    unwarned: if settings.warning_ticks > 0 { burns } else { [] },
-    burns,
     schedule: Schedule.new(plantation.sensors(), settings.final_degree),
     rng: random.new(settings.seed),
   }
@@ -115,26 +109,6 @@ pub fn Simulation.new(settings: Settings, readings: [Reading]) -> Simulation {
   simulation.spread_fires()
   simulation.give_warnings()
   simulation
-}
-
-fn plan_burns(settings: Settings, sensors: [SensorId]) -> List<Burn> {
-  var burns = sensors.filter_map(sensor => first_burn(settings, sensor, from_tick: 0))
-  burns.sort_by_int(burn => -burn.tick)
-  burns
-}
-
-// Returns when a fire first reaches the sensor, leaving out those that arrive before this tick.
-fn first_burn(settings: Settings, sensor: SensorId, from_tick: Int) -> Burn? {
-  place = settings.plantation.place_of(sensor)
-  var arrivals = settings.fires.filter_map(blaze => blaze.arrival_at(place))
-  arrivals.retain(tick => tick >= from_tick)
-  Burn { tick: try arrivals.min(), sensor }
-}
-
-// The burn is in the list already if the old sensor was destroyed while it waited for the same one.
-fn add_burn(edit burns: List<Burn>, burn: Burn) {
-  at = burns.partition_point(other => (-other.tick, other.sensor) < (-burn.tick, burn.sensor))
-  if burns.get(at) != burn { burns.insert(at, burn) }
 }
 
 pub fn Simulation.is_alive(self, sensor: SensorId) -> Bool {
@@ -189,15 +163,8 @@ pub fn Simulation.replace(edit self, sensor: SensorId, reading: Reading) -> Bool
   @alive[sensor] = true
   @growth.replace(sensor, @round, reading)
   @copying.replace(sensor, @round, reading)
-  if first_burn(@settings, sensor, from_tick: @tick + 1) is some(burn) {
-    add_burn(edit @burns, burn)
-    if @is_warning_due(burn) {
-      @raise_alarm(sensor)
-    } else if @settings.warning_ticks > 0 {
-      add_burn(edit @unwarned, burn)
-    }
-  }
-
+  is_warning_due = @timetable.add(sensor, @tick)
+  if is_warning_due { @raise_alarm(sensor) }
   true
 }
 
@@ -341,13 +308,10 @@ fn mark_as_shared(edit has_shared: [Bool], trades: [(SensorId, SensorId)], sende
 }
 
 fn Simulation.spread_fires(edit self) {
-  claim identical(self, Simulation { ..old self, alive: @alive, burns: @burns })
+  claim identical(self, Simulation { ..old self, alive: @alive, timetable: @timetable })
   claim every sensor, is_alive in @alive { not is_alive or (old @alive)[sensor] }
 
-  while @burns.last() is some(burn) and burn.tick <= @tick {
-    @alive[burn.sensor] = false
-    _ = @burns.pop()
-  }
+  while @timetable.take_burn(@tick) is some(sensor) { @alive[sensor] = false }
 }
 
 fn Simulation.give_warnings(edit self) {
@@ -355,7 +319,7 @@ fn Simulation.give_warnings(edit self) {
     ..old self,
     growth: @growth,
     copying: @copying,
-    unwarned: @unwarned,
+    timetable: @timetable,
   })
 
   claim @growth.measured == old @growth.measured
@@ -366,14 +330,7 @@ fn Simulation.give_warnings(edit self) {
         and identical(@copying.nodes[sensor], (old @copying).nodes[sensor]))
   }
 
-  while @unwarned.last() is some(burn) and @is_warning_due(burn) {
-    @raise_alarm(burn.sensor)
-    _ = @unwarned.pop()
-  }
-}
-
-fn Simulation.is_warning_due(self, burn: Burn) -> Bool {
-  burn.tick - @settings.warning_ticks <= @tick
+  while @timetable.take_warning(@tick) is some(sensor) { @raise_alarm(sensor) }
 }
 
 spec fn can_trade(pair: (SensorId, SensorId), alive: [Bool]) -> Bool {
