@@ -1,20 +1,14 @@
 // Whether readings get to the base: all of them if nothing burns, and most of them in a fire.
 
-import growthcode { Base, Degree, Fire, Node, Plantation, Round, Schedule, Settings, Simulation }
+import growthcode {
+  Base, Degree, Fire, Network, Node, Plantation, Round, Schedule, Settings, Simulation,
+}
 import random
 import ../helpers { Few, last_sent, reading_of }
-import ../simulation_helpers { corner_fire, first_example, grid, measure, run, start }
-
-const patience = 20_000  // In ticks.
-
-fn is_complete(base: Base, round: Round) -> Bool { base.decoded(round).size == base.sensors }
-
-fn expect_every_reading(base: Base, round: Round) {
-  expect base.decoded(round).size == base.sensors
-  for sensor in 0..base.sensors {
-    expect base.reading(round, u16(sensor)) == reading_of(round, sensor)
-  }
+import ./delivery_helpers {
+  expect_every_reading, expect_whole_round, is_complete, node_in, patience,
 }
+import ../simulation_helpers { corner_fire, first_example, grid, measure, run, start }
 
 // An alarm with no fire behind it, which may be lowered at once.
 data FalseAlarm { pick: u8, moment: u8, is_lowered: Bool = false }
@@ -30,6 +24,12 @@ fn raise_due(alarms: [FalseAlarm], moment: Int, edit nodes: [Node]) {
     node.raise_alarm()
     if alarm.is_lowered { node.lower_alarm() }
   }
+}
+
+type Strategy = growth | copying
+
+fn network_of(simulation: Simulation, strategy: Strategy) -> read Network {
+  if strategy is :growth { simulation.growth } else { simulation.copying }
 }
 
 // Runs each earlier round for its number of ticks, and then waits for all of the next one. The
@@ -49,45 +49,40 @@ fn expect_delivery(settings: Settings, earlier_rounds: [u8] = [], alarms: [False
     if alarm.is_lowered { simulation.lower_alarm(sensor) }
   }
 
-  only_growth = not alarms.is_empty()
-  expect_delivery_from_slots(simulation, only_growth)
+  strategies = if alarms.is_empty() { Strategy.all[..] } else { [Strategy.growth][..] }
+  for strategy in strategies { expect_delivery_from_slots(simulation, strategy) }
+  expect_delivery_to_bases(simulation, strategies, patience)
+}
 
-  round = simulation.round
-  for _ in 0..patience {
-    if is_complete(simulation.growth.base, round)
-        and (only_growth or is_complete(simulation.copying.base, round)) {
-      break
+fn expect_delivery_to_bases(take simulation: Simulation, strategies: [Strategy], ticks: Int) {
+  deadline = simulation.tick + ticks
+  for strategy in strategies {
+    while simulation.tick < deadline
+        and not is_complete(network_of(simulation, strategy).base, simulation.round) {
+      simulation.step()
     }
 
-    simulation.step()
+    expect_every_reading(network_of(simulation, strategy).base, simulation.round)
   }
-
-  expect_every_reading(simulation.growth.base, round)
-  if not only_growth { expect_every_reading(simulation.copying.base, round) }
 }
 
 // A simulated base is sent its nearest sensors' own readings, which would hide packets that are
 // stuck, and a program needn't send those. So this listens beside it, to their slots alone.
-fn expect_delivery_from_slots(take simulation: Simulation, only_growth: Bool) {
+fn expect_delivery_from_slots(take simulation: Simulation, strategy: Strategy) {
   (settings, round) = (simulation.settings, simulation.round)
   sensors = settings.plantation.sensors()
   near_base = List.filled_by(sensors, sensor => u16(sensor)).filter(sensor => {
     settings.plantation.place_of(sensor).is_within(settings.base_range, settings.base_place)
   })
 
-  var growth = Base.new(sensors), copying = Base.new(sensors), rng = random.stream(settings.seed, 1)
-  for _ in 0..patience {
-    if is_complete(growth, round) and (only_growth or is_complete(copying, round)) { break }
-    degree = simulation.degree()
+  var rng = random.stream(settings.seed, 1)
+  expect_whole_round(Base.new(sensors), round, patience, (_, base) => {
+    degree = if strategy is :growth { simulation.degree() } else { 1 }
     simulation.step()
     for sensor in rng.sample(near_base, settings.base_packets_per_tick) {
-      _ = growth.receive(last_sent(simulation.growth.nodes[sensor], degree))
-      _ = copying.receive(last_sent(simulation.copying.nodes[sensor], 1))
+      _ = base.receive(last_sent(network_of(simulation, strategy).nodes[sensor], degree))
     }
-  }
-
-  expect_every_reading(growth, round)
-  if not only_growth { expect_every_reading(copying, round) }
+  })
 }
 
 test "every reading arrives when the base hears all four sensors" {
@@ -151,11 +146,7 @@ test "every reading of a later round arrives while alarms stay raised" {
     measure(edit simulation)
   }
 
-  while simulation.tick < patience and not is_complete(simulation.growth.base, 3) {
-    simulation.step()
-  }
-
-  expect_every_reading(simulation.growth.base, 3)
+  expect_delivery_to_bases(simulation, [:growth], patience - simulation.tick)
 }
 
 test "every reading arrives once the dead sensors are replaced" (dead: List<u8>, seed: Int) {
@@ -166,34 +157,21 @@ test "every reading arrives once the dead sensors are replaced" (dead: List<u8>,
   measure(edit simulation)
   run(edit simulation, each(0, 100))
   for sensor in u16(0)..12 { _ = simulation.replace(sensor, reading_of(1, sensor)) }
-  for _ in 0..patience {
-    if is_complete(simulation.growth.base, 1) and is_complete(simulation.copying.base, 1) { break }
-    simulation.step()
-  }
-
-  expect_every_reading(simulation.growth.base, 1)
-  expect_every_reading(simulation.copying.base, 1)
-}
-
-fn node_in(round: Round, sensor: Int, slots: Int) -> Node {
-  Node.new(u16(sensor), slots, round, reading_of(round, sensor))
+  expect_delivery_to_bases(simulation, Strategy.all, patience)
 }
 
 test "packets pass through a node that trades with its two neighbors in turn" {
   slots = each(1..7)
-  var nodes = List.filled_by(5, sensor => node_in(0, sensor, slots)), base = Base.new(5)
+  var nodes = List.filled_by(5, sensor => node_in(0, sensor, slots))
   schedule = Schedule.new(5)
-  for tick in 0..patience {
-    if is_complete(base, 0) { break }
+  expect_whole_round(Base.new(5), 0, patience, (tick, base) => {
     degree = schedule.degree_after(tick)
     for at in 1..nodes.size {
       nodes.edit_two(at - 1, at, (a, b) => a.trade(edit b, degree))
     }
 
     _ = base.receive(nodes[0].send_copy(degree))
-  }
-
-  expect_every_reading(base, 0)
+  })
 }
 
 test "a reading arrives though a neighbor that measured later overwrote its only packet" {
@@ -203,16 +181,12 @@ test "a reading arrives though a neighbor that measured later overwrote its only
   early.trade(edit late, 1)
   late.measure(round, reading_of(round, 0))
 
-  var base = Base.new(2)
   schedule = Schedule.new(2)
-  for tick in 0..patience {
-    if is_complete(base, round) { break }
+  expect_whole_round(Base.new(2), round, patience, (tick, base) => {
     degree = schedule.degree_after(tick)
     for _ in 0..trades_per_tick { early.trade(edit late, degree) }
     _ = base.receive(late.send_copy(degree))
-  }
-
-  expect_every_reading(base, round)
+  })
 }
 
 test "a pair with single slots delivers if it makes a random number of trades between sends" {
@@ -225,16 +199,13 @@ test "a pair with single slots delivers if it makes a random number of trades be
   if final_degree == 2 { nodes.edit_two(0, 1, (a, b) => a.trade(edit b, 1)) }
   nodes[0].measure(round, reading_of(round, 0))
 
-  var base = Base.new(2), rng = random.new(seed)
+  var rng = random.new(seed)
   schedule = Schedule.new(2, final_degree)
-  for tick in 0..patience {
-    if is_complete(base, round) { break }
+  expect_whole_round(Base.new(2), round, patience, (tick, base) => {
     degree = schedule.degree_after(tick)
     for _ in 0..rng.between(1, 2) { nodes.edit_two(0, 1, (a, b) => a.trade(edit b, degree)) }
     _ = base.receive(nodes[sender].send_copy(degree))
-  }
-
-  expect_every_reading(base, round)
+  })
 }
 
 // Each node calls a random neighbor in every tick, and one of them sends at fixed times.
@@ -257,9 +228,8 @@ fn expect_routine_delivery(routine: Routine, round: Round, seed: Int) {
   sensors = routine.neighbors.size
   schedule = Schedule.new(sensors, routine.final_degree)
   var nodes = List.filled_by(sensors, at => node_in(round - 1, at, routine.slots[at]))
-  var base = Base.new(sensors), rng = random.new(seed)
-  for tick in 0..patience {
-    if is_complete(base, round) { break }
+  var rng = random.new(seed)
+  expect_whole_round(Base.new(sensors), round, patience, (tick, base) => {
     degree = schedule.degree_after(tick / routine.ticks_per_send)
     for caller, neighbors in routine.neighbors {
       for at, trades in routine.measures_after {
@@ -279,9 +249,7 @@ fn expect_routine_delivery(routine: Routine, round: Round, seed: Int) {
     if tick >= routine.first_send and tick % routine.ticks_per_send == 0 {
       _ = base.receive(nodes[routine.sender].send_copy(degree))
     }
-  }
-
-  expect_every_reading(base, round)
+  })
 }
 
 test "both readings of a pair arrive when the base listens in every other tick" {
@@ -369,9 +337,8 @@ test "every reading arrives in any network that's driven as the README says" (
   round = u32(old_round) + 1
   schedule = Schedule.new(members.size, final_degree: each(2, 3, 8))
   var nodes = List.filled_by(members.size, at => node_in(old_round, at, members[at].slots))
-  var base = Base.new(members.size), rng = random.new(seed)
-  for tick in 0..patience {
-    if is_complete(base, round) { break }
+  var rng = random.new(seed)
+  expect_whole_round(Base.new(members.size), round, patience, (tick, base) => {
     raise_due(alarms, tick, edit nodes)
     for at, member in members {
       if tick == member.measures_at { nodes[at].measure(round, reading_of(round, at)) }
@@ -388,9 +355,7 @@ test "every reading arrives in any network that's driven as the README says" (
         _ = base.receive(nodes[at].send_copy(degree))
       }
     }
-  }
-
-  expect_every_reading(base, round)
+  })
 }
 
 type FewMembers = List<Member> where 2 <= it.size <= 6

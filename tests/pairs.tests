@@ -2,21 +2,27 @@
 
 import growthcode { Base, Node, Round, Schedule }
 import random
+import ./delivery_helpers { expect_whole_round, node_in }
 import ../helpers { FewOrNone, reading_of }
+
+// A pair that follows the README gets less time than other networks do.
+const pair_patience = 10_000
 
 // What the README asks of a pair before each send.
 fn follow_the_rule(edit near: Node, edit far: Node, degree: Int, edit rng: random.Rng) {
   if rng.chance(0.5) { near.trade(edit far, degree) }
 }
 
+fn measure_in(edit node: Node, round: Round) { node.measure(round, reading_of(round, node.sensor)) }
+
 // The far node raises its alarm, and measures late, so its new reading is only in urgent packets.
 fn after_a_false_alarm(near_slots: Int, far_slots: Int) -> (Node, Node) {
-  var near = Node.new(0, near_slots, 0, 100), far = Node.new(1, far_slots, 0, 101)
+  var near = node_in(0, 0, near_slots), far = node_in(0, 1, far_slots)
   far.raise_alarm()
-  near.measure(1, 200)
+  measure_in(edit near, 1)
   near.trade(edit far, 1)
   far.trade(edit near, 1)
-  far.measure(1, 201)
+  measure_in(edit far, 1)
   (near, far)
 }
 
@@ -24,22 +30,19 @@ test "a pair delivers both readings after a false alarm" {
   var (near, far) = after_a_false_alarm(each(1..=4), each(1..=4))
   var base = Base.new(2), rng = random.new(each(0..20))
   _ = base.receive(near.own_packet())
-  for tick in 0..10_000 {
-    if base.decoded(1).size == 2 { break }
+  expect_whole_round(base, 1, pair_patience, (tick, station) => {
     degree = Schedule.new(2).degree_after(tick)
     near.trade(edit far, degree)
     far.trade(edit near, degree)
     follow_the_rule(edit near, edit far, degree, edit rng)
-    _ = base.receive(near.send_copy(degree))
-  }
-
-  expect base.reading(1, 0) == 200 and base.reading(1, 1) == 201
+    _ = station.receive(near.send_copy(degree))
+  })
 }
 
 test "without the rule, two trades can take an urgent packet away again before every send" {
   var (near, far) = after_a_false_alarm(2, 2)
   stranded = far.offer(2)
-  expect stranded.is_urgent and stranded.payload == 201
+  expect stranded.is_urgent and stranded.payload == reading_of(1, 1)
   for _ in 0..1000 {
     near.trade(edit far, 2)
     expect near.slots.has(stranded)
@@ -52,8 +55,6 @@ type Side = Int where 0 <= it <= 1
 type Slots = Int where 1 <= it <= 9
 type Event = trade | measure(Side) | raise_alarm(Side) | lower_alarm(Side) | send(Side)
 
-fn measure_in(edit node: Node, round: Round) { node.measure(round, reading_of(round, node.sensor)) }
-
 test "any pair that follows the README delivers, whatever came before" (
   slots: [Slots; 2],
   first_round: u16,
@@ -61,8 +62,7 @@ test "any pair that follows the README delivers, whatever came before" (
   trades_per_send: FewOrNone,
   seed: Int,
 ) {
-  var nodes =
-    List.filled_by(2, at => Node.new(u16(at), slots[at], first_round, reading_of(first_round, at)))
+  var nodes = List.filled_by(2, at => node_in(first_round, at, slots[at]))
   var base = Base.new(2), rng = random.new(seed)
   for event in history {
     match event {
@@ -81,18 +81,13 @@ test "any pair that follows the README delivers, whatever came before" (
   measure_in(edit nodes[1], round)
 
   sender = each(0, 1)
-  for tick in 0..10_000 {
-    if base.decoded(round).size == 2 { break }
+  expect_whole_round(base, round, pair_patience, (tick, station) => {
     degree = Schedule.new(2).degree_after(tick)
     nodes.edit_two(0, 1, (a, b) => {
       for _ in 0..trades_per_send { a.trade(edit b, degree) }
       follow_the_rule(edit a, edit b, degree, edit rng)
     })
 
-    _ = base.receive(nodes[sender].send_copy(degree))
-  }
-
-  for sensor in 0..2 {
-    expect base.reading(round, u16(sensor)) == reading_of(round, sensor)
-  }
+    _ = station.receive(nodes[sender].send_copy(degree))
+  })
 }
