@@ -218,13 +218,15 @@ data Routine {
   first_send: Int = 0,
   ticks_per_send: Int,
   final_degree: Degree = 8,
-  // Their moments are counted in trades too.
-  alarms: List<FalseAlarm> = [],
-  // Before each of this many trades, a new node takes the last one's place and raises its alarm.
-  replacements: Int = 0,
 }
 
-fn expect_routine_delivery(routine: Routine, round: Round, seed: Int) {
+// Before each trade, `meddle` is given how many the network has made, and its nodes.
+fn expect_routine_delivery(
+  routine: Routine,
+  round: Round,
+  seed: Int,
+  meddle: fn(Int, edit [Node]) = leave_alone,
+) {
   sensors = routine.neighbors.size
   schedule = Schedule.new(sensors, routine.final_degree)
   var nodes = List.filled_by(sensors, at => node_in(round - 1, at, routine.slots[at]))
@@ -232,16 +234,12 @@ fn expect_routine_delivery(routine: Routine, round: Round, seed: Int) {
   expect_whole_round(Base.new(sensors), round, patience, (tick, base) => {
     degree = schedule.degree_after(tick / routine.ticks_per_send)
     for caller, neighbors in routine.neighbors {
-      for at, trades in routine.measures_after {
-        if trades == tick * sensors + caller { nodes[at].measure(round, reading_of(round, at)) }
+      trades = tick * sensors + caller
+      for at, moment in routine.measures_after {
+        if moment == trades { nodes[at].measure(round, reading_of(round, at)) }
       }
 
-      if tick * sensors + caller < routine.replacements {
-        nodes[sensors - 1] = node_in(round, sensors - 1, routine.slots[sensors - 1])
-        nodes[sensors - 1].raise_alarm()
-      }
-
-      raise_due(routine.alarms, tick * sensors + caller, edit nodes)
+      meddle(trades, edit nodes)
       called = neighbors[rng.below(neighbors.size)]
       nodes.edit_two(caller, called, (a, b) => a.trade(edit b, degree))
     }
@@ -251,6 +249,8 @@ fn expect_routine_delivery(routine: Routine, round: Round, seed: Int) {
     }
   })
 }
+
+fn leave_alone(_trades: Int, edit _nodes: [Node]) {}
 
 test "both readings of a pair arrive when the base listens in every other tick" {
   pair = Routine {
@@ -277,7 +277,7 @@ test "every reading of a line of three arrives when the base listens in every ot
   expect_routine_delivery(line, round: u32(seed), seed: seed)
 }
 
-test "every reading arrives after one sensor's alarms have overwritten all the other packets" {
+test "every reading arrives after 200 new sensors' alarms have overwritten all the other packets" {
   line = Routine {
     neighbors: [[1], [0, 2], [1]],
     slots: List.filled(3, each(1, 2)),
@@ -285,11 +285,17 @@ test "every reading arrives after one sensor's alarms have overwritten all the o
     first_send: 70,
     ticks_per_send: 2,
     final_degree: each(2, 8),
-    replacements: 200,
   }
 
   seed = each(1..50)  // In some of these rounds, the packets that are left are settled.
-  expect_routine_delivery(line, round: u32(seed), seed: seed)
+  round = u32(seed)
+  expect_routine_delivery(line, round, seed, (trades, nodes) => {
+    if trades >= 200 { return }
+
+    // A node only makes urgent copies of a reading once, so each alarm needs a new node.
+    nodes[2] = node_in(round, 2, line.slots[2])
+    nodes[2].raise_alarm()
+  })
 }
 
 type EarlierRounds = List<u8> where it.size <= 3
@@ -366,7 +372,7 @@ test "every reading arrives in any small network that keeps to a routine" (
   first_send: u8,
   ticks_per_send: Few,
   old_round: u16,
-  alarms: FalseAlarms,
+  drawn_alarms: FalseAlarms,
   seed: Int,
 ) {
   var neighbors = List.filled(members.size, List<Int>())
@@ -393,10 +399,15 @@ test "every reading arrives in any small network that keeps to a routine" (
     first_send,
     ticks_per_send,
     final_degree: each(2, 3, 8),
-    alarms: with_and_without(alarms),
   }
 
-  expect_routine_delivery(routine, round: u32(old_round) + 1, seed: seed)
+  alarms = with_and_without(drawn_alarms)
+  expect_routine_delivery(
+    routine,
+    u32(old_round) + 1,
+    seed,
+    (trades, nodes) => raise_due(alarms, trades, edit nodes),
+  )
 }
 
 // Runs these settings once for each seed.
