@@ -224,3 +224,36 @@ test "mixtures grow no faster than the sensors near the base can send" {
   run(edit simulation, 50)
   expect simulation.degree() == 1
 }
+
+type UpToSix = Int where 1 <= it <= 6
+
+test "a simulation runs with any ranges, places and fires" (
+  columns: UpToSix,
+  rows: UpToSix,
+  slots: UpToSix,
+  radio_range: Size,
+  base_range: Size,
+  base_place: Place,
+  base_packets_per_tick: u16,
+  fires: List<Fire>,
+  warning_ticks: Size,
+) {
+  plantation = Plantation { columns, rows, radio_range }
+  settings = Settings {
+    plantation,
+    fires,
+    warning_ticks: each(0, warning_ticks),
+    slots,
+    base_place,
+    base_range,
+    base_packets_per_tick,
+  }
+
+  var simulation = Simulation.new(settings, List.filled(plantation.sensors(), u64(7)))
+  for _ in 0..10 { simulation.step() }
+  report = simulation.report(0)
+  for tally in [report.growth, report.copying] {
+    expect tally.rescued <= tally.decoded <= tally.recoverable
+    expect report.alive <= tally.recoverable <= plantation.sensors()
+  }
+}

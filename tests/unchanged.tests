@@ -1,4 +1,4 @@
-// A run that uses no alarms, or no replacements, gives the answers that it did before they existed.
+// Checksums of whole runs, which show whether a change has moved any packet or changed any answer.
 
 import crc
 import growthcode { Fire, Frame, Place, Settings, Simulation }
@@ -37,7 +37,9 @@ test "without an alarm, every packet goes where it did before there were alarms"
   expect checksum == 566_144_910
 }
 
-test "without a replacement, every answer is what it was before there were replacements" {
+// The checksum is from before there were replacements. No alarm here is raised twice, which is a
+// case whose answers have changed since.
+test "runs with warnings, lowered alarms and deaths give their recorded answers" {
   plantation = grid(5, 4)
 
   // These overlap, and each is the first to reach some sensors.
