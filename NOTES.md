@@ -17,7 +17,7 @@ None.
 
 ## Other rules
 Nodes:
-- A node's own reading is kept beside its slots, and doesn't use one. That packet is never urgent. The node doesn't refill its slots with it when the copies that it sent out burn, under either strategy.
+- A node's `own_packet` is never urgent, even during an alarm.
 - A node's slots take turns. Once it has made more trades than it has slots, it skips a slot after about one trade in 16. The copies that a new reading or an alarm makes go in the first slots, and the turns start again from there.
 - A fifth of the packets of each degree are settled and don't grow, so that a base that's behind the schedule can catch up. A node mixes into one anyway if the last 16 packets that it accepted of its round, apart from those that set out from it, were all settled single readings. The paper's protocol has no settled packets.
 - A node takes its reading out of a mixture that it offers, unless that's the mixture's first ingredient, which the paper's protocol doesn't do. It leaves about one offer in 16 as it is, without mixing its reading in or taking it out, but never a packet for the base.

@@ -4,7 +4,7 @@ import system { FakeStdout }
 const last_line = "\nThe first sensor to burn had measured 61.9 degrees.\n"
 
 // These are one seed's numbers. If a change to the random draws moves them, update the README too.
-test "the demo prints the README's rows, and maps that agree with them" {
+test "the demo prints the first example's progress, and maps that agree with them" {
   var stdout = FakeStdout.new()
   with Console = edit stdout { main() }
   printed = stdout.out.utf8_lossy()

@@ -1,4 +1,4 @@
-// The README's examples, and the limits that it shows with them.
+// The README's examples, and the limits and hazards that it warns of.
 
 import growthcode { Base, Frame, LastReadings, Node, Settings }
 import random
