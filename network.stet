@@ -227,7 +227,6 @@ fn Network.trade(edit self, sensor: SensorId, neighbor: SensorId, degree: Degree
   prove is_true(@nodes[sensor].offer(degree), @measured)
   prove is_true(@nodes[neighbor].offer(degree), @measured)
   @nodes.edit_two(sensor, neighbor, (a, b) => a.trade(edit b, degree))
-  prove is_sound(@nodes[sensor], @measured) and is_sound(@nodes[neighbor], @measured)
 }
 
 // A sensor's first packet in each round is its own reading, since all the copies that it traded

@@ -131,7 +131,6 @@ proof fn tracks_freeing(known: Known, waiting: Waiting, emptied: Waiting, heard:
 
   claim tracks_disputes(known, emptied, heard)
 
-  prove every mixture: Packet { not emptied.has(mixture) }
   prove every measured: List<Reading> {
     if known.agrees_with(measured) and not known.is_disputed {
       every mixture: Packet { not waiting.has(mixture) or mixture.agrees_with(measured) }

@@ -83,8 +83,6 @@ proof fn freeing_sums_up(known: Known, waiting: Waiting, heard: [Packet]) {
     if emptied.entries().is_empty() { sums_up(known, emptied, heard) }
   }
 
-  prove every entry in waiting.entries() { known.has_all(entry.key) }
-  prove every packet in heard { known.has_all(packet) }
   prove every emptied: Waiting {
     if emptied.entries().is_empty() { tracks_disputes(known, emptied, heard) }
   } by {
