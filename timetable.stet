@@ -52,6 +52,14 @@ pub fn Timetable.add(edit self, sensor: SensorId, tick: Size) -> Bool {
 
 // Removes a burn that's due by this tick, and returns its sensor.
 pub fn Timetable.take_burn(edit self, tick: Size) -> SensorId? {
+  // The other burns keep their warnings.
+  claim @burns == if result is none { old @burns } else { (old @burns)[..old @burns.size - 1] }
+  claim identical(self, Timetable {
+    ..old self,
+    burns: @burns,
+    unwarned: min(old @unwarned, @burns.size),
+  })
+
   burn = try @burns.last()
   if burn.tick > tick { return none }
   @unwarned = min(@unwarned, @burns.size - 1)
@@ -61,6 +69,9 @@ pub fn Timetable.take_burn(edit self, tick: Size) -> SensorId? {
 
 // Returns a sensor whose warning is due by this tick. Each warning is only given once.
 pub fn Timetable.take_warning(edit self, tick: Size) -> SensorId? {
+  // A warning changes no burn.
+  claim identical(self, Timetable { ..old self, unwarned: @unwarned })
+
   burn = try @burns[..@unwarned].last()
   if not @is_warning_due(burn, tick) { return none }
   @unwarned -= 1
